@@ -1,0 +1,159 @@
+// What's kept of one port's samples: their totals, their peaks, and which ones there were.
+import crc
+
+// A sampling interval, counted from the start of 1970. The range covers the years 0 to 9999 at one
+// sample a minute.
+pub type Slot = Int where -2_000_000_000 <= it <= 5_000_000_000
+
+// The slots from `first` up to `end`, which isn't one of them.
+pub data Span { first: Slot, end: Slot } where first <= end
+
+pub fn Span.size(self) -> Int { @end - @first }
+pub fn Span.has(self, slot: Int) -> Bool { @first <= slot < @end }
+
+// The bytes that a port carried during one slot.
+pub data Sample { slot: Slot, inbound: u64, outbound: u64 }
+
+// Stands for a sample's numbers, so that a repeat can be told from a correction.
+pub type Fingerprint = u32
+
+pub fn Sample.fingerprint(self) -> Fingerprint {
+  crc.crc32(crc.crc32(0, @inbound.le_bytes()), @outbound.le_bytes())
+}
+
+// The traffic in one direction. If several samples share the peak, `peak_slot` is the earliest, so
+// that it doesn't depend on the order in which they arrived.
+pub data Flow { total: i128, peak: u64, peak_slot: Slot }
+
+fn Flow.plus(self, other: Flow) -> Flow {
+  is_higher = @peak > other.peak or (@peak == other.peak and @peak_slot < other.peak_slot)
+  Flow { ..if is_higher { self } else { other }, total: @total + other.total }
+}
+
+pub data Traffic { inbound: Flow, outbound: Flow }
+
+fn Sample.traffic(self) -> Traffic {
+  Traffic {
+    inbound: Flow { total: @inbound, peak: @inbound, peak_slot: @slot },
+    outbound: Flow { total: @outbound, peak: @outbound, peak_slot: @slot },
+  }
+}
+
+fn combine(had: Traffic?, more: Traffic) -> Traffic {
+  earlier = had else return more
+  Traffic {
+    inbound: earlier.inbound.plus(more.inbound),
+    outbound: earlier.outbound.plus(more.outbound),
+  }
+}
+
+// `marks` has an item for each slot of `span`, which is none if that sample is missing. `traffic`
+// is none until there's a sample.
+pub type Tally {
+  pub readonly span: Span,
+  pub readonly marks: List<Fingerprint?>,
+  pub readonly traffic: Traffic?,
+}
+  claim @marks.size == @span.end - @span.first
+
+// What came of offering something to a tally. Only `counted` changes it.
+pub type Outcome =
+  | counted
+  | repeat    // It was counted before.
+  | conflict  // Something else was counted in its place.
+
+pub fn Tally.new(span: Span) -> Tally {
+  claim result.span == span and result.summarizes([])
+
+  Tally { span, marks: List<Fingerprint?>.filled(span.size(), none), traffic: none }
+}
+
+pub fn Tally.mark_at(self, slot: Slot) -> Fingerprint? {
+  if @span.has(slot) { @marks[slot - @span.first] } else { none }
+}
+
+pub fn Tally.holds(self, sample: Sample) -> Bool { @mark_at(sample.slot) == sample.fingerprint() }
+
+pub fn Tally.add(edit self, sample: Sample) -> Outcome {
+  require @span.has(sample.slot)
+
+  // A sample is counted if and only if its slot was empty.
+  claim (result is :counted) == ((old self).mark_at(sample.slot) is none)
+  claim (result is :conflict) == not @holds(sample)
+  claim if result is not :counted { self == old self }
+  claim @span == old @span
+  claim every samples: [Sample] {
+    if result is :counted and (old self).summarizes(samples) { @summarizes(samples + [sample]) }
+  }
+
+  if @holds(sample) { return :repeat }
+  if @mark_at(sample.slot) is not none { return :conflict }
+  @marks[sample.slot - @span.first] = sample.fingerprint()
+  @traffic = combine(@traffic, sample.traffic())
+  :counted
+}
+
+// Returns the number of samples that were counted in `within`.
+pub fn Tally.count(self, within: Span) -> Int {
+  require @span.first <= within.first and within.end <= @span.end
+
+  @marks[within.first - @span.first..within.end - @span.first].count(mark => mark is not none)
+}
+
+// Returns the runs of missing samples in `within`, in order.
+pub fn Tally.gaps(self, within: Span) -> List<Span> {
+  var gaps = List<Span>()
+  for slot in within.first..within.end {
+    if @mark_at(slot) is not none { continue }
+    if edit gaps.last() is some(gap) and gap.end == slot {
+      gap.end = slot + 1
+    } else {
+      gaps.push(Span { first: slot, end: slot + 1 })
+    }
+  }
+
+  gaps
+}
+
+// Whether this is the exact summary of `samples`, with each of them counted once.
+pub spec fn Tally.summarizes(self, samples: [Sample]) -> Bool {
+  has_one_for_each_slot(samples)
+    and (every sample in samples { @holds(sample) })
+    and (every slot: Slot {
+      if @mark_at(slot) is not none {
+        any sample in samples { sample.slot == slot }
+      }
+    })
+    and is_traffic_of(@traffic, samples)
+}
+
+spec fn has_one_for_each_slot(samples: [Sample]) -> Bool {
+  every i in 0..samples.size {
+    every j in 0..i { samples[i].slot != samples[j].slot }
+  }
+}
+
+spec fn is_traffic_of(traffic: Traffic?, samples: [Sample]) -> Bool {
+  known = traffic else return samples.size == 0
+  is_flow_of(known.inbound, samples, :inbound) and is_flow_of(known.outbound, samples, :outbound)
+}
+
+spec type Direction = inbound | outbound
+
+spec fn bytes_of(sample: Sample, direction: Direction) -> Int {
+  match direction {
+    :inbound => sample.inbound
+    :outbound => sample.outbound
+  }
+}
+
+spec fn is_flow_of(flow: Flow, samples: [Sample], direction: Direction) -> Bool {
+  flow.total == samples.sum(sample => bytes_of(sample, direction))
+    and (any sample in samples {
+      bytes_of(sample, direction) == flow.peak and sample.slot == flow.peak_slot
+    })
+    and (every sample in samples {
+      bytes_of(sample, direction) < flow.peak
+        or (bytes_of(sample, direction) == flow.peak and sample.slot >= flow.peak_slot)
+    })
+}

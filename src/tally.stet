@@ -93,6 +93,60 @@ pub fn Tally.add(edit self, sample: Sample) -> Outcome {
   :counted
 }
 
+// Whether every sample of `part` is counted here too.
+pub fn Tally.includes(self, part: Tally) -> Bool {
+  claim result == every slot: Slot {
+    if part.mark_at(slot) is not none { @mark_at(slot) == part.mark_at(slot) }
+  }
+
+  for slot in part.span.first..part.span.end {
+    if part.mark_at(slot) is some(mark) and @mark_at(slot) != mark { return false }
+  }
+
+  true
+}
+
+fn Tally.overlaps(self, part: Tally) -> Bool {
+  claim result == any slot: Slot {
+    @mark_at(slot) is not none and part.mark_at(slot) is not none
+  }
+
+  for slot in part.span.first..part.span.end {
+    if part.mark_at(slot) is not none and @mark_at(slot) is not none { return true }
+  }
+
+  false
+}
+
+// Counts all the samples of a shorter period, or none of them. If only some were counted before,
+// it's a conflict, since the rest can't be told apart in `part`'s totals.
+pub fn Tally.absorb(edit self, part: Tally) -> Outcome {
+  require @span.first <= part.span.first and part.span.end <= @span.end
+
+  claim (result is :repeat) == (old self).includes(part)
+  claim (result is :conflict) == not @includes(part)
+  claim if not (old self).overlaps(part) { result is not :conflict }
+  claim if result is not :counted { self == old self }
+  claim @span == old @span
+  claim every ours: [Sample] {
+    every theirs: [Sample] {
+      if result is :counted and (old self).summarizes(ours) and part.summarizes(theirs) {
+        @summarizes(ours + theirs)
+      }
+    }
+  }
+
+  if @includes(part) { return :repeat }
+  if @overlaps(part) { return :conflict }
+
+  for slot in part.span.first..part.span.end {
+    if part.mark_at(slot) is some(mark) { @marks[slot - @span.first] = mark }
+  }
+
+  if part.traffic is some(more) { @traffic = combine(@traffic, more) }
+  :counted
+}
+
 // Returns the number of samples that were counted in `within`.
 pub fn Tally.count(self, within: Span) -> Int {
   require @span.first <= within.first and within.end <= @span.end
@@ -102,6 +156,10 @@ pub fn Tally.count(self, within: Span) -> Int {
 
 // Returns the runs of missing samples in `within`, in order.
 pub fn Tally.gaps(self, within: Span) -> List<Span> {
+  claim every slot: Slot {
+    result.any(gap => gap.has(slot)) == (within.has(slot) and @mark_at(slot) is none)
+  }
+
   var gaps = List<Span>()
   for slot in within.first..within.end {
     if @mark_at(slot) is not none { continue }
@@ -125,6 +183,15 @@ pub spec fn Tally.summarizes(self, samples: [Sample]) -> Bool {
       }
     })
     and is_traffic_of(@traffic, samples)
+}
+
+// The totals, peaks and gaps depend only on which samples there are, and not on the order in which
+// they came or the summaries that they went through.
+pub proof fn same_samples_give_same_tally(a: Tally, b: Tally, samples: [Sample], others: [Sample]) {
+  require a.summarizes(samples), b.summarizes(others), is_permutation(samples, others)
+
+  claim a.traffic == b.traffic
+  claim every slot: Slot { a.mark_at(slot) == b.mark_at(slot) }
 }
 
 spec fn has_one_for_each_slot(samples: [Sample]) -> Bool {

@@ -32,3 +32,32 @@ test "totals go past 64 bits, and the earliest of equal peaks is kept" {
   tally = tally_of(ten_slots, slots.map(slot => Sample { slot, inbound: most, outbound: 0 }))
   expect tally.traffic?.inbound == Flow { total: 3 * i128(most), peak: most, peak_slot: 101 }
 }
+
+const first_half = Span { first: 100, end: 105 }
+const second_half = Span { first: 105, end: 110 }
+
+test "a part is absorbed once, and not at all if only some of it was counted" {
+  early = Sample { slot: 101, inbound: 5, outbound: 1 }
+  later = Sample { slot: 102, inbound: 6, outbound: 1 }
+  var whole = Tally(ten_slots)
+  expect whole.absorb(tally_of(first_half, [early])) == :counted
+  expect whole.absorb(tally_of(first_half, [early])) == :repeat
+  expect whole.absorb(tally_of(first_half, [early, later])) == :conflict
+  expect whole.absorb(tally_of(first_half, [Sample { ..early, inbound: 4 }])) == :conflict
+  expect whole == tally_of(ten_slots, [early])
+}
+
+type Offset = Int where 0 <= it < 10
+
+test "going through parts gives the same tally as counting directly" (
+  readings: List<(Offset, u64, u64)>,
+) {
+  samples = readings.map(((at, inbound, outbound)) => Sample { slot: 100 + at, inbound, outbound })
+  var whole = Tally(ten_slots)
+  for half in [second_half, first_half] {
+    part = tally_of(half, samples.filter(sample => half.has(sample.slot)))
+    expect whole.absorb(part) != :conflict
+  }
+
+  expect whole == tally_of(ten_slots, samples)
+}

@@ -1,0 +1,64 @@
+// Days and months as spans of slots. Everything is in UTC, so each day has the same number of them.
+import time { Date, YearMonth }
+import ./tally { Slot, Span }
+
+const minutes_per_day = 24 * 60
+
+// The minutes from one sample to the next.
+pub type Interval = Int
+  where it > 0 and minutes_per_day % it == 0, "has to divide a day evenly, as 5 or 15 does"
+
+pub type Period = day(Date) | month(YearMonth)
+
+pub Period is Shown, FromText {
+  misfit = "must be a day or a month, such as 2026-10-03 or 2026-10"
+
+  fn text(self) -> Text {
+    match self {
+      :day(day) => "{day}"
+      :month(month) => "{month}"
+    }
+  }
+
+  fn read(text: Str) -> Period? {
+    if Date.parse(text) is some(day) { :day(day) } else { :month(try YearMonth.parse(text)) }
+  }
+}
+
+// The days from `first` to `last`, including both.
+pub data Days { first: Date, last: Date }
+
+pub fn Days.has(self, day: Date) -> Bool { @first <= day and day <= @last }
+
+pub fn Period.days(self) -> Days {
+  match self {
+    :day(day) => Days { first: day, last: day }
+    :month(month) => Days { first: month.first_day(), last: month.last_day() }
+  }
+}
+
+pub fn Period.span(self, interval: Interval) -> Span {
+  days = @days()
+  slots_per_day = minutes_per_day / interval
+  Span {
+    first: days.first.day_number() * slots_per_day,
+    end: (days.last.day_number() + 1) * slots_per_day,
+  }
+}
+
+pub fn start_of(slot: Slot, interval: Interval) -> Moment {
+  Moment.from_seconds(slot * interval * 60)
+}
+
+// Returns none if no slot starts at exactly that time.
+pub fn slot_starting(at: Moment, interval: Interval) -> Slot? {
+  slot = try Slot.of(at.seconds().floor_div(interval * 60))
+  if start_of(slot, interval) == at { slot } else { none }
+}
+
+// Formats a slot's start as in 2026-10-03T14:05Z.
+pub fn format(slot: Slot, interval: Interval) -> Text {
+  start = start_of(slot, interval)
+  clock = time.time_of_day(start)
+  "{time.date(start)}T{clock.hour.zero_pad(2)}:{clock.minute.zero_pad(2)}Z"
+}

@@ -68,6 +68,21 @@ pub fn Tally.new(span: Span) -> Tally {
   Tally { span, marks: List<Fingerprint?>.filled(span.size(), none), traffic: none }
 }
 
+// Rebuilds a tally that was saved. Returns none if no samples could have given these parts.
+pub fn Tally.restore(span: Span, take marks: List<Fingerprint?>, traffic: Traffic) -> Tally? {
+  claim if result is some(tally) { tally.span == span }
+
+  if marks.size != span.size() { return none }
+  tally = Tally { span, marks, traffic }
+  count = tally.count(span)
+  for flow in [traffic.inbound, traffic.outbound] {
+    if tally.mark_at(flow.peak_slot) is none { return none }
+    if flow.total < flow.peak or flow.total > i128(flow.peak) * count { return none }
+  }
+
+  tally
+}
+
 pub fn Tally.mark_at(self, slot: Slot) -> Fingerprint? {
   if @span.has(slot) { @marks[slot - @span.first] } else { none }
 }

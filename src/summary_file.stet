@@ -1,0 +1,119 @@
+// A summary's file has a line of JSON for its header, and then one for each port. It's the only
+// record left once the samples are gone, so it can be read without this program.
+import crc
+import json { Json }
+import ./calendar { Interval, Period }
+import ./summary { Summary }
+import ./tally { Fingerprint, Flow, Span, Tally, Traffic }
+
+// `crc32` covers all the lines after the header.
+data Header { period: Period, minutes: Interval, crc32: u32 }
+
+data Row {
+  port: Text,
+  inbound: SavedFlow,
+  outbound: SavedFlow,
+  missing: List<Gap>,
+  fingerprints: List<u8>,  // four bytes for each sample that isn't missing, in order
+}
+
+data SavedFlow { total: i128, peak: u64, peak_at: Moment }
+data Gap { from: Moment, samples: Size }
+
+Header is Json { is_saved = true }
+Row is Json { is_saved = true }
+
+pub table Damage | message: Str {
+  bad_header     | "it has no summary's header"
+  bad_checksum   | "its checksum is wrong"
+  bad_row        | "a port's line makes no sense"
+  other_period   | "it's the summary of another period"
+  other_interval | "it was made for another interval between samples"
+}
+
+pub fn encode(summary: Summary) -> Text {
+  var rows = ""
+  for port in summary.ports.keys().sorted() {
+    rows.add(json.encode(row_of(port, summary.ports[port], summary.interval)))
+    rows.push('\n')
+  }
+
+  header = Header { period: summary.period, minutes: summary.interval, crc32: crc.crc32(0, rows) }
+  "{json.encode(header)}\n{rows}"
+}
+
+fn row_of(port: Str, tally: Tally, interval: Interval) -> Row {
+  traffic = tally.traffic else panic("a port is only in a summary once it has a sample")
+  var fingerprints = List<u8>()
+  for mark in tally.marks {
+    if mark is some(fingerprint) { fingerprints.put_le32(fingerprint) }
+  }
+
+  missing = tally.gaps(tally.span).map(gap => {
+    Gap { from: calendar.start_of(gap.first, interval), samples: gap.size() }
+  })
+
+  Row {
+    port,
+    inbound: saved_flow(traffic.inbound, interval),
+    outbound: saved_flow(traffic.outbound, interval),
+    missing,
+    fingerprints,
+  }
+}
+
+fn saved_flow(flow: Flow, interval: Interval) -> SavedFlow {
+  peak_at = calendar.start_of(flow.peak_slot, interval)
+  SavedFlow { total: flow.total, peak: flow.peak, peak_at }
+}
+
+pub fn decode(contents: [u8], period: Period, interval: Interval) -> Summary {
+  (first_line, some(rows)) = contents.cut('\n') else fail Damage.bad_header
+  header = json.decode_saved<Header>(first_line) catch _ { fail Damage.bad_header }
+  if header.crc32 != crc.crc32(0, rows) { fail Damage.bad_checksum }
+  if header.period != period { fail Damage.other_period }
+  if header.minutes != interval { fail Damage.other_interval }
+
+  var summary = Summary(period, interval)
+  for line in rows.split('\n') {
+    if line.is_empty() { continue }
+    row = json.decode_saved<Row>(line) catch _ { fail Damage.bad_row }
+    tally = tally_of(row, summary.span(), interval) else fail Damage.bad_row
+    if summary.ports.has(row.port) { fail Damage.bad_row }
+    _ = summary.absorb(row.port, tally)
+  }
+
+  summary
+}
+
+fn tally_of(row: Row, span: Span, interval: Interval) -> Tally? {
+  traffic = Traffic {
+    inbound: try flow_of(row.inbound, interval),
+    outbound: try flow_of(row.outbound, interval),
+  }
+
+  Tally.restore(span, try marks_of(row, span, interval), traffic)
+}
+
+fn flow_of(saved: SavedFlow, interval: Interval) -> Flow? {
+  peak_slot = try calendar.slot_starting(saved.peak_at, interval)
+  Flow { total: saved.total, peak: saved.peak, peak_slot }
+}
+
+fn marks_of(row: Row, span: Span, interval: Interval) -> List<Fingerprint?>? {
+  var marks = List<Fingerprint?>.filled(span.size(), some(0))
+  for gap in row.missing {
+    first = try calendar.slot_starting(gap.from, interval)
+    if not span.has(first) or gap.samples > span.end - first { return none }
+    for slot in first..first + gap.samples { marks[slot - span.first] = none }
+  }
+
+  var at = 0
+  for edit mark in marks {
+    if mark is none { continue }
+    mark = try row.fingerprints.le32(at)
+    at += 4
+  }
+
+  if at == row.fingerprints.size { marks } else { none }
+}

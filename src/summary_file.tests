@@ -1,0 +1,73 @@
+import time { Date, YearMonth }
+import ./tally { Sample }
+
+const day = Period.day(Date { year: 2026, month: 10, day: 3 })
+const six_hours = 360
+
+fn small_summary() -> Summary {
+  var summary = Summary(day, six_hours)
+  first = summary.span().first
+  _ = summary.add("xe-1", Sample { slot: first, inbound: 10, outbound: 0 })
+  _ = summary.add("xe-1", Sample { slot: first + 3, inbound: 30, outbound: 0 })
+  summary
+}
+
+const small_row = `{"port":"xe-1",`
+  + `"inbound":{"total":"40","peak":30,"peak_at":"2026-10-03T18:00:00.000Z"},`
+  + `"outbound":{"total":"0","peak":0,"peak_at":"2026-10-03T00:00:00.000Z"},`
+  + `"missing":[{"from":"2026-10-03T06:00:00.000Z","samples":2}],`
+  + `"fingerprints":"efEIGGCDHio="}`
+
+fn file_with(rows: Str) -> Text {
+  `{"period":"2026-10-03","minutes":360,"crc32":` + "{crc.crc32(0, "{rows}\n")}}\n{rows}\n"
+}
+
+// The fingerprints here were worked out with zlib. Old summaries depend on their never changing.
+expect encode(small_summary()) == file_with(small_row)
+
+type Offset = Int where 0 <= it < 28 * 4
+
+test "a summary reads back as it was written" (
+  month: YearMonth,
+  readings: List<(Text, List<(Offset, u64, u64)>)>,
+) {
+  var summary = Summary(:month(month), six_hours)
+  for (port, samples) in readings {
+    for (at, inbound, outbound) in samples {
+      _ = summary.add(port, Sample { slot: summary.span().first + at, inbound, outbound })
+    }
+  }
+
+  expect decode(encode(summary), :month(month), six_hours) == summary
+}
+
+test "a file that's cut short or has a wrong bit is refused" {
+  whole = encode(small_summary()).into_bytes()
+  for at in 0..whole.size {
+    expect decode(whole[..at], day, six_hours) fails _
+    var damaged = copy whole
+    damaged[at] ^= 1
+    expect decode(damaged, day, six_hours) fails _
+  }
+}
+
+test "a summary isn't taken for that of another period or interval" {
+  contents = encode(small_summary())
+  expect decode(contents, :day(Date { year: 2026, month: 10, day: 4 }), 360) fails :other_period
+  expect decode(contents, day, 5) fails :other_interval
+}
+
+test "a line that no samples could give is refused, even with the right checksum" {
+  rows = each(
+    small_row.replace(`"40"`, `"61"`),
+    small_row.replace(`"40"`, `"29"`),
+    small_row.replace("T18", "T12"),
+    small_row.replace(`"samples":2`, `"samples":1`),
+    small_row.replace(`"samples":2`, `"samples":3`),
+    small_row.replace(`"samples":2`, `"samples":4`),
+    small_row.replace("03T06", "02T06"),
+    "{small_row}\n{small_row}",
+  )
+
+  expect decode(file_with(rows), day, six_hours) fails :bad_row
+}

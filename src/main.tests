@@ -1,7 +1,21 @@
 // These tests run the real main on a simulated machine.
 import server/scenarios { CommandResult, read_file, run_command, write_file }
+import ./test_tree { deliver, files_in, has_folder }
 
 fn on_empty_disk(scene: fn()) { scenarios.run(main, autostart: false, scene) }
+
+// Four samples a day keep the cases short. Days up to 2027-02-26 are due, and months up to 2027-01.
+fn with_tree(scene: fn()) {
+  on_empty_disk(() => {
+    expect run_command("init t --minutes 360 --keep-sample-days 2 --keep-daily-months 1")
+      == CommandResult {}
+    scene()
+  })
+}
+
+fn expect_output(command: Str, lines: [Str]) {
+  expect run_command(command) == CommandResult { stdout: lines.map(line => "{line}\n").join("") }
+}
 
 test "init sets a tree up once, and leaves its samples alone" with scenarios {
   on_empty_disk(() => {
@@ -12,5 +26,77 @@ test "init sets a tree up once, and leaves its samples alone" with scenarios {
       == CommandResult { exit_code: 2, stderr: "rollup: t: it's set up already\n" }
     expect (read_file("t/policy.json") else "").contains(`"keep_sample_days": 3`)
     expect read_file("t/samples/2026-10-03/a/0000") == "1 2\n"
+  })
+}
+
+test "a folder that wasn't set up isn't touched" with scenarios {
+  on_empty_disk(() => {
+    deliver("2020-01-01/a/0000", 1, 2)
+    expect run_command("age t") == CommandResult {
+      exit_code: 2,
+      stderr: "rollup: t: it has no policy.json, so run `rollup init`\n",
+    }
+  })
+}
+
+test "an old day becomes one file, and its folders go" with scenarios {
+  with_tree(() => {
+    for at in ["2027-02-26/a/0000", "2027-02-26/b/0600", "2027-02-27/a/0000"] { deliver(at, 1, 2) }
+    expect_output("age t", ["2027-02-26 -> daily/2027-02-26.jsonl: 2 new, 0 repeated"])
+    expect files_in("daily") == ["2027-02-26.jsonl"]
+    expect files_in("samples") == ["2027-02-27/a/0000"]
+    expect not has_folder("samples/2027-02-26")
+    expect_output("age t", [])
+  })
+}
+
+test "a late file is folded in, a repeat is removed, and a correction is kept" with scenarios {
+  with_tree(() => {
+    for name in ["0000", "0600"] { deliver("2027-02-10/a/{name}", 1, 2) }
+    expect run_command("age t").exit_code == 0
+    deliver("2027-02-10/a/0000", 1, 2)
+    deliver("2027-02-10/a/0600", 1, 3)
+    deliver("2027-02-10/a/1200", 5, 6)
+    expect run_command("age t") == CommandResult {
+      exit_code: 1,
+      stdout: "2027-02-10 -> daily/2027-02-10.jsonl: 1 new, 1 repeated\n",
+      stderr: "rollup: t/samples/2027-02-10/a/0600: "
+        + "other numbers were counted for this interval\n",
+    }
+
+    expect files_in("samples") == ["2027-02-10/a/0600"]
+  })
+}
+
+test "what isn't a sample is named and left, and the rest is aged" with scenarios {
+  with_tree(() => {
+    strays: List<Text> = [
+      "2027-02-10/a/.0600.part",
+      "2027-02-10/a/1200",
+      "2027-02-10/a/1800/inside",
+      "2027-02-10/file",
+      "2027-02-10/tab\tbed/0000",
+      "2027-02-11",
+      "old/a/0000",
+    ]
+
+    for at in strays { write_file("t/samples/{at}", "") }
+    deliver("2027-02-10/a/0000", 1, 2)
+    aged = run_command("age t")
+    expect aged.exit_code == 1 and aged.stderr.lines().size == strays.size
+    expect files_in("samples") == strays
+    expect files_in("daily") == ["2027-02-10.jsonl"]
+  })
+}
+
+test "a damaged summary isn't replaced, and its day's files stay" with scenarios {
+  with_tree(() => {
+    write_file("t/daily/2027-02-10.jsonl", "")
+    for day in ["10", "11"] { deliver("2027-02-{day}/a/0000", 1, 2) }
+    expect run_command("age t").stderr
+      == "rollup: 2027-02-10 wasn't finished: t/daily/2027-02-10.jsonl: "
+        + "it has no summary's header\n"
+    expect files_in("samples") == ["2027-02-10/a/0000"]
+    expect read_file("t/daily/2027-02-10.jsonl") == ""
   })
 }

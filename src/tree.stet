@@ -8,21 +8,25 @@
 // Other programs write in it, so it's only reached through an open folder, which follows no link.
 import io
 import json
+import printf
+import time { Date }
+import ./calendar { Interval, Period }
 import ./policy { Policy }
+import ./problems { Problems, Unusable }
+import ./sample_file
+import ./summary { Summary }
+import ./summary_file
+import ./tally { Sample }
 
 const policy_file = "policy.json"
 const samples_folder = "samples"
 const daily_folder = "daily"
 const monthly_folder = "monthly"
 
-// Something in the tree that can't be used as it is.
-pub data Unusable { path: Text, reason: Text }
+// The longest sample is 42 bytes, so this only keeps a stray file from being read into memory.
+const max_sample_bytes = 4096
 
-pub Unusable is Shown {
-  fn text(self) -> Text { "{@path}: {@reason}" }
-}
-
-pub type Tree { folder: io.Folder, pub readonly policy: Policy }
+pub type Tree { pub readonly folder: io.Folder, pub readonly policy: Policy }
 
 // Sets up a folder, which may already have samples. The policy is saved last, so that a tree that
 // has one is complete.
@@ -49,4 +53,87 @@ fn Tree.of(take folder: io.Folder) -> Tree {
   }
 
   Tree { folder, policy }
+}
+
+// While a turn lasts, no other run changes the tree.
+pub type Turn { lock: io.Lock }
+
+pub fn Tree.take_turn(self) -> Turn {
+  // A run waits for its turn while it holds this outer lock. So one that ends a turn can't take the
+  // next before those who are waiting.
+  _queue = @folder.lock()
+  Turn { lock: @folder.subfolder(samples_folder).lock() }
+}
+
+// Leaves out hidden names, and the folder that the top of a disk has.
+fn Tree.visible_names(self, path: Str) -> List<Text> {
+  @folder.list_names(path).filter(name => not name.starts_with(".") and name != "lost+found")
+}
+
+pub fn day_path(day: Date) -> Text { "{samples_folder}/{day}" }
+pub fn port_path(day: Date, port: Str) -> Text { "{day_path(day)}/{port}" }
+
+pub fn summary_path(period: Period) -> Text {
+  match period {
+    :day(day) => "{daily_folder}/{day}.jsonl"
+    :month(month) => "{monthly_folder}/{month}.jsonl"
+  }
+}
+
+// Returns the days that have a folder of samples, oldest first.
+pub fn Tree.sample_days(self, edit problems: Problems) -> List<Date> {
+  var days = List<Date>()
+  for name in @visible_names(samples_folder) {
+    if Date.parse(name) is some(day) {
+      days.push(day)
+    } else {
+      problems.report("{@folder.name_of(samples_folder)}/{name}: its name isn't a date")
+    }
+  }
+
+  days
+}
+
+// Returns the ports that have a folder of samples for this day.
+pub fn Tree.sample_ports(self, day: Date) -> List<Text> {
+  @visible_names(day_path(day)) catch io.Error { reason: :missing, .. } { [] }
+}
+
+// One port's sample files for one day.
+pub type SampleFolder {
+  pub readonly folder: io.Folder,
+  pub readonly day: Date,
+  pub readonly port: Text,
+  interval: Interval,
+}
+
+pub fn Tree.sample_folder(self, day: Date, port: Str) -> SampleFolder {
+  folder = @folder.subfolder(port_path(day, port))
+  if printf.replace_control_chars(port) != port {
+    fail Unusable { path: folder.name, reason: "a port's name has to be printable" }
+  }
+
+  SampleFolder { folder, day, port, interval: @policy.minutes }
+}
+
+pub fn SampleFolder.names(self) -> List<Text> { @folder.list_names() }
+
+pub fn SampleFolder.read(self, name: Str) -> Sample {
+  contents = @folder.read(name, max_sample_bytes)
+  sample_file.parse(@day, name, contents, @interval) catch flaw {
+    fail Unusable { path: @folder.name_of(name), reason: flaw.message }
+  }
+}
+
+pub fn SampleFolder.conflict(self, name: Str) -> Unusable {
+  Unusable { path: @folder.name_of(name), reason: "other numbers were counted for this interval" }
+}
+
+// Returns none if the period has no summary.
+pub fn Tree.load(self, period: Period) -> Summary? {
+  path = summary_path(period)
+  contents = @folder.read(path) catch io.Error { reason: :missing, .. } { return none }
+  summary_file.decode(contents, period, @policy.minutes) catch damage {
+    fail Unusable { path: @folder.name_of(path), reason: damage.message }
+  }
 }

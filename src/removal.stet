@@ -1,0 +1,47 @@
+// The only code that removes detail. It takes a Stored summary to do so, and only `store` makes
+// one.
+import io
+import time { Date }
+import ./problems { Unusable }
+import ./summary { Summary }
+import ./summary_file
+import ./tree { SampleFolder, Tree }
+
+// A summary as it was read back from its file, once that had been synced.
+pub type Stored { summary: Summary }
+
+// Call this even if the summary hasn't changed. The run that wrote its file may have been killed
+// before the sync, and then a power cut could still take it away.
+pub fn store(archive: Tree, summary: Summary) -> Stored {
+  claim if succeeds { result.summary == summary }
+  claim if succeeds { io.Folder.save(durable: true) returned _ }
+
+  path = tree.summary_path(summary.period)
+  archive.folder.save(path, summary_file.encode(summary))
+  if archive.load(summary.period) is some(saved) and saved == summary {
+    return Stored { summary: saved }
+  }
+
+  fail Unusable { path: archive.folder.name_of(path), reason: "it doesn't read back as written" }
+}
+
+// Reads the file again, since it may have been delivered anew after it was counted.
+pub fn Stored.remove_sample(self, samples: SampleFolder, name: Str) {
+  claim before io.Folder.remove(_, removed, _) {
+    last SampleFolder.read(_, removed) returned sample and @summary.holds(samples.port, sample)
+  }
+
+  sample = samples.read(name)
+  if not @summary.holds(samples.port, sample) { fail samples.conflict(name) }
+  samples.folder.remove(name, durable: false)
+}
+
+// Removes those of the ports' folders that are empty, and then the day's if that is. The kernel
+// refuses to remove one that a late file has just arrived in.
+pub fn remove_empty_folders(archive: Tree, day: Date, ports: [Text]) {
+  for port in ports {
+    _ = archive.folder.remove_folder_if_empty(tree.port_path(day, port), durable: false)
+  }
+
+  _ = archive.folder.remove_folder_if_empty(tree.day_path(day), durable: false)
+}

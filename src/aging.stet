@@ -20,32 +20,55 @@ type Batch {
 }
 
 pub fn run(archive: Tree, today: Date, edit problems: Problems) {
-  for day in archive.sample_days(edit problems) {
+  for day in archive.days(edit problems) {
     if not archive.policy.samples_are_due(day, today) { continue }
-    age_day(archive, day, edit problems) catch e { problems.report("{day} wasn't finished: {e}") }
+    age_day(archive, day, today, edit problems) catch e {
+      problems.report("{day} wasn't finished: {e}")
+    }
   }
 }
 
-fn age_day(archive: Tree, day: Date, edit problems: Problems) {
+// Once a month has a summary, its daily ones never grow, even if the policy has changed. One that
+// a killed run had folded in and not removed would otherwise be only partly a repeat.
+fn target_of(archive: Tree, day: Date, today: Date) -> Period {
+  month = Period.month(day.year_month())
+  is_monthly = archive.policy.month_is_due(day, today) or archive.has_summary(month)
+  if is_monthly { month } else { :day(day) }
+}
+
+fn age_day(archive: Tree, day: Date, today: Date, edit problems: Problems) {
   _turn = archive.take_turn()
+  target = target_of(archive, day, today)
+  daily = if target is :month(_) { archive.load(:day(day)) } else { none }
   ports = archive.sample_ports(day)
-  target = Period.day(day)
-  var batch = Batch {
-    day,
-    summary: archive.load(target) else Summary(target, archive.policy.minutes),
-  }
 
-  for port in ports {
-    batch.count_samples(archive, port, edit problems) catch e { problems.report("{e}") }
-  }
+  if daily is not none or not ports.is_empty() {
+    // The daily summary goes first, so that its samples are repeats if they've come again.
+    var batch = Batch { day, summary: archive.load_or_start(target) }
+    if daily is some(finer) { batch.count_daily(archive, finer, edit problems) }
+    for port in ports {
+      batch.count_samples(archive, port, edit problems) catch e { problems.report("{e}") }
+    }
 
-  if not batch.files.is_empty() {
-    stored = removal.store(archive, batch.summary)
-    batch.remove_samples(archive, stored, edit problems)
-    Console.print(batch.describe())
+    if batch.new + batch.repeats > 0 {
+      stored = removal.store(archive, batch.summary)
+      if daily is some(finer) { stored.remove_daily(archive, finer) }
+      batch.remove_samples(archive, stored, edit problems)
+      Console.print(batch.describe())
+    }
   }
 
   removal.remove_empty_folders(archive, day, ports)
+}
+
+fn Batch.count_daily(edit self, archive: Tree, daily: Summary, edit problems: Problems) {
+  for port, tally in daily.ports {
+    match @summary.absorb(port, tally) {
+      :counted => @new += tally.count(tally.span)
+      :repeat => @repeats += tally.count(tally.span)
+      :conflict => problems.report("{archive.daily_conflict(@day, port)}")
+    }
+  }
 }
 
 fn Batch.count_samples(edit self, archive: Tree, port: Str, edit problems: Problems) {

@@ -1,5 +1,5 @@
 // These tests run the real main on a simulated machine.
-import server/scenarios { CommandResult, read_file, run_command, write_file }
+import server/scenarios { CommandResult, read_file, remove_file, run_command, write_file }
 import ./test_tree { deliver, files_in, has_folder }
 
 fn on_empty_disk(scene: fn()) { scenarios.run(main, autostart: false, scene) }
@@ -98,5 +98,58 @@ test "a damaged summary isn't replaced, and its day's files stay" with scenarios
         + "it has no summary's header\n"
     expect files_in("samples") == ["2027-02-10/a/0000"]
     expect read_file("t/daily/2027-02-10.jsonl") == ""
+  })
+}
+
+fn set_policy(keep_sample_days: Int, keep_daily_months: Int) {
+  write_file(
+    "t/policy.json",
+    "\{\"minutes\":360,\"keep_sample_days\":{keep_sample_days},"
+      + "\"keep_daily_months\":{keep_daily_months}}",
+  )
+}
+
+test "an old month takes in its daily summaries and its late files" with scenarios {
+  with_tree(() => {
+    for day in ["01-31", "02-01", "02-02"] { deliver("2027-{day}/a/0000", 1, 2) }
+    set_policy(2, 2)
+    expect run_command("age t").exit_code == 0
+    expect files_in("daily").size == 3
+
+    for name in ["0000", "0600"] { deliver("2027-02-01/a/{name}", 1, 2) }
+    set_policy(2, 0)
+    expect_output("age t", [
+      "2027-01-31 -> monthly/2027-01.jsonl: 1 new, 0 repeated",
+      "2027-02-01 -> monthly/2027-02.jsonl: 2 new, 1 repeated",
+      "2027-02-02 -> monthly/2027-02.jsonl: 1 new, 0 repeated",
+    ])
+
+    for name in ["0600", "1200"] { deliver("2027-02-01/a/{name}", 1, 2) }
+    set_policy(2, 12)
+    expect_output("age t", ["2027-02-01 -> monthly/2027-02.jsonl: 1 new, 1 repeated"])
+    expect files_in("daily") == [] and files_in("samples") == []
+    expect files_in("monthly") == ["2027-01.jsonl", "2027-02.jsonl"]
+  })
+}
+
+test "of a restored daily summary, only a port that clashes with the month is kept" with scenarios {
+  with_tree(() => {
+    for at in ["a/0000", "a/0600", "b/0000"] { deliver("2027-02-10/{at}", 1, 2) }
+    expect run_command("age t").exit_code == 0
+    backup = read_file("t/daily/2027-02-10.jsonl") else panic("the day was aged")
+    remove_file("t/daily/2027-02-10.jsonl")
+    deliver("2027-02-10/a/0000", 1, 2)
+    set_policy(2, 0)
+    expect run_command("age t").exit_code == 0
+
+    write_file("t/daily/2027-02-10.jsonl", backup)
+    expect run_command("age t") == CommandResult {
+      exit_code: 1,
+      stdout: "2027-02-10 -> monthly/2027-02.jsonl: 1 new, 0 repeated\n",
+      stderr: "rollup: t/daily/2027-02-10.jsonl: "
+        + "its samples of a clash with those in the monthly summary\n",
+    }
+
+    expect (read_file("t/daily/2027-02-10.jsonl") else "").lines()[1..] == backup.lines()[1..2]
   })
 }

@@ -36,6 +36,29 @@ pub fn Stored.remove_sample(self, samples: SampleFolder, name: Str) {
   samples.folder.remove(name, durable: false)
 }
 
+// Takes the ports that this monthly summary includes out of a daily one, and removes its file if
+// that leaves none.
+pub fn Stored.remove_daily(self, archive: Tree, daily: Summary) {
+  require @summary.period is :month(_) and daily.period is :day(_)
+
+  claim before io.Folder.remove(_, _, _) {
+    every port, tally in daily.ports { @summary.includes(port, tally) }
+  }
+
+  claim before store(_, saved) {
+    every port, tally in daily.ports {
+      @summary.includes(port, tally) or saved.ports.get(port) == tally
+    }
+  }
+
+  kept = daily.only((port, tally) => not @summary.includes(port, tally))
+  if kept.ports.is_empty() {
+    archive.folder.remove(tree.summary_path(daily.period))
+  } else if kept.ports.size < daily.ports.size {
+    _ = store(archive, kept)
+  }
+}
+
 // Removes those of the ports' folders that are empty, and then the day's if that is. The kernel
 // refuses to remove one that a late file has just arrived in.
 pub fn remove_empty_folders(archive: Tree, day: Date, ports: [Text]) {

@@ -31,3 +31,10 @@ pub fn Summary.absorb(edit self, port: Str, part: Tally) -> Outcome {
   span = @span()
   @ports.get_or_insert_by(port, () => Tally(span)).absorb(part)
 }
+
+// Returns a copy that has only the ports that `is_kept` chooses.
+pub fn Summary.only(self, is_kept: fn(Str, Tally) -> Bool) -> Summary {
+  var kept = self
+  kept.ports.retain((port, tally) => is_kept(port, tally))
+  kept
+}

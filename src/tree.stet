@@ -22,6 +22,7 @@ const policy_file = "policy.json"
 const samples_folder = "samples"
 const daily_folder = "daily"
 const monthly_folder = "monthly"
+const suffix = ".jsonl"
 
 // The longest sample is 42 bytes, so this only keeps a stray file from being read into memory.
 const max_sample_bytes = 4096
@@ -75,23 +76,36 @@ pub fn port_path(day: Date, port: Str) -> Text { "{day_path(day)}/{port}" }
 
 pub fn summary_path(period: Period) -> Text {
   match period {
-    :day(day) => "{daily_folder}/{day}.jsonl"
-    :month(month) => "{monthly_folder}/{month}.jsonl"
+    :day(day) => "{daily_folder}/{day}{suffix}"
+    :month(month) => "{monthly_folder}/{month}{suffix}"
   }
 }
 
-// Returns the days that have a folder of samples, oldest first.
-pub fn Tree.sample_days(self, edit problems: Problems) -> List<Date> {
-  var days = List<Date>()
-  for name in @visible_names(samples_folder) {
-    if Date.parse(name) is some(day) {
-      days.push(day)
+// Returns the days that have a folder of samples or a daily summary, oldest first.
+pub fn Tree.days(self, edit problems: Problems) -> List<Date> {
+  var days = @list_dated(samples_folder, edit problems, name => Date.parse(name))
+    + @list_dated(daily_folder, edit problems, name => Date.parse(try name.strip_suffix(suffix)))
+  days.sort()
+  days.dedup()
+  days
+}
+
+fn Tree.list_dated<T: Owned>(
+  self,
+  path: Str,
+  edit problems: Problems,
+  parse: fn(Str) -> T?,
+) -> List<T> {
+  var found = List<T>()
+  for name in @visible_names(path) {
+    if parse(name) is some(dated) {
+      found.push(dated)
     } else {
-      problems.report("{@folder.name_of(samples_folder)}/{name}: its name isn't a date")
+      problems.report("{@folder.name_of(path)}/{name}: nothing with such a name belongs here")
     }
   }
 
-  days
+  found
 }
 
 // Returns the ports that have a folder of samples for this day.
@@ -136,4 +150,15 @@ pub fn Tree.load(self, period: Period) -> Summary? {
   summary_file.decode(contents, period, @policy.minutes) catch damage {
     fail Unusable { path: @folder.name_of(path), reason: damage.message }
   }
+}
+
+pub fn Tree.load_or_start(self, period: Period) -> Summary {
+  @load(period) else Summary(period, @policy.minutes)
+}
+
+pub fn Tree.has_summary(self, period: Period) -> Bool { @folder.exists(summary_path(period)) }
+
+pub fn Tree.daily_conflict(self, day: Date, port: Str) -> Unusable {
+  path = @folder.name_of(summary_path(:day(day)))
+  Unusable { path, reason: "its samples of {port} clash with those in the monthly summary" }
 }

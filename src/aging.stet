@@ -5,7 +5,7 @@ import ./calendar { Period }
 import ./problems { Problems }
 import ./removal { Stored }
 import ./summary { Summary }
-import ./tree { Tree }
+import ./tree { Tree, Turn }
 
 // One port's files that a summary holds.
 data Covered { port: Text, names: List<Text> }
@@ -37,23 +37,24 @@ fn target_of(archive: Tree, day: Date, today: Date) -> Period {
 }
 
 fn age_day(archive: Tree, day: Date, today: Date, edit problems: Problems) {
-  _turn = archive.take_turn()
+  turn = archive.take_turn()
   target = target_of(archive, day, today)
   daily = if target is :month(_) { archive.load(:day(day)) } else { none }
-  ports = archive.sample_ports(day)
+  undisputed = daily.map(finer => finer.only((port, _) => not turn.disputes.cover(port, day)))
+  ports = archive.sample_ports(day).filter(port => not turn.disputes.cover(port, day))
 
-  if daily is not none or not ports.is_empty() {
+  if not ports.is_empty() or (undisputed is some(finer) and not finer.ports.is_empty()) {
     // The daily summary goes first, so that its samples are repeats if they've come again.
     var batch = Batch { day, summary: archive.load_or_start(target) }
-    if daily is some(finer) { batch.count_daily(archive, finer, edit problems) }
+    if undisputed is some(finer) { batch.count_daily(archive, finer, edit problems) }
     for port in ports {
       batch.count_samples(archive, port, edit problems) catch e { problems.report("{e}") }
     }
 
     if batch.new + batch.repeats > 0 {
       stored = removal.store(archive, batch.summary)
-      if daily is some(finer) { stored.remove_daily(archive, finer) }
-      batch.remove_samples(archive, stored, edit problems)
+      if daily is some(finer) { stored.remove_daily(archive, turn, finer) }
+      batch.remove_samples(archive, turn, stored, edit problems)
       Console.print(batch.describe())
     }
   }
@@ -95,11 +96,11 @@ fn Batch.count_samples(edit self, archive: Tree, port: Str, edit problems: Probl
   if not names.is_empty() { @files.push(Covered { port, names }) }
 }
 
-fn Batch.remove_samples(self, archive: Tree, stored: Stored, edit problems: Problems) {
+fn Batch.remove_samples(self, archive: Tree, turn: Turn, stored: Stored, edit problems: Problems) {
   for covered in @files {
     samples = archive.sample_folder(@day, covered.port)
     for name in covered.names {
-      stored.remove_sample(samples, name) catch e { problems.report("{e}") }
+      stored.remove_sample(turn, samples, name) catch e { problems.report("{e}") }
     }
   }
 }

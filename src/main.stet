@@ -1,15 +1,20 @@
 import cli
-import time
+import time { Date }
 import ./calendar { Interval }
+import ./disputes { Dispute }
 import ./policy { Policy }
 import ./problems { Problems }
+import ./reports
 import ./tree { Tree }
 import ./aging
 
 // Ages a tree of traffic samples into daily and monthly summaries.
 type Command =
   | init(tree: cli.File, InitOptions)  // set up a folder, which may already have samples
-  | age(tree: cli.File)                // summarize what's due, and remove its detail
+  | age(tree: cli.File)  // summarize what's due, and remove its detail
+  | dispute(tree: cli.File, name: disputes.Name, Disputed)  // keep some days' detail
+  | settle(tree: cli.File, name: disputes.Name)  // end a dispute, so that its days age again
+  | disputes(tree: cli.File)  // list the open disputes
 
 data InitOptions {
   minutes: Interval = 5,         // the time from one sample to the next
@@ -17,7 +22,17 @@ data InitOptions {
   keep_daily_months: Size = 12,  // how many past months keep their daily summaries
 }
 
+data Disputed {
+  from: Date,         // the first day, in UTC
+  to: Date,           // the last day
+  ports: List<Text>,  // only this port, and not all of them. It may be repeated
+} where from <= to, "--to is before --from"
+
 Command is cli.Cli
+
+Disputed is cli.Cli {
+  from as "--from DAY", to as "--to DAY", ports as "--port PORT"
+}
 
 fn run(command: Command, edit found: Problems) {
   match command {
@@ -26,6 +41,12 @@ fn run(command: Command, edit found: Problems) {
       tree.create(root.path(), Policy { minutes, keep_sample_days, keep_daily_months })
     }
     :age(root) => aging.run(Tree.open_to_edit(root.path()), time.date(Clock.now()), edit found)
+    :dispute(root, name, Disputed { from, to, ports }) => {
+      dispute = Dispute { name, from, to, ports }
+      Tree.open_to_edit(root.path()).change_disputes(open => open.record(dispute))
+    }
+    :settle(root, name) => Tree.open_to_edit(root.path()).change_disputes(open => open.settle(name))
+    :disputes(root) => reports.print_disputes(Tree.open_to_read(root.path()).disputes())
   }
 }
 

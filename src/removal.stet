@@ -5,7 +5,7 @@ import time { Date }
 import ./problems { Unusable }
 import ./summary { Summary }
 import ./summary_file
-import ./tree { SampleFolder, Tree }
+import ./tree { SampleFolder, Tree, Turn }
 
 // A summary as it was read back from its file, once that had been synced.
 pub type Stored { summary: Summary }
@@ -26,7 +26,9 @@ pub fn store(archive: Tree, summary: Summary) -> Stored {
 }
 
 // Reads the file again, since it may have been delivered anew after it was counted.
-pub fn Stored.remove_sample(self, samples: SampleFolder, name: Str) {
+pub fn Stored.remove_sample(self, turn: Turn, samples: SampleFolder, name: Str) {
+  require not turn.disputes.cover(samples.port, samples.day)
+
   claim before io.Folder.remove(_, removed, _) {
     last SampleFolder.read(_, removed) returned sample and @summary.holds(samples.port, sample)
   }
@@ -36,27 +38,38 @@ pub fn Stored.remove_sample(self, samples: SampleFolder, name: Str) {
   samples.folder.remove(name, durable: false)
 }
 
-// Takes the ports that this monthly summary includes out of a daily one, and removes its file if
-// that leaves none.
-pub fn Stored.remove_daily(self, archive: Tree, daily: Summary) {
-  require @summary.period is :month(_) and daily.period is :day(_)
+// Takes the ports that this monthly summary includes out of a daily one, unless they're disputed,
+// and removes its file if that leaves none.
+pub fn Stored.remove_daily(self, archive: Tree, turn: Turn, daily: Summary) {
+  require @summary.period is :month(_)
 
   claim before io.Folder.remove(_, _, _) {
-    every port, tally in daily.ports { @summary.includes(port, tally) }
+    every port, _ in daily.ports { @can_replace(turn, daily, port) }
   }
 
   claim before store(_, saved) {
     every port, tally in daily.ports {
-      @summary.includes(port, tally) or saved.ports.get(port) == tally
+      @can_replace(turn, daily, port) or saved.ports.get(port) == tally
     }
   }
 
-  kept = daily.only((port, tally) => not @summary.includes(port, tally))
+  :day(day) = daily.period else panic("only a day is folded into a month")
+  kept = daily.only((port, tally) => {
+    turn.disputes.cover(port, day) or not @summary.includes(port, tally)
+  })
+
   if kept.ports.is_empty() {
     archive.folder.remove(tree.summary_path(daily.period))
   } else if kept.ports.size < daily.ports.size {
     _ = store(archive, kept)
   }
+}
+
+spec fn Stored.can_replace(self, turn: Turn, daily: Summary, port: Text) -> Bool {
+  daily.period is :day(day)
+    and not turn.disputes.cover(port, day)
+    and daily.ports.get(port) is some(tally)
+    and @summary.includes(port, tally)
 }
 
 // Removes those of the ports' folders that are empty, and then the day's if that is. The kernel

@@ -1,16 +1,18 @@
 // The tree on disk:
 //
 //     policy.json
+//     disputes.json
 //     samples/2026-10-03/PORT/1405
 //     daily/2026-10-03.jsonl
 //     monthly/2026-10.jsonl
 //
 // Other programs write in it, so it's only reached through an open folder, which follows no link.
 import io
-import json
+import json { Json }
 import printf
 import time { Date }
 import ./calendar { Interval, Period }
+import ./disputes { Disputes }
 import ./policy { Policy }
 import ./problems { Problems, Unusable }
 import ./sample_file
@@ -19,6 +21,7 @@ import ./summary_file
 import ./tally { Sample }
 
 const policy_file = "policy.json"
+const disputes_file = "disputes.json"
 const samples_folder = "samples"
 const daily_folder = "daily"
 const monthly_folder = "monthly"
@@ -39,31 +42,55 @@ pub fn create(path: Path, policy: Policy) {
   }
 
   for name in [samples_folder, daily_folder, monthly_folder] { folder.make_folders(name) }
-  folder.save_new(policy_file, "{json.pretty(json.encode(policy))}\n")
+  if not folder.exists(disputes_file) { save_json(folder, disputes_file, Disputes()) }
+  save_json(folder, policy_file, policy)
+}
+
+fn save_json<T: Json>(folder: io.Folder, name: Str, value: T) {
+  folder.save(name, "{json.pretty(json.encode(value))}\n")
+}
+
+fn read_json<T: Json + Owned>(folder: io.Folder, name: Str) -> T {
+  contents = folder.read(name)
+  json.decode_saved<T>(contents) catch e {
+    fail Unusable { path: folder.name_of(name), reason: "{e}" }
+  }
 }
 
 pub fn Tree.open_to_edit(path: Path) -> Tree { Tree.of(io.Folder.open_to_edit(path)) }
 
-fn Tree.of(take folder: io.Folder) -> Tree {
-  contents = folder.read(policy_file) catch io.Error { reason: :missing, .. } {
-    fail Unusable { path: folder.name, reason: "it has no {policy_file}, so run `rollup init`" }
-  }
+pub fn Tree.open_to_read(path: Path) -> Tree { Tree.of(io.Folder.open_to_read(path)) }
 
-  policy = json.decode_saved<Policy>(contents) catch e {
-    fail Unusable { path: folder.name_of(policy_file), reason: "{e}" }
+fn Tree.of(take folder: io.Folder) -> Tree {
+  policy = read_json<Policy>(folder, policy_file) catch io.Error { reason: :missing, .. } {
+    fail Unusable { path: folder.name, reason: "it has no {policy_file}, so run `rollup init`" }
   }
 
   Tree { folder, policy }
 }
 
-// While a turn lasts, no other run changes the tree.
-pub type Turn { lock: io.Lock }
+// While a turn lasts, no other run changes the tree, so `disputes` is up to date.
+pub type Turn { lock: io.Lock, pub readonly disputes: Disputes }
 
 pub fn Tree.take_turn(self) -> Turn {
   // A run waits for its turn while it holds this outer lock. So one that ends a turn can't take the
-  // next before those who are waiting.
+  // next before those who are waiting, and a dispute doesn't have to wait for a long run to end.
   _queue = @folder.lock()
-  Turn { lock: @folder.subfolder(samples_folder).lock() }
+  lock = @folder.subfolder(samples_folder).lock()
+  Turn { lock, disputes: @disputes() }
+}
+
+// A missing file is a failure, since it may have had disputes in it.
+pub fn Tree.disputes(self) -> Disputes { read_json<Disputes>(@folder, disputes_file) }
+
+pub fn Tree.change_disputes(self, change: fn(edit Disputes) fails disputes.Refusal) {
+  turn = @take_turn()
+  var changed = turn.disputes
+  change(edit changed) catch refusal {
+    fail Unusable { path: @folder.name_of(disputes_file), reason: refusal.message }
+  }
+
+  save_json(@folder, disputes_file, changed)
 }
 
 // Leaves out hidden names, and the folder that the top of a disk has.

@@ -41,7 +41,8 @@ fn age_day(archive: Tree, day: Date, today: Date, edit problems: Problems) {
   target = target_of(archive, day, today)
   daily = if target is :month(_) { archive.load(:day(day)) } else { none }
   undisputed = daily.map(finer => finer.only((port, _) => not turn.disputes.cover(port, day)))
-  ports = archive.sample_ports(day).filter(port => not turn.disputes.cover(port, day))
+  ports =
+    archive.sample_ports(day, edit problems).filter(port => not turn.disputes.cover(port, day))
 
   if not ports.is_empty() or (undisputed is some(finer) and not finer.ports.is_empty()) {
     // The daily summary goes first, so that its samples are repeats if they've come again.

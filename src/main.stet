@@ -1,6 +1,6 @@
 import cli
 import time { Date }
-import ./calendar { Interval }
+import ./calendar { Interval, Period }
 import ./disputes { Dispute }
 import ./policy { Policy }
 import ./problems { Problems }
@@ -15,6 +15,8 @@ type Command =
   | dispute(tree: cli.File, name: disputes.Name, Disputed)  // keep some days' detail
   | settle(tree: cli.File, name: disputes.Name)  // end a dispute, so that its days age again
   | disputes(tree: cli.File)  // list the open disputes
+  | totals(tree: cli.File, period: Period, Ports)  // print a day's or a month's bytes and peaks
+  | gaps(tree: cli.File, period: Period, Ports)  // list a day's or a month's missing samples
 
 data InitOptions {
   minutes: Interval = 5,         // the time from one sample to the next
@@ -28,7 +30,12 @@ data Disputed {
   ports: List<Text>,  // only this port, and not all of them. It may be repeated
 } where from <= to, "--to is before --from"
 
+data Ports {
+  port: Text?,  // only this port
+}
+
 Command is cli.Cli
+Ports is cli.Cli { port as "--port PORT" }
 
 Disputed is cli.Cli {
   from as "--from DAY", to as "--to DAY", ports as "--port PORT"
@@ -47,6 +54,12 @@ fn run(command: Command, edit found: Problems) {
     }
     :settle(root, name) => Tree.open_to_edit(root.path()).change_disputes(open => open.settle(name))
     :disputes(root) => reports.print_disputes(Tree.open_to_read(root.path()).disputes())
+    :totals(root, period, Ports { port }) => {
+      reports.print_totals(Tree.open_to_read(root.path()), period, port, edit found)
+    }
+    :gaps(root, period, Ports { port }) => {
+      reports.print_gaps(Tree.open_to_read(root.path()), period, port, edit found)
+    }
   }
 }
 

@@ -206,3 +206,66 @@ test "a dispute that makes no sense is refused" with scenarios {
     expect_output("disputes t", ["name\tfrom\tto\tport"])
   })
 }
+
+// Each row is written with spaces where the program prints tabs. The heading is left out.
+fn expect_table(command: Str, rows: [Str]) {
+  printed = run_command(command)
+  expect printed.exit_code == 0 and printed.stderr == ""
+  expect printed.stdout.lines()[1..].join("\n") == rows.join("\n").replace(" ", "\t")
+}
+
+test "a month's totals, peaks and gaps are the same at every level" with scenarios {
+  with_tree(() => {
+    deliver("2027-02-01/a/0000", 10, 7)
+    deliver("2027-02-01/a/1800", 30, 0)
+    deliver("2027-02-02/a/0000", 30, 1)
+    deliver("2027-02-02/idle/0600", 0, 0)
+    for (days, months) in [(99, 99), (27, 99), (0, 99), (0, 0)] {
+      set_policy(days, months)
+      expect run_command("age t").exit_code == 0
+      expect_table("totals t 2027-02", [
+        "a 3 109 70 30 2027-02-01T18:00Z 8 7 2027-02-01T00:00Z",
+        "idle 1 111 0 0 2027-02-02T06:00Z 0 0 2027-02-02T06:00Z",
+      ])
+      expect_table("gaps t 2027-02 --port a", [
+        "a 2027-02-01T06:00Z 2027-02-01T18:00Z 2",
+        "a 2027-02-02T06:00Z 2027-03-01T00:00Z 107",
+      ])
+    }
+
+    expect files_in("samples") + files_in("daily") == []
+  })
+}
+
+test "a silent port has no numbers, and nor has a day that's only in its month" with scenarios {
+  with_tree(() => {
+    deliver("2027-02-01/a/0000", 10, 7)
+    deliver("2027-02-02/b/0000", 1, 1)
+    first_day: [Str] = ["a 1 3 10 10 2027-02-01T00:00Z 7 7 2027-02-01T00:00Z", "b 0 4 - - - - - -"]
+    expect_table("totals t 2027-02-01", first_day)
+    expect run_command("age t").exit_code == 0
+    expect_table("totals t 2027-02-01", first_day)
+    expect_table("totals t 2027-02 --port c", ["c 0 112 - - - - - -"])
+
+    set_policy(2, 0)
+    expect run_command("age t").exit_code == 0
+    deliver("2027-02-01/a/0600", 1, 1)
+    expect_table("totals t 2027-02-01", ["a 2 2 ? ? ? ? ? ?", "b 0 4 - - - - - -"])
+    expect_table("gaps t 2027-02-01", [
+      "a 2027-02-01T12:00Z 2027-02-02T00:00Z 2",
+      "b 2027-02-01T00:00Z 2027-02-02T00:00Z 4",
+    ])
+  })
+}
+
+test "an empty file is a missing sample, and a damaged summary gives no totals" with scenarios {
+  with_tree(() => {
+    write_file("t/samples/2027-02-01/a/0000", "")
+    totals = run_command("totals t 2027-02")
+    expect totals.exit_code == 1 and totals.stdout.ends_with("a\t0\t112\t-\t-\t-\t-\t-\t-\n")
+
+    write_file("t/monthly/2027-02.jsonl", "")
+    refused = run_command("totals t 2027-02")
+    expect refused.exit_code == 2 and refused.stdout == ""
+  })
+}

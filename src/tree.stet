@@ -69,14 +69,15 @@ fn Tree.of(take folder: io.Folder) -> Tree {
   Tree { folder, policy }
 }
 
-// While a turn lasts, no other run changes the tree, so `disputes` is up to date.
+// While a turn lasts, no other run changes the tree, so `disputes` is up to date. Runs that only
+// read can share one.
 pub type Turn { lock: io.Lock, pub readonly disputes: Disputes }
 
-pub fn Tree.take_turn(self) -> Turn {
+pub fn Tree.take_turn(self, shared: Bool = false) -> Turn {
   // A run waits for its turn while it holds this outer lock. So one that ends a turn can't take the
   // next before those who are waiting, and a dispute doesn't have to wait for a long run to end.
-  _queue = @folder.lock()
-  lock = @folder.subfolder(samples_folder).lock()
+  _queue = @folder.lock(shared: shared)
+  lock = @folder.subfolder(samples_folder).lock(shared: shared)
   Turn { lock, disputes: @disputes() }
 }
 
@@ -93,10 +94,8 @@ pub fn Tree.change_disputes(self, change: fn(edit Disputes) fails disputes.Refus
   save_json(@folder, disputes_file, changed)
 }
 
-// Leaves out hidden names, and the folder that the top of a disk has.
-fn Tree.visible_names(self, path: Str) -> List<Text> {
-  @folder.list_names(path).filter(name => not name.starts_with(".") and name != "lost+found")
-}
+// Hidden names aren't ours, and nor is the folder that the top of a disk has.
+fn is_ignored(name: Str) -> Bool { name.starts_with(".") or name == "lost+found" }
 
 pub fn day_path(day: Date) -> Text { "{samples_folder}/{day}" }
 pub fn port_path(day: Date, port: Str) -> Text { "{day_path(day)}/{port}" }
@@ -124,7 +123,8 @@ fn Tree.list_dated<T: Owned>(
   parse: fn(Str) -> T?,
 ) -> List<T> {
   var found = List<T>()
-  for name in @visible_names(path) {
+  for name in @folder.list_names(path) {
+    if is_ignored(name) { continue }
     if parse(name) is some(dated) {
       found.push(dated)
     } else {
@@ -136,8 +136,25 @@ fn Tree.list_dated<T: Owned>(
 }
 
 // Returns the ports that have a folder of samples for this day.
-pub fn Tree.sample_ports(self, day: Date) -> List<Text> {
-  @visible_names(day_path(day)) catch io.Error { reason: :missing, .. } { [] }
+pub fn Tree.sample_ports(self, day: Date, edit problems: Problems) -> List<Text> {
+  entries = @folder.list(day_path(day)) catch e {
+    if e.reason is not :missing | :not_folder | :link { fail e }
+    if e.reason is not :missing { problems.report("{e}") }
+    return []
+  }
+
+  var ports = List<Text>()
+  for entry in entries {
+    name = entry.name
+    if is_ignored(name) { continue }
+    if entry.stat.kind is :folder and printf.replace_control_chars(name) == name {
+      ports.push(name)
+    } else {
+      problems.report("{@folder.name_of(port_path(day, name))}: it isn't a port's folder")
+    }
+  }
+
+  ports
 }
 
 // One port's sample files for one day.
@@ -150,10 +167,6 @@ pub type SampleFolder {
 
 pub fn Tree.sample_folder(self, day: Date, port: Str) -> SampleFolder {
   folder = @folder.subfolder(port_path(day, port))
-  if printf.replace_control_chars(port) != port {
-    fail Unusable { path: folder.name, reason: "a port's name has to be printable" }
-  }
-
   SampleFolder { folder, day, port, interval: @policy.minutes }
 }
 

@@ -1,0 +1,119 @@
+// Reads what a tree holds, at whichever levels it's in. It counts as aging would, so a sample
+// that's at two levels after a killed run is counted once.
+import time { Date, YearMonth }
+import ./calendar { Days }
+import ./problems { Problems }
+import ./summary { Summary }
+import ./tally { Tally, Traffic }
+import ./tree { Tree }
+
+// The finest level that has all the samples of a port's day.
+pub type Resolution = samples | daily | monthly | missing
+
+// `traffic` is none if the day's is only known as part of the month's.
+pub data PortDay { port: Text, day: Date, resolution: Resolution, count: Int, traffic: Traffic? }
+
+// With no port, it's about all of them.
+pub data Query { days: Days, port: Text? }
+
+fn Query.wants(self, port: Str) -> Bool { @port is none or @port == port }
+
+// - `whole` has every sample that the query is about, and may have others of the month.
+// - `ports` has those that are silent on the query's days too, so that they can be shown as
+//   missing.
+// - `port_days` has the query's days that have samples, oldest first.
+pub type Month {
+  pub readonly whole: Summary,
+  pub readonly ports: Set<Text>,
+  pub readonly port_days: List<PortDay> = [],
+}
+
+pub fn Month.tally_of(self, port: Str) -> Tally { @whole.ports.get(port) else Tally(@whole.span()) }
+
+pub fn read_month(archive: Tree, month: YearMonth, query: Query, edit problems: Problems) -> Month {
+  _turn = archive.take_turn(shared: true)
+  var whole = archive.load_or_start(:month(month))
+  var ports = Set.of(whole.ports.keys()), port_days = List<PortDay>()
+  for day in month.first_day().through(month.last_day()) {
+    daily = archive.load_or_start(:day(day))
+    sampled = archive.sample_ports(day, edit problems)
+    ports.extend(daily.ports.keys() + sampled)
+    if not query.days.has(day) { continue }
+
+    var detail = Detail { day, known: Summary(:day(day), whole.interval) }
+    detail.count_daily(
+      archive,
+      daily.only((port, _) => query.wants(port)),
+      edit whole,
+      edit problems,
+    )
+    for port in sampled.filter(port => query.wants(port)) {
+      detail.count_samples(archive, port, edit whole, edit problems)
+    }
+
+    port_days.append(detail.port_days(whole).filter(found => query.wants(found.port)))
+  }
+
+  Month { whole, ports: if query.port is some(port) { Set.of([port]) } else { ports }, port_days }
+}
+
+// What's known of one day below the monthly level, and how many of each port's samples have files.
+type Detail { day: Date, known: Summary, file_counts: Map<Text, Int> = Map() }
+
+fn Detail.count_daily(
+  edit self,
+  archive: Tree,
+  daily: Summary,
+  edit whole: Summary,
+  edit problems: Problems,
+) {
+  for port, tally in daily.ports {
+    if whole.absorb(port, tally) is :conflict {
+      problems.report("{archive.daily_conflict(@day, port)}")
+    } else {
+      _ = @known.absorb(port, tally)
+    }
+  }
+}
+
+fn Detail.count_samples(
+  edit self,
+  archive: Tree,
+  port: Str,
+  edit whole: Summary,
+  edit problems: Problems,
+) {
+  samples = archive.sample_folder(@day, port)
+
+  // A hidden file is taken to be a delivery that's under way.
+  for name in samples.names().filter(name => not name.starts_with(".")) {
+    sample = samples.read(name) catch e {
+      problems.report("{e}")
+      continue
+    }
+
+    if whole.add(port, sample) is :conflict {
+      problems.report("{samples.conflict(name)}")
+    } else {
+      _ = @known.add(port, sample)
+      @file_counts.increment(port)
+    }
+  }
+}
+
+fn Detail.port_days(self, whole: Summary) -> List<PortDay> {
+  span = @known.span()
+  var found = List<PortDay>()
+  for port, tally in whole.ports {
+    count = tally.count(span)
+    if count == 0 { continue }
+    if @known.ports.get(port) is some(known) and known.count(span) == count {
+      resolution: Resolution = if @file_counts.get(port) == count { :samples } else { :daily }
+      found.push(PortDay { port, day: @day, resolution, count, traffic: known.traffic })
+    } else {
+      found.push(PortDay { port, day: @day, resolution: :monthly, count, traffic: none })
+    }
+  }
+
+  found
+}

@@ -37,13 +37,11 @@ pub fn Period.days(self) -> Days {
   }
 }
 
-pub fn Period.span(self, interval: Interval) -> Span {
-  days = @days()
+pub fn Period.span(self, interval: Interval) -> Span { @days().span(interval) }
+
+pub fn Days.span(self, interval: Interval) -> Span {
   slots_per_day = minutes_per_day / interval
-  Span {
-    first: days.first.day_number() * slots_per_day,
-    end: (days.last.day_number() + 1) * slots_per_day,
-  }
+  Span { first: @first.day_number() * slots_per_day, end: (@last.day_number() + 1) * slots_per_day }
 }
 
 pub fn start_of(slot: Slot, interval: Interval) -> Moment {

@@ -1,6 +1,7 @@
 // Billing disputes, which keep some ports' detail for some days.
 import json { Json }
 import time { Date }
+import ./calendar { Days }
 
 pub type Name = Text where is_name(it), "may have only letters, digits, '-', '_', '.' and '/'"
 
@@ -23,14 +24,26 @@ pub table Refusal | message: Str {
   not_open        | "no open dispute has that name"
 }
 
-pub fn Dispute.covers(self, port: Str, day: Date) -> Bool {
-  @from <= day and day <= @to and (@ports.is_empty() or @ports.any(named => named == port))
+fn Dispute.touches(self, port: Str, days: Days) -> Bool {
+  @from <= days.last
+    and days.first <= @to
+    and (@ports.is_empty() or @ports.any(named => named == port))
 }
 
 pub fn Disputes.new() -> Disputes { Disputes { open: [] } }
 
 pub fn Disputes.cover(self, port: Str, day: Date) -> Bool {
-  @open.any(dispute => dispute.covers(port, day))
+  claim result == any dispute in @open {
+    dispute.from <= day <= dispute.to
+      and (dispute.ports.size == 0 or any named in dispute.ports { named == port })
+  }
+
+  @open.any(dispute => dispute.touches(port, Days { first: day, last: day }))
+}
+
+// Returns the names of the disputes that cover this port on any of these days.
+pub fn Disputes.names_during(self, port: Str, days: Days) -> List<Name> {
+  @open.filter(dispute => dispute.touches(port, days)).map(dispute => dispute.name)
 }
 
 // Recording the same dispute again changes nothing, so that a command can be retried.

@@ -15,6 +15,7 @@ type Command =
   | dispute(tree: cli.File, name: disputes.Name, Disputed)  // keep some days' detail
   | settle(tree: cli.File, name: disputes.Name)  // end a dispute, so that its days age again
   | disputes(tree: cli.File)  // list the open disputes
+  | report(tree: cli.File, Range)  // print the resolution of every port's days
   | totals(tree: cli.File, period: Period, Ports)  // print a day's or a month's bytes and peaks
   | gaps(tree: cli.File, period: Period, Ports)  // list a day's or a month's missing samples
 
@@ -30,12 +31,23 @@ data Disputed {
   ports: List<Text>,  // only this port, and not all of them. It may be repeated
 } where from <= to, "--to is before --from"
 
+data Range {
+  from: Date?,        // the first day, in UTC
+  to: Date?,          // the last day
+  ports: List<Text>,  // only this port, and not all of them. It may be repeated
+} where not (from is some(first) and to is some(last) and last < first), "--to is before --from"
+
 data Ports {
-  port: Text?,  // only this port
+  ports: List<Text>,  // only this port, and not all of them. It may be repeated
 }
 
 Command is cli.Cli
-Ports is cli.Cli { port as "--port PORT" }
+
+Range is cli.Cli {
+  from as "--from DAY", to as "--to DAY", ports as "--port PORT"
+}
+
+Ports is cli.Cli { ports as "--port PORT" }
 
 Disputed is cli.Cli {
   from as "--from DAY", to as "--to DAY", ports as "--port PORT"
@@ -49,16 +61,24 @@ fn run(command: Command, edit found: Problems) {
     }
     :age(root) => aging.run(Tree.open_to_edit(root.path()), time.date(Clock.now()), edit found)
     :dispute(root, name, Disputed { from, to, ports }) => {
-      dispute = Dispute { name, from, to, ports }
-      Tree.open_to_edit(root.path()).change_disputes(open => open.record(dispute))
+      archive = Tree.open_to_edit(root.path())
+      archive.change_disputes(open => open.record(Dispute { name, from, to, ports }))
+
+      // This shows a misspelled port, or detail that was gone before the dispute came.
+      reports.print_resolutions(archive, from, to, ports, edit found) catch e {
+        found.report("the dispute is recorded, but its days can't be shown: {e}")
+      }
     }
     :settle(root, name) => Tree.open_to_edit(root.path()).change_disputes(open => open.settle(name))
     :disputes(root) => reports.print_disputes(Tree.open_to_read(root.path()).disputes())
-    :totals(root, period, Ports { port }) => {
-      reports.print_totals(Tree.open_to_read(root.path()), period, port, edit found)
+    :report(root, Range { from, to, ports }) => {
+      reports.print_resolutions(Tree.open_to_read(root.path()), from, to, ports, edit found)
     }
-    :gaps(root, period, Ports { port }) => {
-      reports.print_gaps(Tree.open_to_read(root.path()), period, port, edit found)
+    :totals(root, period, Ports { ports }) => {
+      reports.print_totals(Tree.open_to_read(root.path()), period, ports, edit found)
+    }
+    :gaps(root, period, Ports { ports }) => {
+      reports.print_gaps(Tree.open_to_read(root.path()), period, ports, edit found)
     }
   }
 }

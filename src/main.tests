@@ -269,3 +269,56 @@ test "an empty file is a missing sample, and a damaged summary gives no totals" 
     expect refused.exit_code == 2 and refused.stdout == ""
   })
 }
+
+test "the report has every port's resolution on every day" with scenarios {
+  with_tree(() => {
+    expect_table("report t", [])
+    for day in ["01-30", "01-31", "02-01", "02-02", "02-03", "02-27"] {
+      deliver("2027-{day}/a/0000", 1, 2)
+    }
+
+    deliver("2027-02-02/b/0000", 1, 2)
+    expect run_command("dispute t x --from 2027-02-03 --to 2027-02-04 --port a").exit_code == 0
+    expect run_command("age t").exit_code == 0
+    deliver("2027-02-01/a/0600", 1, 2)
+    expect_table("report t", [
+      "a 2027-01-30 2027-01-31 monthly 2 6 -",
+      "a 2027-02-01 2027-02-02 daily 3 5 -",
+      "a 2027-02-03 2027-02-03 samples 1 3 x",
+      "a 2027-02-04 2027-02-26 missing 0 92 x",
+      "a 2027-02-27 2027-02-27 samples 1 3 -",
+      "b 2027-01-30 2027-02-01 missing 0 12 -",
+      "b 2027-02-02 2027-02-02 daily 1 3 -",
+      "b 2027-02-03 2027-02-27 missing 0 100 -",
+    ])
+    expect_table("report t --from 2027-02-27 --to 2027-02-28", [
+      "a 2027-02-27 2027-02-27 samples 1 3 -",
+      "a 2027-02-28 2027-02-28 missing 0 4 -",
+      "b 2027-02-27 2027-02-28 missing 0 8 -",
+    ])
+    expect run_command("report t --from 2027-02-02 --to 2027-02-01").exit_code == 2
+  })
+}
+
+test "a new dispute shows what detail is left for it" with scenarios {
+  with_tree(() => {
+    deliver("2027-01-10/a/0000", 1, 2)
+    expect run_command("age t").exit_code == 0
+    expect_table("dispute t x --from 2027-01-10 --to 2027-01-10 --port a --port typo", [
+      "a 2027-01-10 2027-01-10 monthly 1 3 x",
+      "typo 2027-01-10 2027-01-10 missing 0 4 x",
+    ])
+  })
+}
+
+test "the first and last possible days are aged and reported like any others" with scenarios {
+  with_tree(() => {
+    for at in ["0000-01-01/a/0000", "9999-12-31/a/1800"] { deliver(at, 1, 2) }
+    expect run_command("age t").exit_code == 0
+    expect_table("report t", [
+      "a 0000-01-01 0000-01-01 monthly 1 3 -",
+      "a 0000-01-02 9999-12-30 missing 0 14609692 -",
+      "a 9999-12-31 9999-12-31 samples 1 3 -",
+    ])
+  })
+}

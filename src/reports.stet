@@ -1,9 +1,11 @@
 // The tables that the commands print. Cells are separated by tabs, and "-" is no value.
-import ./calendar { Interval, Period }
+import time { Date }
+import ./calendar { Days, Interval, Period }
 import ./disputes { Disputes }
 import ./problems { Problems }
 import ./survey { Month, Query }
 import ./tally { Flow, Tally, Traffic }
+import ./timeline { Timeline }
 import ./tree { Tree }
 
 pub fn print_disputes(disputes: Disputes) {
@@ -16,13 +18,13 @@ pub fn print_disputes(disputes: Disputes) {
   }
 }
 
-fn read_period(archive: Tree, period: Period, port: Text?, edit problems: Problems) -> Month {
+fn read_period(archive: Tree, period: Period, ports: [Text], edit problems: Problems) -> Month {
   days = period.days()
-  survey.read_month(archive, days.first.year_month(), Query { days, port }, edit problems)
+  survey.read_month(archive, days.first.year_month(), Query { days, ports }, edit problems)
 }
 
-pub fn print_totals(archive: Tree, period: Period, only_port: Text?, edit problems: Problems) {
-  found = read_period(archive, period, only_port, edit problems)
+pub fn print_totals(archive: Tree, period: Period, only_ports: [Text], edit problems: Problems) {
+  found = read_period(archive, period, only_ports, edit problems)
   interval = archive.policy.minutes
   span = period.span(interval)
   Console.print(
@@ -53,14 +55,52 @@ fn flow_cells(flow: Flow, interval: Interval) -> Text {
   "{flow.total}\t{flow.peak}\t{calendar.format(flow.peak_slot, interval)}"
 }
 
-pub fn print_gaps(archive: Tree, period: Period, only_port: Text?, edit problems: Problems) {
-  found = read_period(archive, period, only_port, edit problems)
+pub fn print_gaps(archive: Tree, period: Period, only_ports: [Text], edit problems: Problems) {
+  found = read_period(archive, period, only_ports, edit problems)
   interval = archive.policy.minutes
   Console.print("port\tfrom\tuntil\tmissing")
   for port in found.ports.keys().sorted() {
     for gap in found.tally_of(port).gaps(period.span(interval)) {
       (from, until) = (calendar.format(gap.first, interval), calendar.format(gap.end, interval))
       Console.print("{port}\t{from}\t{until}\t{gap.size()}")
+    }
+  }
+}
+
+const earliest = Date { year: 0, month: 1, day: 1 }
+const latest = Date { year: 9999, month: 12, day: 31 }
+
+// Without `from` or `to`, it starts at the first sample or ends at the last.
+pub fn print_resolutions(
+  archive: Tree,
+  from: Date?,
+  to: Date?,
+  only_ports: [Text],
+  edit problems: Problems,
+) {
+  query = Query {
+    days: Days { first: from else earliest, last: to else latest },
+    ports: only_ports,
+  }
+
+  var timeline = Timeline(archive.disputes()), ports = Set.of(only_ports)
+  for month in archive.months(edit problems) {
+    if month.last_day() < query.days.first or query.days.last < month.first_day() { continue }
+    found = survey.read_month(archive, month, query, edit problems)
+    ports.add_all(found.ports)
+    for port_day in found.port_days { timeline.add(port_day) }
+  }
+
+  Console.print("port\tfrom\tto\tresolution\tsamples\tmissing\tdisputes")
+  extent = timeline.extent()
+  first = from else extent?.first else to else return
+  days = Days { first, last: to else extent?.last else first }
+  for port in ports.keys().sorted() {
+    for run in timeline.runs_of(port, days) {
+      missing = run.days.span(archive.policy.minutes).size() - run.count
+      names = if run.disputes.is_empty() { "-" } else { run.disputes.join(",") }
+      dates = "{run.days.first}\t{run.days.last}"
+      Console.print("{port}\t{dates}\t{run.resolution.name}\t{run.count}\t{missing}\t{names}")
     }
   }
 }

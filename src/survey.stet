@@ -13,10 +13,10 @@ pub type Resolution = samples | daily | monthly | missing
 // `traffic` is none if the day's is only known as part of the month's.
 pub data PortDay { port: Text, day: Date, resolution: Resolution, count: Int, traffic: Traffic? }
 
-// With no port, it's about all of them.
-pub data Query { days: Days, port: Text? }
+// With no ports, it's about all of them.
+pub data Query { days: Days, ports: List<Text> }
 
-fn Query.wants(self, port: Str) -> Bool { @port is none or @port == port }
+fn Query.wants(self, port: Str) -> Bool { @ports.is_empty() or @ports.any(named => named == port) }
 
 // - `whole` has every sample that the query is about, and may have others of the month.
 // - `ports` has those that are silent on the query's days too, so that they can be shown as
@@ -54,7 +54,11 @@ pub fn read_month(archive: Tree, month: YearMonth, query: Query, edit problems: 
     port_days.append(detail.port_days(whole).filter(found => query.wants(found.port)))
   }
 
-  Month { whole, ports: if query.port is some(port) { Set.of([port]) } else { ports }, port_days }
+  Month {
+    whole,
+    ports: if query.ports.is_empty() { ports } else { Set.of(query.ports) },
+    port_days,
+  }
 }
 
 // What's known of one day below the monthly level, and how many of each port's samples have files.

@@ -10,7 +10,7 @@
 import io
 import json { Json }
 import printf
-import time { Date }
+import time { Date, YearMonth }
 import ./calendar { Interval, Period }
 import ./disputes { Disputes }
 import ./policy { Policy }
@@ -114,6 +114,19 @@ pub fn Tree.days(self, edit problems: Problems) -> List<Date> {
   days.sort()
   days.dedup()
   days
+}
+
+// Returns the months that have anything at any level, oldest first. The finer levels are listed
+// first, so that a month isn't missed if it's aged meanwhile.
+pub fn Tree.months(self, edit problems: Problems) -> List<YearMonth> {
+  var months = @days(edit problems).map(day => day.year_month()) + @list_dated(
+    monthly_folder,
+    edit problems,
+    name => YearMonth.parse(try name.strip_suffix(suffix)),
+  )
+  months.sort()
+  months.dedup()
+  months
 }
 
 fn Tree.list_dated<T: Owned>(

@@ -83,7 +83,7 @@ fn run(command: Command, edit found: Problems) {
   }
 }
 
-fn main() -> u8 {
+pub fn main() -> u8 {
   command = cli.read<Command>("rollup") catch e { return cli.report(e) }
   var found = Problems()
   run(command, edit found) catch e {

@@ -1,16 +1,7 @@
 // These tests run the real main on a simulated machine.
 import server/scenarios { CommandResult, read_file, remove_file, run_command, write_file }
-import ./test_tree { deliver, files_in, has_folder }
-
-fn on_empty_disk(scene: fn()) { scenarios.run(main, autostart: false, scene) }
-
-// Four samples a day keep the cases short. Days up to 2027-02-26 are due, and months up to 2027-01.
-fn with_tree(scene: fn()) {
-  on_empty_disk(() => {
-    expect run_command("init t --minutes 360 --keep-sample-days 2 --keep-daily-months 1")
-      == CommandResult {}
-    scene()
-  })
+import ./test_tree {
+  deliver, expect_table, files_in, has_folder, on_empty_disk, set_policy, with_tree,
 }
 
 fn expect_output(command: Str, lines: [Str]) {
@@ -99,14 +90,6 @@ test "a damaged summary isn't replaced, and its day's files stay" with scenarios
     expect files_in("samples") == ["2027-02-10/a/0000"]
     expect read_file("t/daily/2027-02-10.jsonl") == ""
   })
-}
-
-fn set_policy(keep_sample_days: Int, keep_daily_months: Int) {
-  write_file(
-    "t/policy.json",
-    "\{\"minutes\":360,\"keep_sample_days\":{keep_sample_days},"
-      + "\"keep_daily_months\":{keep_daily_months}}",
-  )
 }
 
 test "an old month takes in its daily summaries and its late files" with scenarios {
@@ -205,13 +188,6 @@ test "a dispute that makes no sense is refused" with scenarios {
       == "rollup: t/disputes.json: no open dispute has that name\n"
     expect_output("disputes t", ["name\tfrom\tto\tport"])
   })
-}
-
-// Each row is written with spaces where the program prints tabs. The heading is left out.
-fn expect_table(command: Str, rows: [Str]) {
-  printed = run_command(command)
-  expect printed.exit_code == 0 and printed.stderr == ""
-  expect printed.stdout.lines()[1..].join("\n") == rows.join("\n").replace(" ", "\t")
 }
 
 test "a month's totals, peaks and gaps are the same at every level" with scenarios {

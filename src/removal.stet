@@ -73,11 +73,13 @@ spec fn Stored.can_replace(self, turn: Turn, daily: Summary, port: Text) -> Bool
 }
 
 // Removes those of the ports' folders that are empty, and then the day's if that is. The kernel
-// refuses to remove one that a late file has just arrived in.
+// refuses to remove one that a late file has just arrived in. This also makes the removal of the
+// day's samples durable.
 pub fn remove_empty_folders(archive: Tree, day: Date, ports: [Text]) {
-  for port in ports {
-    _ = archive.folder.remove_folder_if_empty(tree.port_path(day, port), durable: false)
+  folders = ports.map(port => tree.port_path(day, port)) + [tree.day_path(day)]
+  for path in folders {
+    _ = archive.folder.remove_folder_if_empty(path, durable: false)
   }
 
-  _ = archive.folder.remove_folder_if_empty(tree.day_path(day), durable: false)
+  archive.folder.sync_all(folders + [tree.samples_folder])
 }

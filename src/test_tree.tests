@@ -1,5 +1,32 @@
 // Helpers for the tests that run the real main on a simulated machine, where it's 2027-03-01.
-import server/scenarios { main_host, write_file }
+import server/scenarios { CommandResult, main_host, run_command, write_file }
+import ./main
+
+pub fn on_empty_disk(scene: fn()) { scenarios.run(main.main, autostart: false, scene) }
+
+// Four samples a day keep the cases short. Days up to 2027-02-26 are due, and months up to 2027-01.
+pub fn with_tree(scene: fn()) {
+  on_empty_disk(() => {
+    expect run_command("init t --minutes 360 --keep-sample-days 2 --keep-daily-months 1")
+      == CommandResult {}
+    scene()
+  })
+}
+
+pub fn set_policy(keep_sample_days: Int, keep_daily_months: Int) {
+  write_file(
+    "t/policy.json",
+    "\{\"minutes\":360,\"keep_sample_days\":{keep_sample_days},"
+      + "\"keep_daily_months\":{keep_daily_months}}",
+  )
+}
+
+// Each row is written with spaces where the program prints tabs. The heading is left out.
+pub fn expect_table(command: Str, rows: [Str]) {
+  printed = run_command(command)
+  expect printed.exit_code == 0 and printed.stderr == ""
+  expect printed.stdout.lines()[1..].join("\n") == rows.join("\n").replace(" ", "\t")
+}
 
 // `at` is a sample's path, as in 2027-02-10/a/0600.
 pub fn deliver(at: Str, inbound: u64, outbound: u64) {

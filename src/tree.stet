@@ -22,7 +22,7 @@ import ./tally { Sample }
 
 const policy_file = "policy.json"
 const disputes_file = "disputes.json"
-const samples_folder = "samples"
+pub const samples_folder = "samples"
 const daily_folder = "daily"
 const monthly_folder = "monthly"
 const suffix = ".jsonl"
@@ -76,9 +76,16 @@ pub type Turn { lock: io.Lock, pub readonly disputes: Disputes }
 pub fn Tree.take_turn(self, shared: Bool = false) -> Turn {
   // A run waits for its turn while it holds this outer lock. So one that ends a turn can't take the
   // next before those who are waiting, and a dispute doesn't have to wait for a long run to end.
-  _queue = @folder.lock(shared: shared)
-  lock = @folder.subfolder(samples_folder).lock(shared: shared)
+  _queue = wait_for_lock(@folder, shared)
+  lock = wait_for_lock(@folder.subfolder(samples_folder), shared)
   Turn { lock, disputes: @disputes() }
+}
+
+// One endless wait would soon log advice to end the other run, though a busy day takes that long.
+fn wait_for_lock(folder: io.Folder, shared: Bool) -> io.Lock {
+  loop {
+    return folder.lock(1h, shared) catch io.Error { reason: :busy, .. } { continue }
+  }
 }
 
 // A missing file is a failure, since it may have had disputes in it.

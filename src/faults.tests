@@ -1,0 +1,142 @@
+// Kills, power cuts, failing disks, and other programs that act in the middle of a run.
+import sim
+import tasks
+import server/scenarios { check_all_or_nothing, check_concurrent, kill, power_loss, run_command }
+import ./test_tree { deliver, expect_table, files_in, has_folder, set_policy, with_tree }
+
+// A tree in which one run does every kind of work. It folds a daily summary into a month, but for a
+// disputed port, along with a repeat and a late file, and it makes a new daily summary.
+fn with_busy_tree(scene: fn()) {
+  with_tree(() => {
+    set_policy(2, 2)
+    deliver("2027-01-10/a/0000", 1, 10)
+    deliver("2027-01-10/held/0000", 2, 20)
+    expect run_command("age t").exit_code == 0
+    expect run_command("dispute t x --from 2027-01-10 --to 2027-01-10 --port held").exit_code == 0
+    set_policy(2, 1)
+    deliver_more()
+    scene()
+  })
+}
+
+fn deliver_more() {
+  deliver("2027-01-10/a/0000", 1, 10)
+  deliver("2027-01-10/a/0600", 4, 40)
+  deliver("2027-02-10/a/0000", 8, 80)
+  deliver("2027-02-10/a/0600", 16, 160)
+}
+
+fn expect_every_sample_once() {
+  expect_table("totals t 2027-01", [
+    "a 2 122 5 4 2027-01-10T06:00Z 50 40 2027-01-10T06:00Z",
+    "held 1 123 2 2 2027-01-10T00:00Z 20 20 2027-01-10T00:00Z",
+  ])
+  expect_table("totals t 2027-02", ["a 2 110 24 16 2027-02-10T06:00Z 240 160 2027-02-10T06:00Z"])
+}
+
+fn expect_fully_aged() {
+  expect_every_sample_once()
+  expect files_in("samples") == []
+  expect not has_folder("samples/2027-01-10") and not has_folder("samples/2027-02-10")
+  expect files_in("daily") == ["2027-01-10.jsonl", "2027-02-10.jsonl"]
+  expect files_in("monthly") == ["2027-01.jsonl"]
+}
+
+test "whatever fails, each sample is counted once, and the next run finishes" with scenarios {
+  with_busy_tree(() => {
+    _ = simulate(() => run_command("age t"))
+    expect_every_sample_once()
+    expect run_command("age t").exit_code == 0
+    expect_fully_aged()
+    power_loss()
+    expect_every_sample_once()
+  })
+}
+
+test "the totals survive a second fault during the recovery" with scenarios {
+  with_busy_tree(() => {
+    check_all_or_nothing("age t", reads: ["totals t 2027-01", "totals t 2027-02"])
+  })
+}
+
+// More than the file operations of one run in the busy tree.
+const most_operations = 260
+
+// Calls `meanwhile` while a run is paused before one of its file operations, for each in turn.
+fn during_aging(meanwhile: concurrent fn()) {
+  operation = each(1..=most_operations)
+  (_, paused) =
+    sim.pause_at_file_operation(operation, 1m, () => run_command("age t"), _ => meanwhile())
+  if operation == most_operations { expect paused is none }
+  if paused is none { meanwhile() }
+}
+
+test "after a kill, everything can come again, along with a late file" with scenarios {
+  with_busy_tree(() => {
+    during_aging(() => kill())
+    deliver_more()
+    deliver("2027-01-10/a/1200", 32, 1)
+    set_policy(2, 12)
+    expect run_command("age t").exit_code == 0
+    expect_table("totals t 2027-01 --port a", [
+      "a 3 121 37 32 2027-01-10T12:00Z 51 40 2027-01-10T06:00Z",
+    ])
+    set_policy(2, 1)
+    expect run_command("age t").exit_code == 0
+    expect_table("totals t 2027-01 --port a", [
+      "a 3 121 37 32 2027-01-10T12:00Z 51 40 2027-01-10T06:00Z",
+    ])
+  })
+}
+
+test "a file that arrives during a run isn't lost" with scenarios {
+  with_busy_tree(() => {
+    during_aging(() => deliver("2027-02-10/a/1200", 32, 1))
+    expect run_command("age t").exit_code == 0
+    expect_table("totals t 2027-02", ["a 3 109 56 32 2027-02-10T12:00Z 241 160 2027-02-10T06:00Z"])
+  })
+}
+
+test "totals that are read during a run are right" with scenarios {
+  with_busy_tree(() => during_aging(() => expect_every_sample_once()))
+}
+
+test "a dispute that's recorded during a run keeps the detail that it was shown" with scenarios {
+  with_busy_tree(() => {
+    operation = each(1..=most_operations)
+    (_, disputed) = sim.pause_at_file_operation(
+      operation,
+      1m,
+      () => run_command("age t"),
+      _ => run_command("dispute t y --from 2027-02-10 --to 2027-02-10"),
+    )
+
+    if disputed is some(shown) {
+      expect shown.exit_code == 0
+      expect run_command("report t --from 2027-02-10 --to 2027-02-10") == shown
+    }
+  })
+}
+
+test "two runs and a reader can work at once" with scenarios {
+  with_busy_tree(() => {
+    simulate(only: [], () => {
+      _ = tasks.map_index(3, i => {
+        if i < 2 { expect run_command("age t").exit_code == 0 } else { expect_every_sample_once() }
+      })
+    })
+
+    expect_fully_aged()
+  })
+}
+
+test "disputes that are changed at once are all kept, and survive a fault" with scenarios {
+  record = "dispute t y --from 2027-02-10 --to 2027-02-10"
+  with_busy_tree(() => {
+    if each(true, false) {
+      check_concurrent(record, "settle t x", reads: ["disputes t"])
+    } else {
+      check_all_or_nothing(record, reads: ["disputes t"])
+    }
+  })
+}

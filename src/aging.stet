@@ -4,6 +4,7 @@ import time { Date }
 import ./calendar { Period }
 import ./problems { Problems }
 import ./removal { Stored }
+import ./spares
 import ./summary { Summary }
 import ./tree { Tree, Turn }
 
@@ -25,6 +26,8 @@ pub fn run(archive: Tree, today: Date, edit problems: Problems) {
     age_day(archive, day, today, edit problems) catch e {
       problems.report("{day} wasn't finished: {e}")
     }
+
+    spares.restore(archive.folder) catch e { problems.report("a spare entry wasn't kept: {e}") }
   }
 }
 

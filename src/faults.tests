@@ -1,7 +1,10 @@
 // Kills, power cuts, failing disks, and other programs that act in the middle of a run.
 import sim
 import tasks
-import server/scenarios { check_all_or_nothing, check_concurrent, kill, power_loss, run_command }
+import server/scenarios {
+  check_all_or_nothing, check_concurrent, kill, main_host, power_loss, read_file, run_command,
+  write_file,
+}
 import ./test_tree { deliver, expect_table, files_in, has_folder, set_policy, with_tree }
 
 // A tree in which one run does every kind of work. It folds a daily summary into a month, but for a
@@ -138,5 +141,18 @@ test "disputes that are changed at once are all kept, and survive a fault" with 
     } else {
       check_all_or_nothing(record, reads: ["disputes t"])
     }
+  })
+}
+
+// The simulated disk has no limit on entries, so a spare that's been filled stands in for one.
+test "on a full disk, a spare makes room, and without one nothing is removed" with scenarios {
+  with_tree(() => {
+    deliver("2027-02-10/a/0000", 1, 2)
+    has_room = each(true, false)
+    if has_room { write_file("t/.spare-2", " ".repeat(10_000)) }
+    main_host().edit_disk(disk => disk.free_bytes = 0)
+    expect run_command("age t").exit_code == if has_room { 0 } else { 1 }
+    expect files_in("samples").is_empty() == has_room
+    expect read_file("t/.spare-2") == ""
   })
 }

@@ -3,6 +3,7 @@
 import io
 import time { Date }
 import ./problems { Unusable }
+import ./spares
 import ./summary { Summary }
 import ./summary_file
 import ./tree { SampleFolder, Tree, Turn }
@@ -17,7 +18,7 @@ pub fn store(archive: Tree, summary: Summary) -> Stored {
   claim if succeeds { io.Folder.save(durable: true) returned _ }
 
   path = tree.summary_path(summary.period)
-  archive.folder.save(path, summary_file.encode(summary))
+  spares.save(archive.folder, path, summary_file.encode(summary))
   if archive.load(summary.period) is some(saved) and saved == summary {
     return Stored { summary: saved }
   }
@@ -43,8 +44,8 @@ pub fn Stored.remove_sample(self, turn: Turn, samples: SampleFolder, name: Str) 
 pub fn Stored.remove_daily(self, archive: Tree, turn: Turn, daily: Summary) {
   require @summary.period is :month(_)
 
-  claim before io.Folder.remove(_, _, _) {
-    every port, _ in daily.ports { @can_replace(turn, daily, port) }
+  claim before io.Folder.remove(_, removed, _) {
+    spares.is_spare(removed) or every port, _ in daily.ports { @can_replace(turn, daily, port) }
   }
 
   claim before store(_, saved) {

@@ -16,6 +16,7 @@ import ./disputes { Disputes }
 import ./policy { Policy }
 import ./problems { Problems, Unusable }
 import ./sample_file
+import ./spares
 import ./summary { Summary }
 import ./summary_file
 import ./tally { Sample }
@@ -43,11 +44,12 @@ pub fn create(path: Path, policy: Policy) {
 
   for name in [samples_folder, daily_folder, monthly_folder] { folder.make_folders(name) }
   if not folder.exists(disputes_file) { save_json(folder, disputes_file, Disputes()) }
+  spares.restore(folder)
   save_json(folder, policy_file, policy)
 }
 
 fn save_json<T: Json>(folder: io.Folder, name: Str, value: T) {
-  folder.save(name, "{json.pretty(json.encode(value))}\n")
+  spares.save(folder, name, "{json.pretty(json.encode(value))}\n")
 }
 
 fn read_json<T: Json + Owned>(folder: io.Folder, name: Str) -> T {

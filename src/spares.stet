@@ -1,0 +1,32 @@
+// A summary needs a new entry before any sample can go, so a disk that has run out of entries could
+// never be aged. A tree keeps a few empty files to give up when that happens.
+import io
+
+// A day can need two, and the collector may take one that's been given up.
+const names: List<Text> = [".spare-1", ".spare-2", ".spare-3", ".spare-4"]
+
+pub fn is_spare(path: Str) -> Bool { names.any(name => name == path) }
+
+// Makes the spares that are missing, as far as there's room.
+pub fn restore(folder: io.Folder) {
+  for name in names {
+    _ = folder.create_new(name, none) catch io.Error { reason: :exists | :full, .. } { continue }
+  }
+}
+
+// Saves a file durably, and gives up spares while the disk is full.
+pub fn save(folder: io.Folder, path: Str, contents: [u8]) {
+  claim if succeeds { io.Folder.save(_, path, contents, _, true) returned _ }
+  claim before io.Folder.remove(_, removed, _) { is_spare(removed) }
+
+  for name in names {
+    folder.save(path, contents) catch io.Error { reason: :full, .. } {
+      folder.remove(name)
+      continue
+    }
+
+    return
+  }
+
+  folder.save(path, contents)
+}

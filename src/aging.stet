@@ -1,5 +1,6 @@
 // Ages a tree one day at a time: count its samples, store the summary, and only then remove them.
 // A run keeps no record of its own. What a killed one leaves behind, the next finds to be repeats.
+import io
 import time { Date }
 import ./calendar { Period }
 import ./problems { Problems }
@@ -15,18 +16,26 @@ data Covered { port: Text, names: List<Text> }
 type Batch {
   day: Date,
   summary: Summary,
+  daily: Summary?,  // the day's own summary, if that's being folded into the month's
   files: List<Covered> = [],
   new: Int = 0,
   repeats: Int = 0,
 }
 
-pub fn run(archive: Tree, today: Date, edit problems: Problems) {
+pub fn run(archive: Tree, today: Date, is_dry_run: Bool, edit problems: Problems) {
+  claim if is_dry_run {
+    io.Folder.save never called
+      and io.Folder.remove never called
+      and io.Folder.remove_folder_if_empty never called
+  }
+
   for day in archive.days(edit problems) {
     if not archive.policy.samples_are_due(day, today) { continue }
-    age_day(archive, day, today, edit problems) catch e {
+    age_day(archive, day, today, is_dry_run, edit problems) catch e {
       problems.report("{day} wasn't finished: {e}")
     }
 
+    if is_dry_run { continue }
     spares.restore(archive.folder) catch e { problems.report("a spare entry wasn't kept: {e}") }
   }
 }
@@ -39,31 +48,45 @@ fn target_of(archive: Tree, day: Date, today: Date) -> Period {
   if is_monthly { month } else { :day(day) }
 }
 
-fn age_day(archive: Tree, day: Date, today: Date, edit problems: Problems) {
-  turn = archive.take_turn()
-  target = target_of(archive, day, today)
-  daily = if target is :month(_) { archive.load(:day(day)) } else { none }
-  undisputed = daily.map(finer => finer.only((port, _) => not turn.disputes.cover(port, day)))
+fn age_day(archive: Tree, day: Date, today: Date, is_dry_run: Bool, edit problems: Problems) {
+  turn = archive.take_turn(shared: is_dry_run)
   ports =
     archive.sample_ports(day, edit problems).filter(port => not turn.disputes.cover(port, day))
-
-  if not ports.is_empty() or (undisputed is some(finer) and not finer.ports.is_empty()) {
-    // The daily summary goes first, so that its samples are repeats if they've come again.
-    var batch = Batch { day, summary: archive.load_or_start(target) }
-    if undisputed is some(finer) { batch.count_daily(archive, finer, edit problems) }
-    for port in ports {
-      batch.count_samples(archive, port, edit problems) catch e { problems.report("{e}") }
-    }
-
-    if batch.new + batch.repeats > 0 {
+  if gather(archive, turn, day, target_of(archive, day, today), ports, edit problems)
+      is some(batch) {
+    if not is_dry_run {
       stored = removal.store(archive, batch.summary)
-      if daily is some(finer) { stored.remove_daily(archive, turn, finer) }
+      if batch.daily is some(daily) { stored.remove_daily(archive, turn, daily) }
       batch.remove_samples(archive, turn, stored, edit problems)
-      Console.print(batch.describe())
     }
+
+    Console.print(batch.describe())
   }
 
-  removal.remove_empty_folders(archive, day, ports)
+  if not is_dry_run { removal.remove_empty_folders(archive, day, ports) }
+}
+
+// Counts a day's detail into the summary of `target`. Returns none if there's nothing to remove.
+fn gather(
+  archive: Tree,
+  turn: Turn,
+  day: Date,
+  target: Period,
+  ports: [Text],
+  edit problems: Problems,
+) -> Batch? {
+  daily = if target is :month(_) { archive.load(:day(day)) } else { none }
+  undisputed = daily.map(all => all.only((port, _) => not turn.disputes.cover(port, day)))
+  if ports.is_empty() and (undisputed?.ports.is_empty() else true) { return none }
+
+  // The daily summary goes first, so that its samples are repeats if they've come again.
+  var batch = Batch { day, daily, summary: archive.load_or_start(target) }
+  if undisputed is some(part) { batch.count_daily(archive, part, edit problems) }
+  for port in ports {
+    batch.count_samples(archive, port, edit problems) catch e { problems.report("{e}") }
+  }
+
+  if batch.new + batch.repeats > 0 { batch } else { none }
 }
 
 fn Batch.count_daily(edit self, archive: Tree, daily: Summary, edit problems: Problems) {

@@ -11,7 +11,7 @@ import ./aging
 // Ages a tree of traffic samples into daily and monthly summaries.
 type Command =
   | init(tree: cli.File, InitOptions)  // set up a folder, which may already have samples
-  | age(tree: cli.File)  // summarize what's due, and remove its detail
+  | age(tree: cli.File, AgeOptions)  // summarize what's due, and remove its detail
   | dispute(tree: cli.File, name: disputes.Name, Disputed)  // keep some days' detail
   | settle(tree: cli.File, name: disputes.Name)  // end a dispute, so that its days age again
   | disputes(tree: cli.File)  // list the open disputes
@@ -23,6 +23,10 @@ data InitOptions {
   minutes: Interval = 5,         // the time from one sample to the next
   keep_sample_days: Size = 62,   // how many past days keep their samples
   keep_daily_months: Size = 12,  // how many past months keep their daily summaries
+}
+
+data AgeOptions {
+  dry_run: Bool,  // say what would be done, and change nothing
 }
 
 data Disputed {
@@ -59,7 +63,9 @@ fn run(command: Command, edit found: Problems) {
       InitOptions { minutes, keep_sample_days, keep_daily_months } = options
       tree.create(root.path(), Policy { minutes, keep_sample_days, keep_daily_months })
     }
-    :age(root) => aging.run(Tree.open_to_edit(root.path()), time.date(Clock.now()), edit found)
+    :age(root, AgeOptions { dry_run }) => {
+      aging.run(Tree.open_to_edit(root.path()), time.date(Clock.now()), dry_run, edit found)
+    }
     :dispute(root, name, Disputed { from, to, ports }) => {
       archive = Tree.open_to_edit(root.path())
       archive.change_disputes(open => open.record(Dispute { name, from, to, ports }))

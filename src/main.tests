@@ -1,5 +1,7 @@
 // These tests run the real main on a simulated machine.
-import server/scenarios { CommandResult, read_file, remove_file, run_command, write_file }
+import server/scenarios {
+  CommandResult, main_host, read_file, remove_file, run_command, write_file,
+}
 import ./test_tree {
   deliver, expect_table, files_in, has_folder, on_empty_disk, set_policy, with_tree,
 }
@@ -296,5 +298,18 @@ test "the first and last possible days are aged and reported like any others" wi
       "a 0000-01-02 9999-12-30 missing 0 14609692 -",
       "a 9999-12-31 9999-12-31 samples 1 3 -",
     ])
+  })
+}
+
+test "a dry run says what a real one does, and changes nothing" with scenarios {
+  with_tree(() => {
+    deliver("2027-02-10/a/0000", 1, 2)
+    expect run_command("age t").exit_code == 0
+    for at in ["10/a/0000", "10/a/0600", "11/a/0000"] { deliver("2027-02-{at}", 1, 2) }
+    set_policy(2, 0)
+    before = main_host().edit_disk(disk => disk.files)
+    planned = run_command("age t --dry-run")
+    expect main_host().edit_disk(disk => disk.files) == before
+    expect planned.stdout.lines().size == 2 and run_command("age t") == planned
   })
 }

@@ -50,10 +50,10 @@ fn target_of(archive: Tree, day: Date, today: Date) -> Period {
 
 fn age_day(archive: Tree, day: Date, today: Date, is_dry_run: Bool, edit problems: Problems) {
   turn = archive.take_turn(shared: is_dry_run)
-  ports =
-    archive.sample_ports(day, edit problems).filter(port => not turn.disputes.cover(port, day))
-  if gather(archive, turn, day, target_of(archive, day, today), ports, edit problems)
-      is some(batch) {
+  target = target_of(archive, day, today)
+  sampled = archive.sample_ports(day, edit problems)
+  ports = sampled.filter(port => not turn.disputes.cover(port, day))
+  if gather(archive, turn, day, target, ports, edit problems) is some(batch) {
     if not is_dry_run {
       stored = removal.store(archive, batch.summary)
       if batch.daily is some(daily) { stored.remove_daily(archive, turn, daily) }

@@ -1,12 +1,30 @@
 import cli
+import io
 import time { Date }
+import ./aging
 import ./calendar { Interval, Period }
 import ./disputes { Dispute }
 import ./policy { Policy }
 import ./problems { Problems }
+import ./removal
 import ./reports
+import ./spares
 import ./tree { Tree }
-import ./aging
+
+// These are the only ways in which the program changes a tree. The removals have their own claims.
+claim never uses files except [
+  files.read,
+  io.Folder.open_or_create,
+  io.Folder.open_to_edit,
+  io.Folder.lock,
+  io.Folder.make_folders,
+  io.Folder.remove_folder_if_empty,
+  io.Folder.sync_all,
+  spares.restore,
+  spares.save,
+  removal.Stored.remove_sample,
+  removal.Stored.remove_daily,
+]
 
 // Ages a tree of traffic samples into daily and monthly summaries.
 type Command =
@@ -47,15 +65,15 @@ data Ports {
 
 Command is cli.Cli
 
+Disputed is cli.Cli {
+  from as "--from DAY", to as "--to DAY", ports as "--port PORT"
+}
+
 Range is cli.Cli {
   from as "--from DAY", to as "--to DAY", ports as "--port PORT"
 }
 
 Ports is cli.Cli { ports as "--port PORT" }
-
-Disputed is cli.Cli {
-  from as "--from DAY", to as "--to DAY", ports as "--port PORT"
-}
 
 fn run(command: Command, edit found: Problems) {
   match command {

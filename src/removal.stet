@@ -77,10 +77,11 @@ spec fn Stored.can_replace(self, turn: Turn, daily: Summary, port: Text) -> Bool
 // refuses to remove one that a late file has just arrived in. This also makes the removal of the
 // day's samples durable.
 pub fn remove_empty_folders(archive: Tree, day: Date, ports: [Text]) {
-  folders = ports.map(port => tree.port_path(day, port)) + [tree.day_path(day)]
-  for path in folders {
-    _ = archive.folder.remove_folder_if_empty(path, durable: false)
+  var remaining = List<Text>()
+  for path in ports.map(port => tree.port_path(day, port)) + [tree.day_path(day)] {
+    if archive.folder.remove_folder_if_empty(path, durable: false) { continue }
+    if archive.folder.stat(path)?.kind == :folder { remaining.push(path) }
   }
 
-  archive.folder.sync_all(folders + [tree.samples_folder])
+  archive.folder.sync_all(remaining + [tree.samples_folder])
 }

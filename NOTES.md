@@ -20,3 +20,22 @@
 6. The report never promises finer detail than the tree still has.
 
 ## Other rules
+- A day that isn't due is never touched, even if it has a summary from a shorter policy.
+- Once a month has a summary, its due days and late files go there, even if the policy is lengthened.
+- `minutes` can't be changed once there are summaries. Those of another interval are refused.
+- Of equal peaks, the earliest is kept.
+- A sample file that's empty, has no final newline or can't be read counts as missing, and is left.
+- Links are never followed. Whatever isn't a sample is named and left, and keeps its folders.
+- Hidden names and lost+found are passed over, but `age` names a hidden file in a due port's folder.
+- A damaged summary is never replaced. `age` leaves the days that need it and goes on, and the
+  commands that read its month print no table.
+- A port's line in a daily summary that's only partly in the monthly one, as after a restore, is
+  named, kept and left out of the totals.
+- Nothing is aged while disputes.json is missing or damaged.
+- A dispute can't bring detail back. Late files for its days stay as files until it's settled.
+- A dispute takes effect once a running `age` has finished the day that it's on.
+- An open dispute's name can't be used for other days or ports. The same command again succeeds.
+- A day's resolution is the finest level that has all its samples, so one late file doesn't raise it.
+- A `missing` row of the report names every dispute that covers any of its days.
+- A table lists the ports that have anything in the months that it covers, or those that were named.
+- Intervals that are still to come count as missing.

@@ -50,17 +50,17 @@ data AgeOptions {
 data Disputed {
   from: Date,         // the first day, in UTC
   to: Date,           // the last day
-  ports: List<Text>,  // only this port, and not all of them. It may be repeated
+  ports: List<Text>,  // only this port, and not all of them
 } where from <= to, "--to is before --from"
 
 data Range {
   from: Date?,        // the first day, in UTC
   to: Date?,          // the last day
-  ports: List<Text>,  // only this port, and not all of them. It may be repeated
+  ports: List<Text>,  // only this port, and not all of them
 } where not (from is some(first) and to is some(last) and last < first), "--to is before --from"
 
 data Ports {
-  ports: List<Text>,  // only this port, and not all of them. It may be repeated
+  ports: List<Text>,  // only this port, and not all of them
 }
 
 Command is cli.Cli

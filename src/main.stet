@@ -11,16 +11,22 @@ import ./reports
 import ./spares
 import ./tree { Tree }
 
-// These are the only ways in which the program changes a tree. The removals have their own claims.
+// These are the only ways in which the program changes a tree.
 claim never uses files except [
   files.read,
   io.Folder.open_or_create,
   io.Folder.open_to_edit,
   io.Folder.lock,
   io.Folder.make_folders,
+  io.Folder.create_new,
+  io.Folder.save,
+  io.Folder.remove,
   io.Folder.remove_folder_if_empty,
   io.Folder.sync_all,
-  spares.restore,
+]
+
+// Each of these has its own claims about what it removes.
+claim never uses io.Folder.remove except [
   spares.save,
   removal.Stored.remove_sample,
   removal.Stored.remove_daily,

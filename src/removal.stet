@@ -45,7 +45,10 @@ pub fn Stored.remove_daily(self, archive: Tree, turn: Turn, daily: Summary) {
   require @summary.period is :month(_)
 
   claim before io.Folder.remove(_, removed, _) {
-    spares.is_spare(removed) or every port, _ in daily.ports { @can_replace(turn, daily, port) }
+    if not spares.is_spare(removed) {
+      removed == tree.summary_path(daily.period)
+        and every port, _ in daily.ports { @can_replace(turn, daily, port) }
+    }
   }
 
   claim before store(_, saved) {

@@ -134,6 +134,7 @@ test "two runs and a reader can work at once" with scenarios {
 }
 
 test "disputes that are changed at once are all kept, and survive a fault" with scenarios {
+  set_time_limit(120s)
   record = "dispute t y --from 2027-02-10 --to 2027-02-10"
   with_busy_tree(() => {
     if each(true, false) {

@@ -1,17 +1,40 @@
 // Compares the program with a plain model, which keeps every sample and notes the level it's at.
-import server/scenarios { run_command }
+// The model calls none of the program's code, and has a calendar of its own.
+import server/scenarios { CommandResult, read_file, run_command }
 import ./test_tree { deliver, files_in, set_policy, with_tree }
 
-table Day  | date: Str    | month: Str | days_ago: Int | months_ago: Int {
-  january  | "2027-01-31" | "2027-01"  | 29            | 2
-  february | "2027-02-01" | "2027-02"  | 28            | 1
-  recent   | "2027-02-28" | "2027-02"  | 1             | 1
+// Days are counted from 2027-01-01, and each has four slots.
+const today = 59
+
+table Month | text: Str | first: Int | end: Int | ago: Int {
+  january   | "2027-01" | 0          | 31       | 2
+  february  | "2027-02" | 31         | 59       | 1
+  march     | "2027-03" | 59         | 90       | 0
 }
 
-table Hour | digits: Str {
-  midnight | "00"
-  noon     | "12"
-  evening  | "18"
+fn month_of(day: Int) -> Month {
+  Month.all.first_where(month => day < month.end) else panic("the model ends with March")
+}
+
+fn date(day: Int) -> Text {
+  "{month_of(day).text}-{(day - month_of(day).first + 1).zero_pad(2)}"
+}
+
+fn hour(slot: Int) -> Text { (slot % 4 * 6).zero_pad(2) }
+fn minute(slot: Int) -> Text { "{date(slot / 4)}T{hour(slot)}:00" }
+
+// The days that get samples. The first three are neighbors, so that the report can join them.
+table Day   | number: Int {
+  jan_31    | 30
+  feb_1     | 31
+  feb_2     | 32
+  yesterday | 58
+}
+
+table Hour | slot: Int {
+  midnight | 0
+  noon     | 2
+  evening  | 3
 }
 
 table Amount | bytes: u64 {
@@ -29,12 +52,12 @@ table KeptDays | count: Int {
 type KeptMonths = Int where 0 <= it <= 2
 type Port = a | b
 
-data Place { port: Port, day: Day, hour: Hour }
 data Reading { inbound: Amount, outbound: Amount }
+data Delivery { port: Port, day: Day, hour: Hour, reading: Reading }
 
 // Each round ends with a run of `age`.
 data Round {
-  deliveries: List<(Place, Reading)>,
+  deliveries: List<Delivery>,
   toggled_dispute: (Port, Day)?,
   days: KeptDays,
   months: KeptMonths,
@@ -42,118 +65,247 @@ data Round {
 
 type Rounds = List<Round> where it.size <= 6
 
+// A place is a port and a slot.
+type Place = (Port, Int)
+
 data Model {
-  files: Map<(Port, Day, Hour), Reading> = Map(),
-  daily: Map<(Port, Day, Hour), Reading> = Map(),
-  monthly: Map<(Port, Day, Hour), Reading> = Map(),
-  disputed: Set<(Port, Day)> = Set(),
+  files: Map<Place, Reading> = Map(),
+  daily: Map<Place, Reading> = Map(),
+  monthly: Map<Place, Reading> = Map(),
+  disputed: Set<(Port, Int)> = Set(),
 }
 
-fn places() -> List<(Port, Day, Hour)> {
-  Day.all.flat_map(day => Port.all.flat_map(port => Hour.all.map(hour => (port, day, hour))))
+fn places(port: Port, first_day: Int, end_day: Int) -> List<Place> {
+  List.filled_by((end_day - first_day) * 4, i => (port, first_day * 4 + i))
 }
 
-fn Model.summarized(self, place: (Port, Day, Hour)) -> Reading? {
-  @monthly.get(place) else @daily.get(place)
+fn path_of(place: Place) -> Text { "{date(place.1 / 4)}/{place.0.name}/{hour(place.1)}00" }
+
+fn Model.summarized(self, place: Place) -> Reading? { @monthly.get(place) else @daily.get(place) }
+
+// The first delivery that was summarized is the one that counts.
+fn Model.counted(self, place: Place) -> Reading? { @summarized(place) else @files.get(place) }
+
+fn Model.count(self, within: [Place]) -> Int { within.count(place => @counted(place) is not none) }
+
+// Returns what's wrong with the file at this place, as the program words it.
+fn Model.complaint(self, place: Place) -> Text {
+  if @files.get(place) is none or @files.get(place) == @counted(place) { return "" }
+  "rollup: t/samples/{path_of(place)}: other numbers were counted for this interval\n"
 }
 
-fn Model.age(edit self, round: Round) {
-  for place in places() {
-    (port, day, _) = place
-    if day.days_ago <= round.days.count or @disputed.has((port, day)) { continue }
-    if @files.get(place) is some(reading) {
-      if @summarized(place) is none { @daily[place] = reading }
-      if @summarized(place) == reading { _ = @files.swap_remove(place) }
+fn outcome(stdout: Str, stderr: Str) -> CommandResult {
+  CommandResult { exit_code: if stderr.is_empty() { 0 } else { 1 }, stdout, stderr }
+}
+
+fn Model.age(edit self, round: Round) -> CommandResult {
+  var stdout = "", stderr = ""
+  for day in Day.all.map(day => day.number).filter(day => today - day > round.days.count) {
+    month = month_of(day)
+    is_monthly =
+      month.ago > round.months or @monthly.any((place, _) => month_of(place.1 / 4) == month)
+    var new = 0, repeats = 0
+    for port in Port.all.filter(port => @disputes_of(port, day, day).is_empty()) {
+      for place in places(port, day, day + 1) {
+        stderr.add(@complaint(place))
+        reading = @counted(place) else continue
+        if @files.get(place) == reading {
+          if @summarized(place) is none { new += 1 } else { repeats += 1 }
+          _ = @files.swap_remove(place)
+        }
+
+        if is_monthly and @daily.swap_remove(place) is not none { new += 1 }
+        if is_monthly { @monthly[place] = reading } else { @daily[place] = reading }
+      }
     }
 
-    if day.months_ago > round.months or @monthly.keys().any(other => other.1.month == day.month) {
-      if @daily.swap_remove(place) is some(reading) { @monthly[place] = reading }
+    target = if is_monthly { "monthly/{month.text}" } else { "daily/{date(day)}" }
+    if new + repeats > 0 {
+      stdout.add("{date(day)} -> {target}.jsonl: {new} new, {repeats} repeated\n")
     }
   }
+
+  outcome(stdout, stderr)
 }
 
-// Returns the port's samples of a month, earliest first, each with its time.
-fn Model.samples(self, port: Port, month: Str) -> List<(Text, Reading)> {
-  places().filter(place => place.0 == port and place.1.month == month).filter_map(place => {
-    ("{place.1.date}T{place.2.digits}:00Z", try (@summarized(place) else @files.get(place)))
-  })
+fn Model.disputes_of(self, port: Port, first_day: Int, last_day: Int) -> List<Text> {
+  held = @disputed.keys().filter(((other, day)) => other == port and first_day <= day <= last_day)
+  held.map(((_, day)) => "{port.name}-{day}")
 }
 
-fn flow_cells(amounts: [(Text, u64)]) -> Text {
-  var total: i128 = 0, peak = amounts.first() else return "-\t-\t-"
-  for amount in amounts {
-    total += amount.1
-    if amount.1 > peak.1 { peak = amount }
-  }
-
-  "{total}\t{peak.1}\t{peak.0}"
-}
-
-fn Model.totals(self, port: Port, month: Str, slots: Int) -> Text {
-  samples = @samples(port, month)
-  inbound = flow_cells(samples.map(((at, reading)) => (at, reading.inbound.bytes)))
-  outbound = flow_cells(samples.map(((at, reading)) => (at, reading.outbound.bytes)))
-  "{port.name}\t{samples.size}\t{slots - samples.size}\t{inbound}\t{outbound}"
-}
-
-fn Model.resolution(self, port: Port, day: Day) -> Str {
-  for (level, name) in [(@monthly, "monthly"), (@daily, "daily"), (@files, "samples")] {
-    // A summarized sample whose file has come again is there in full detail.
-    is_only_here = Hour.all.any(hour => {
-      level.get((port, day, hour)) is some(reading)
-        and (name == "samples" or @files.get((port, day, hour)) != reading)
-    })
-
-    if is_only_here { return name }
-  }
-
-  "missing"
-}
-
-fn path_of(place: (Port, Day, Hour)) -> Text { "{place.1.date}/{place.0.name}/{place.2.digits}00" }
-
-fn Model.expect_same(self) {
-  expect files_in("samples") == @files.keys().map(place => path_of(place)).sorted()
-  for (month, slots) in [("2027-01", 31 * 4), ("2027-02", 28 * 4)] {
-    expect run_command("totals t {month} --port a --port b").stdout.lines()[1..].join("\n")
-      == Port.all.map(port => @totals(port, month, slots)).join("\n")
-  }
-
-  report = run_command("report t --from 2027-01-31 --to 2027-02-28 --port a --port b").stdout
-  rows = report.lines().map(line => line.split('\t').list())
-  for port in Port.all {
-    for day in Day.all {
-      found = rows.filter(row => row[0] == port.name and row[1] <= day.date <= row[2])
-      expect found.map(row => row[3]) == [@resolution(port, day)]
-    }
-  }
-}
-
-fn Model.toggle_dispute(edit self, port: Port, day: Day) {
-  name = "{port.name}-{day.name}"
+fn Model.toggle_dispute(edit self, port: Port, day: Int) {
+  name = "{port.name}-{day}"
   if @disputed.has((port, day)) {
-    _ = @disputed.swap_remove((port, day))
+    @disputed.retain(other => other != (port, day))
     _ = run_command("settle t {name}")
   } else {
     @disputed.add((port, day))
-    _ = run_command("dispute t {name} --from {day.date} --to {day.date} --port {port.name}")
+    _ = run_command("dispute t {name} --from {date(day)} --to {date(day)} --port {port.name}")
   }
+}
+
+// Returns the ports that have anything in the months of these days.
+fn Model.listed(self, first_day: Int, last_day: Int) -> List<Port> {
+  Port.all.filter(port => {
+    places(port, month_of(first_day).first, month_of(last_day).end)
+      .any(place => { @files.has(place) or @summarized(place) is not none })
+  })
+}
+
+// What a command prints that reads these ports' days.
+fn Model.table(self, lines: [Text], ports: [Port], first_day: Int, end_day: Int) -> CommandResult {
+  var stderr = ""
+  for day in first_day..end_day {
+    for place in ports.flat_map(port => places(port, day, day + 1)) {
+      stderr.add(@complaint(place))
+    }
+  }
+
+  outcome(lines.map(line => "{line.replace(" ", "\t")}\n").join(""), stderr)
+}
+
+// Returns the total, the peak and its time of the bytes in, and then those of the bytes out.
+fn flows(samples: [(Int, Reading)]) -> List<(i128, u64, Text)> {
+  inbound = samples.map(((slot, reading)) => (slot, reading.inbound.bytes))
+  outbound = samples.map(((slot, reading)) => (slot, reading.outbound.bytes))
+  [inbound, outbound].map(amounts => {
+    var total: i128 = 0, peak = amounts[0]
+    for amount in amounts {
+      total += amount.1
+      if amount.1 > peak.1 { peak = amount }
+    }
+
+    (total, peak.1, minute(peak.0))
+  })
+}
+
+// Returns the first slot and the size of each run of places that are missing.
+fn gaps(within: [Place], is_missing: fn(Place) -> Bool) -> List<(Int, Int)> {
+  runs = within.chunks_by(place => is_missing(place)).filter(run => is_missing(run[0]))
+  runs.map(run => (run[0].1, run.size))
+}
+
+fn Model.expect_period(self, period: Str, first_day: Int, end_day: Int) {
+  ports = @listed(first_day, first_day)
+  var totals: List<Text> = [
+    "port samples missing in_bytes in_peak in_peak_at out_bytes out_peak out_peak_at",
+  ]
+  var missing: List<Text> = ["port from until missing"]
+  for port in ports {
+    within = places(port, first_day, end_day)
+    samples = within.filter_map(place => (place.1, try @counted(place)))
+    cells = if samples.is_empty() {
+      "- - - - - -"
+    } else if end_day == first_day + 1 and @resolution(port, first_day) == "monthly" {
+      "? ? ? ? ? ?"
+    } else {
+      flows(samples).map(((total, peak, at)) => "{total} {peak} {at}Z").join(" ")
+    }
+
+    totals.push("{port.name} {samples.size} {within.size - samples.size} {cells}")
+    for (first, size) in gaps(within, place => @counted(place) is none) {
+      missing.push("{port.name} {minute(first)}Z {minute(first + size)}Z {size}")
+    }
+  }
+
+  expect run_command("totals t {period}") == @table(totals, ports, first_day, end_day)
+  expect run_command("gaps t {period}") == @table(missing, ports, first_day, end_day)
+}
+
+// A summarized sample whose file has come again is there in full detail.
+fn Model.resolution(self, port: Port, day: Int) -> Str {
+  counted = places(port, day, day + 1).filter(place => @counted(place) is not none)
+  without_files = counted.filter(place => @files.get(place) != @counted(place))
+  if counted.is_empty() { return "missing" }
+  if without_files.is_empty() { return "samples" }
+  if without_files.all(place => @daily.has(place)) { "daily" } else { "monthly" }
+}
+
+fn Model.report(self, first_day: Int, last_day: Int) -> CommandResult {
+  ports = @listed(first_day, last_day)
+  days = List.filled_by(last_day + 1 - first_day, i => first_day + i)
+  var lines: List<Text> = ["port from to resolution samples missing disputes"]
+  for port in ports {
+    // Missing days are one row, whatever disputes they have.
+    rows = days.chunks_by(day => {
+      resolution = @resolution(port, day)
+      if resolution == "missing" { "" } else { "{resolution} {@disputes_of(port, day, day)}" }
+    })
+
+    for row in rows {
+      (from, to) = (row[0], row[row.size - 1])
+      count = @count(places(port, from, to + 1))
+      names = @disputes_of(port, from, to)
+      lines.push(
+        "{port.name} {date(from)} {date(to)} {@resolution(port, from)} {count} "
+          + "{row.size * 4 - count} {if names.is_empty() { "-" } else { names.join(",") }}"
+      )
+    }
+  }
+
+  @table(lines, ports, first_day, last_day + 1)
+}
+
+// Returns the lines that a summary of these days has at one level, up to their fingerprints.
+fn summary_lines(level: Map<Place, Reading>, first_day: Int, end_day: Int) -> List<Text> {
+  Port.all.filter_map(port => {
+    within = places(port, first_day, end_day)
+    samples = within.filter_map(place => (place.1, try level.get(place)))
+    if samples.is_empty() { return none }
+    saved = flows(samples).map(((total, peak, at)) => {
+      "\{'total':'{total}','peak':{peak},'peak_at':'{at}:00.000Z'}"
+    })
+
+    missing = gaps(within, place => not level.has(place))
+      .map(((first, size)) => { "\{'from':'{minute(first)}:00.000Z','samples':{size}}" })
+
+    "\{'port':'{port.name}','inbound':{saved[0]},'outbound':{saved[1]},"
+      + "'missing':[{missing.join(",")}]"
+  })
+}
+
+fn saved_lines(path: Str) -> List<Text> {
+  contents = read_file("t/{path}") else panic("it was listed")
+  contents.lines()[1..].map(line => line.cut_text(`,"fingerprints"`).0.replace(`"`, "'"))
+}
+
+fn expect_summaries(folder: Str, expected: [(Text, List<Text>)]) {
+  expect files_in(folder).map(name => (name, saved_lines("{folder}/{name}")))
+    == expected.filter(((_, lines)) => not lines.is_empty())
+}
+
+fn Model.expect_same_files(self) {
+  expect files_in("samples") == @files.keys().map(place => path_of(place)).sorted()
+  expect_summaries("daily", Day.all.map(day => {
+    ("{date(day.number)}.jsonl", summary_lines(@daily, day.number, day.number + 1))
+  }))
+
+  expect_summaries("monthly", Month.all.map(month => {
+    ("{month.text}.jsonl", summary_lines(@monthly, month.first, month.end))
+  }))
+}
+
+fn Model.expect_same(self) {
+  @expect_same_files()
+  for month in [Month.january, :february] { @expect_period(month.text, month.first, month.end) }
+  for day in Day.all { @expect_period(date(day.number), day.number, day.number + 1) }
+  expect run_command("report t --from {date(29)} --to {date(today)}") == @report(29, today)
 }
 
 test "the tree agrees with a model that keeps every sample" (rounds: Rounds) with scenarios {
   with_tree(() => {
     var model = Model {}
     for round in rounds {
-      for (Place { port, day, hour }, reading) in round.deliveries {
-        model.files[(port, day, hour)] = reading
-        deliver(path_of((port, day, hour)), reading.inbound.bytes, reading.outbound.bytes)
+      for Delivery { port, day, hour: at, reading } in round.deliveries {
+        place = (port, day.number * 4 + at.slot)
+        model.files[place] = reading
+        deliver(path_of(place), reading.inbound.bytes, reading.outbound.bytes)
       }
 
-      if round.toggled_dispute is some((port, day)) { model.toggle_dispute(port, day) }
+      if round.toggled_dispute is some((port, day)) { model.toggle_dispute(port, day.number) }
       model.expect_same()
       set_policy(round.days.count, round.months)
-      _ = run_command("age t")
-      model.age(round)
+      expect run_command("age t") == model.age(round)
       model.expect_same()
     }
   })

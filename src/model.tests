@@ -1,7 +1,7 @@
 // Compares the program with a plain model, which keeps every sample and notes the level it's at.
 // The model calls none of the program's code, and has a calendar of its own.
-import server/scenarios { CommandResult, read_file, run_command }
-import ./test_tree { deliver, files_in, set_policy, with_tree }
+import server/scenarios { CommandResult, read_file, run_command, write_file }
+import ./test_tree { deliver, files_in, has_folder, set_policy, with_tree }
 
 // Days are counted from 2027-01-01, and each has four slots.
 const today = 59
@@ -53,15 +53,55 @@ type KeptMonths = Int where 0 <= it <= 2
 type Port = a | b
 
 data Reading { inbound: Amount, outbound: Amount }
-data Delivery { port: Port, day: Day, hour: Hour, reading: Reading }
+
+// A file that isn't a sample. `complaint` has PATH in place of its path.
+table Flaw   | contents: Str | copies: Int | complaint: Str {
+  empty      | ""            | 1           | "PATH: it's empty or doesn't end with a newline"
+  cut_short  | "7 7"         | 1           | "PATH: it's empty or doesn't end with a newline"
+  one_number | "7\n"         | 1           | "PATH: it doesn't hold two whole numbers of bytes"
+  too_large  | "7 7\n"       | 2000        | "\"PATH\": it's too large"
+}
+
+type Contents = sample(Reading) | flawed(Flaw)
+
+data Delivery { port: Port, day: Day, hour: Hour, contents: Contents }
+
+// The ports that a command names.
+table Named | options: Str         | ports: [Port] {
+  no_ports  | ""                   | []
+  just_a    | " --port a"          | [:a]
+  just_b    | " --port b"          | [:b]
+  both      | " --port b --port a" | [:a, :b]
+}
+
+// Where a dispute or a report starts or ends. Three of these days never have a sample.
+table Edge | day: Int {
+  jan_30   | 29
+  jan_31   | 30
+  feb_1    | 31
+  feb_2    | 32
+  feb_3    | 33
+  feb_28   | 58
+  mar_1    | 59
+}
+
+type Name = x | y | z
+
+data Dispute { name: Name, from: Edge, to: Edge, named: Named } where from.day <= to.day
+
+type Change = record(Dispute) | settle(Name)
+
+data Query { from: Edge?, to: Edge?, named: Named }
+  where not (from is some(first) and to is some(last) and last.day < first.day)
 
 // Each round ends with a run of `age`.
 data Round {
   deliveries: List<Delivery>,
-  toggled_dispute: (Port, Day)?,
+  changes: List<Change>,
   days: KeptDays,
   months: KeptMonths,
-} where deliveries.size <= 6
+  query: Query,
+} where deliveries.size <= 8 and changes.size <= 2
 
 type Rounds = List<Round> where it.size <= 6
 
@@ -69,10 +109,10 @@ type Rounds = List<Round> where it.size <= 6
 type Place = (Port, Int)
 
 data Model {
-  files: Map<Place, Reading> = Map(),
+  files: Map<Place, Contents> = Map(),
   daily: Map<Place, Reading> = Map(),
   monthly: Map<Place, Reading> = Map(),
-  disputed: Set<(Port, Int)> = Set(),
+  disputes: List<Dispute> = [],
 }
 
 fn places(port: Port, first_day: Int, end_day: Int) -> List<Place> {
@@ -83,15 +123,25 @@ fn path_of(place: Place) -> Text { "{date(place.1 / 4)}/{place.0.name}/{hour(pla
 
 fn Model.summarized(self, place: Place) -> Reading? { @monthly.get(place) else @daily.get(place) }
 
+fn Model.in_file(self, place: Place) -> Reading? {
+  if @files.get(place) is some(:sample(reading)) { reading } else { none }
+}
+
 // The first delivery that was summarized is the one that counts.
-fn Model.counted(self, place: Place) -> Reading? { @summarized(place) else @files.get(place) }
+fn Model.counted(self, place: Place) -> Reading? { @summarized(place) else @in_file(place) }
 
 fn Model.count(self, within: [Place]) -> Int { within.count(place => @counted(place) is not none) }
 
 // Returns what's wrong with the file at this place, as the program words it.
 fn Model.complaint(self, place: Place) -> Text {
-  if @files.get(place) is none or @files.get(place) == @counted(place) { return "" }
-  "rollup: t/samples/{path_of(place)}: other numbers were counted for this interval\n"
+  path = "t/samples/{path_of(place)}"
+  match @files.get(place) {
+    some(:flawed(flaw)) => "rollup: {flaw.complaint.replace("PATH", path)}\n"
+    some(:sample(reading)) if @counted(place) != reading => {
+      "rollup: {path}: other numbers were counted for this interval\n"
+    }
+    else => ""
+  }
 }
 
 fn outcome(stdout: Str, stderr: Str) -> CommandResult {
@@ -109,7 +159,7 @@ fn Model.age(edit self, round: Round) -> CommandResult {
       for place in places(port, day, day + 1) {
         stderr.add(@complaint(place))
         reading = @counted(place) else continue
-        if @files.get(place) == reading {
+        if @in_file(place) == reading {
           if @summarized(place) is none { new += 1 } else { repeats += 1 }
           _ = @files.swap_remove(place)
         }
@@ -129,23 +179,35 @@ fn Model.age(edit self, round: Round) -> CommandResult {
 }
 
 fn Model.disputes_of(self, port: Port, first_day: Int, last_day: Int) -> List<Text> {
-  held = @disputed.keys().filter(((other, day)) => other == port and first_day <= day <= last_day)
-  held.map(((_, day)) => "{port.name}-{day}")
+  @disputes.filter_map(Dispute { name, from, to, named } => {
+    if named is not :no_ports and not named.ports.has(port) { return none }
+    if max(from.day, first_day) <= min(to.day, last_day) { Text(name.name) } else { none }
+  })
 }
 
-fn Model.toggle_dispute(edit self, port: Port, day: Int) {
-  name = "{port.name}-{day}"
-  if @disputed.has((port, day)) {
-    @disputed.retain(other => other != (port, day))
-    _ = run_command("settle t {name}")
-  } else {
-    @disputed.add((port, day))
-    _ = run_command("dispute t {name} --from {date(day)} --to {date(day)} --port {port.name}")
+fn refusal(reason: Str) -> CommandResult {
+  CommandResult { exit_code: 2, stderr: "rollup: t/disputes.json: {reason}\n" }
+}
+
+fn Model.record(edit self, dispute: Dispute) -> CommandResult {
+  if @disputes.any(other => other.name == dispute.name and other != dispute) {
+    return refusal("another open dispute has that name")
   }
+
+  @disputes.push_unique(dispute)
+  @report(Query { from: dispute.from, to: dispute.to, named: dispute.named })
 }
 
-// Returns the ports that have anything in the months of these days.
-fn Model.listed(self, first_day: Int, last_day: Int) -> List<Port> {
+fn Model.settle(edit self, name: Name) -> CommandResult {
+  at = @disputes.find_where(dispute => dispute.name == name)
+    else return refusal("no open dispute has that name")
+  @disputes.remove(at)
+  CommandResult {}
+}
+
+// Returns the ports that are named, or else those that have anything in the months of these days.
+fn Model.listed(self, named: Named, first_day: Int, last_day: Int) -> List<Port> {
+  if named is not :no_ports { return named.ports }
   Port.all.filter(port => {
     places(port, month_of(first_day).first, month_of(last_day).end)
       .any(place => { @files.has(place) or @summarized(place) is not none })
@@ -185,8 +247,8 @@ fn gaps(within: [Place], is_missing: fn(Place) -> Bool) -> List<(Int, Int)> {
   runs.map(run => (run[0].1, run.size))
 }
 
-fn Model.expect_period(self, period: Str, first_day: Int, end_day: Int) {
-  ports = @listed(first_day, first_day)
+fn Model.expect_period(self, period: Str, named: Named, first_day: Int, end_day: Int) {
+  ports = @listed(named, first_day, first_day)
   var totals: List<Text> = [
     "port samples missing in_bytes in_peak in_peak_at out_bytes out_peak out_peak_at",
   ]
@@ -208,22 +270,37 @@ fn Model.expect_period(self, period: Str, first_day: Int, end_day: Int) {
     }
   }
 
-  expect run_command("totals t {period}") == @table(totals, ports, first_day, end_day)
-  expect run_command("gaps t {period}") == @table(missing, ports, first_day, end_day)
+  expect run_command("totals t {period}{named.options}")
+    == @table(totals, ports, first_day, end_day)
+  expect run_command("gaps t {period}{named.options}") == @table(missing, ports, first_day, end_day)
 }
 
 // A summarized sample whose file has come again is there in full detail.
 fn Model.resolution(self, port: Port, day: Int) -> Str {
   counted = places(port, day, day + 1).filter(place => @counted(place) is not none)
-  without_files = counted.filter(place => @files.get(place) != @counted(place))
+  without_files = counted.filter(place => @in_file(place) != @counted(place))
   if counted.is_empty() { return "missing" }
   if without_files.is_empty() { return "samples" }
   if without_files.all(place => @daily.has(place)) { "daily" } else { "monthly" }
 }
 
-fn Model.report(self, first_day: Int, last_day: Int) -> CommandResult {
-  ports = @listed(first_day, last_day)
-  days = List.filled_by(last_day + 1 - first_day, i => first_day + i)
+fn Model.report(self, query: Query) -> CommandResult {
+  (earliest, latest) = (query.from?.day else 0, query.to?.day else today)
+  ports = @listed(query.named, earliest, latest)
+
+  // An open end is at the first or the last sample, or else at the other end.
+  sampled = Day.all.map(day => day.number).filter(day => {
+    earliest <= day <= latest and ports.any(port => @resolution(port, day) != "missing")
+  })
+
+  first_day = query.from?.day else sampled.first() else query.to?.day
+  last_day = query.to?.day else sampled.last() else query.from?.day
+  days = if first_day is some(first) and last_day is some(last) {
+    List.filled_by(last + 1 - first, i => first + i)
+  } else {
+    List<Int>()
+  }
+
   var lines: List<Text> = ["port from to resolution samples missing disputes"]
   for port in ports {
     // Missing days are one row, whatever disputes they have.
@@ -243,7 +320,7 @@ fn Model.report(self, first_day: Int, last_day: Int) -> CommandResult {
     }
   }
 
-  @table(lines, ports, first_day, last_day + 1)
+  @table(lines, ports, earliest, latest + 1)
 }
 
 // Returns the lines that a summary of these days has at one level, up to their fingerprints.
@@ -276,6 +353,10 @@ fn expect_summaries(folder: Str, expected: [(Text, List<Text>)]) {
 
 fn Model.expect_same_files(self) {
   expect files_in("samples") == @files.keys().map(place => path_of(place)).sorted()
+  for day in Day.all.map(day => day.number) {
+    expect has_folder("samples/{date(day)}") == @files.any((place, _) => place.1 / 4 == day)
+  }
+
   expect_summaries("daily", Day.all.map(day => {
     ("{date(day.number)}.jsonl", summary_lines(@daily, day.number, day.number + 1))
   }))
@@ -285,28 +366,58 @@ fn Model.expect_same_files(self) {
   }))
 }
 
-fn Model.expect_same(self) {
-  @expect_same_files()
-  for month in [Month.january, :february] { @expect_period(month.text, month.first, month.end) }
-  for day in Day.all { @expect_period(date(day.number), day.number, day.number + 1) }
-  expect run_command("report t --from {date(29)} --to {date(today)}") == @report(29, today)
+fn range_options(from: Edge?, to: Edge?) -> Text {
+  (from.map(edge => " --from {date(edge.day)}") else "")
+    + (to.map(edge => " --to {date(edge.day)}") else "")
 }
 
+fn Model.expect_same(self, query: Query) {
+  @expect_same_files()
+  Query { from, to, named } = query
+  for month in [Month.january, :february] {
+    @expect_period(month.text, named, month.first, month.end)
+  }
+
+  for day in Day.all {
+    @expect_period(date(day.number), named, day.number, day.number + 1)
+  }
+
+  expect run_command("report t{range_options(from, to)}{named.options}") == @report(query)
+}
+
+fn Model.receive(edit self, delivery: Delivery) {
+  place = (delivery.port, delivery.day.number * 4 + delivery.hour.slot)
+  @files[place] = delivery.contents
+  match delivery.contents {
+    :sample(reading) => deliver(path_of(place), reading.inbound.bytes, reading.outbound.bytes)
+    :flawed(flaw) => write_file("t/samples/{path_of(place)}", flaw.contents.repeat(flaw.copies))
+  }
+}
+
+fn Model.make(edit self, change: Change) {
+  match change {
+    :record(dispute) => {
+      options = range_options(dispute.from, dispute.to) + dispute.named.options
+      expect run_command("dispute t {dispute.name.name}{options}") == @record(dispute)
+    }
+    :settle(name) => expect run_command("settle t {name.name}") == @settle(name)
+  }
+}
+
+const everything = Query { from: none, to: none, named: :no_ports }
+
 test "the tree agrees with a model that keeps every sample" (rounds: Rounds) with scenarios {
+  set_time_limit(120s)
   with_tree(() => {
     var model = Model {}
     for round in rounds {
-      for Delivery { port, day, hour: at, reading } in round.deliveries {
-        place = (port, day.number * 4 + at.slot)
-        model.files[place] = reading
-        deliver(path_of(place), reading.inbound.bytes, reading.outbound.bytes)
-      }
-
-      if round.toggled_dispute is some((port, day)) { model.toggle_dispute(port, day.number) }
-      model.expect_same()
+      for delivery in round.deliveries { model.receive(delivery) }
+      for change in round.changes { model.make(change) }
+      model.expect_same(everything)
+      model.expect_same(round.query)
       set_policy(round.days.count, round.months)
       expect run_command("age t") == model.age(round)
-      model.expect_same()
+      model.expect_same(everything)
     }
   })
 }

@@ -24,6 +24,8 @@
 - Once a month has a summary, its due days and late files go there, even if the policy is lengthened.
 - `minutes` can't be changed once there are summaries. Those of another interval are refused.
 - Of equal peaks, the earliest is kept.
+- A file or a daily line whose totals or peaks are above its summary's is never a repeat, whatever
+  its fingerprints are. It's named and kept.
 - A sample file that's empty, has no final newline or can't be read counts as missing, and is left.
 - Links are never followed. Whatever isn't a sample is named and left, and keeps its folders.
 - Hidden names and lost+found are passed over, but `age` names a hidden file in a due port's folder.

@@ -81,5 +81,6 @@ run through simulated kills, power cuts, failing disks and overlapping commands,
 disk that's out of entries is only imitated, by one that's out of bytes.
 
 **Limits:** a sample that comes again with other numbers is taken for a repeat if its fingerprint is
-the same, a chance of 1 in 4 billion. It's also lost if it lands in the instant between the last read
-of the first delivery and its removal. The locks only keep out runs on the same machine.
+the same, a chance of 1 in 4 billion, and neither number is above the summary's peak. It's also lost
+if it lands in the instant between the last read of the first delivery and its removal. The locks
+only keep out runs on the same machine.

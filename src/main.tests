@@ -61,6 +61,19 @@ test "a late file is folded in, a repeat is removed, and a correction is kept" w
   })
 }
 
+test "a file is kept if the summary has its fingerprint and not its bytes" with scenarios {
+  with_tree(() => {
+    deliver("2027-02-10/a/0000", 1, 2)
+    expect run_command("age t").exit_code == 0
+    deliver("2027-02-10/a/0000", 7_976_584_768, 2)
+    complaint =
+      "rollup: t/samples/2027-02-10/a/0000: other numbers were counted for this interval\n"
+    expect run_command("age t") == CommandResult { exit_code: 1, stderr: complaint }
+    expect run_command("totals t 2027-02").stderr == complaint
+    expect files_in("samples") == ["2027-02-10/a/0000"]
+  })
+}
+
 test "what isn't a sample is named and left, and the rest is aged" with scenarios {
   with_tree(() => {
     strays: List<Text> = [

@@ -39,6 +39,16 @@ fn Sample.traffic(self) -> Traffic {
   }
 }
 
+// Whether `whole` is enough to have `part` in it: no total or peak of the part is higher.
+fn is_at_least(whole: Traffic?, part: Traffic?) -> Bool {
+  small = part else return true
+  large = whole else return false
+  small.inbound.total <= large.inbound.total
+    and small.inbound.peak <= large.inbound.peak
+    and small.outbound.total <= large.outbound.total
+    and small.outbound.peak <= large.outbound.peak
+}
+
 fn combine(had: Traffic?, more: Traffic) -> Traffic {
   earlier = had else return more
   Traffic {
@@ -55,6 +65,16 @@ pub type Tally {
   pub readonly traffic: Traffic?,
 }
   claim @marks.size == @span.end - @span.first
+  claim if @traffic is some(known) {
+    can_be(known.inbound, @span, @marks) and can_be(known.outbound, @span, @marks)
+  } else {
+    every mark in @marks { mark is none }
+  }
+
+// A flow's peak is one of its samples.
+fn can_be(flow: Flow, span: Span, marks: [Fingerprint?]) -> Bool {
+  flow.total >= flow.peak and marks.get(flow.peak_slot - span.first) is some(some(_))
+}
 
 // What came of offering something to a tally. Only `counted` changes it.
 pub type Outcome =
@@ -73,21 +93,29 @@ pub fn Tally.restore(span: Span, take marks: List<Fingerprint?>, traffic: Traffi
   claim if result is some(tally) { tally.span == span }
 
   if marks.size != span.size() { return none }
-  tally = Tally { span, marks, traffic }
-  count = tally.count(span)
+  count = marks.count(mark => mark is not none)
   for flow in [traffic.inbound, traffic.outbound] {
-    if tally.mark_at(flow.peak_slot) is none { return none }
-    if flow.total < flow.peak or flow.total > i128(flow.peak) * count { return none }
+    if not can_be(flow, span, marks) or flow.total > i128(flow.peak) * count { return none }
   }
 
-  tally
+  Tally { span, marks, traffic }
 }
 
 pub fn Tally.mark_at(self, slot: Slot) -> Fingerprint? {
   if @span.has(slot) { @marks[slot - @span.first] } else { none }
 }
 
-pub fn Tally.holds(self, sample: Sample) -> Bool { @mark_at(sample.slot) == sample.fingerprint() }
+// Two samples can share a fingerprint, so this also asks whether the totals can have this one.
+pub fn Tally.holds(self, sample: Sample) -> Bool {
+  claim if result {
+    @mark_at(sample.slot) == sample.fingerprint()
+      and @traffic is some(known)
+      and sample.inbound <= known.inbound.peak <= known.inbound.total
+      and sample.outbound <= known.outbound.peak <= known.outbound.total
+  }
+
+  @mark_at(sample.slot) == sample.fingerprint() and is_at_least(@traffic, sample.traffic())
+}
 
 pub fn Tally.add(edit self, sample: Sample) -> Outcome {
   require @span.has(sample.slot)
@@ -108,17 +136,18 @@ pub fn Tally.add(edit self, sample: Sample) -> Outcome {
   :counted
 }
 
-// Whether every sample of `part` is counted here too.
+// Whether every sample of `part` is counted here too, and none of its totals or peaks is higher.
 pub fn Tally.includes(self, part: Tally) -> Bool {
-  claim result == every slot: Slot {
-    if part.mark_at(slot) is not none { @mark_at(slot) == part.mark_at(slot) }
-  }
+  claim result
+    == (is_at_least(@traffic, part.traffic) and every slot: Slot {
+      if part.mark_at(slot) is not none { @mark_at(slot) == part.mark_at(slot) }
+    })
 
   for slot in part.span.first..part.span.end {
     if part.mark_at(slot) is some(mark) and @mark_at(slot) != mark { return false }
   }
 
-  true
+  is_at_least(@traffic, part.traffic)
 }
 
 fn Tally.overlaps(self, part: Tally) -> Bool {

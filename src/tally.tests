@@ -33,6 +33,22 @@ test "totals go past 64 bits, and the earliest of equal peaks is kept" {
   expect tally.traffic?.inbound == Flow { total: 3 * i128(most), peak: most, peak_slot: 101 }
 }
 
+// Flipping these bits of a number leaves its CRC-32 as it was.
+const unseen_bits: u64 = 0x1_db71_0641
+
+test "higher numbers aren't taken for a repeat, even with the same fingerprint" {
+  first = Sample { slot: 103, inbound: 1, outbound: 2 }
+  higher = each(
+    Sample { ..first, inbound: 1 ^ unseen_bits },
+    Sample { ..first, outbound: 2 ^ unseen_bits },
+  )
+  expect higher.fingerprint() == first.fingerprint()
+
+  var tally = tally_of(ten_slots, [first])
+  expect tally.add(higher) == :conflict
+  expect tally.absorb(tally_of(ten_slots, [higher])) == :conflict
+}
+
 const first_half = Span { first: 100, end: 105 }
 const second_half = Span { first: 105, end: 110 }
 

@@ -125,6 +125,11 @@ pub fn Tally.add(edit self, sample: Sample) -> Outcome {
   claim (result is :conflict) == not @holds(sample)
   claim if result is not :counted { self == old self }
   claim @span == old @span
+  claim @includes(old self)
+  claim every slot: Slot {
+    slot == sample.slot or @mark_at(slot) == (old self).mark_at(slot)
+  }
+
   claim every samples: [Sample] {
     if result is :counted and (old self).summarizes(samples) { @summarizes(samples + [sample]) }
   }
@@ -172,6 +177,11 @@ pub fn Tally.absorb(edit self, part: Tally) -> Outcome {
   claim if not (old self).overlaps(part) { result is not :conflict }
   claim if result is not :counted { self == old self }
   claim @span == old @span
+  claim @includes(old self)
+  claim every slot: Slot {
+    part.mark_at(slot) is not none or @mark_at(slot) == (old self).mark_at(slot)
+  }
+
   claim every ours: [Sample] {
     every theirs: [Sample] {
       if result is :counted and (old self).summarizes(ours) and part.summarizes(theirs) {
@@ -236,6 +246,14 @@ pub proof fn same_samples_give_same_tally(a: Tally, b: Tally, samples: [Sample],
 
   claim a.traffic == b.traffic
   claim every slot: Slot { a.mark_at(slot) == b.mark_at(slot) }
+}
+
+pub proof fn samples_fit_in_span(tally: Tally, samples: [Sample]) {
+  require tally.summarizes(samples)
+
+  claim samples.size <= tally.span.size()
+
+  pigeonhole_in_range(samples, sample => sample.slot, tally.span.first, tally.span.end)
 }
 
 spec fn has_one_for_each_slot(samples: [Sample]) -> Bool {

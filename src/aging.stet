@@ -6,7 +6,7 @@ import ./calendar { Period }
 import ./problems { Problems }
 import ./removal { Stored }
 import ./spares
-import ./summary { Summary }
+import ./summary { Delivery, Summary }
 import ./tree { Tree, Turn }
 
 // One port's files that a summary holds.
@@ -49,6 +49,29 @@ fn target_of(archive: Tree, day: Date, today: Date) -> Period {
 }
 
 fn age_day(archive: Tree, day: Date, today: Date, is_dry_run: Bool, edit problems: Problems) {
+  // If the summaries that it read were exact, so is each one that it stores.
+  claim before removal.store(_, saved) {
+    every delivered: [Delivery] {
+      if tree.reads_came_from(delivered) { saved.is_exact(delivered) }
+    }
+  }
+
+  // A summary only replaces one that was read during this turn, and loses nothing of it.
+  claim before Tree.load(_, _) { Tree.take_turn(_, is_dry_run) returned _ }
+  claim before removal.store(_, saved) {
+    Tree.load(_, saved.period) returned _
+      and every Tree.load(_, period) returned found {
+        if period == saved.period and found is some(was) { loses_nothing(was, saved) }
+      }
+  }
+
+  // The daily summary that's judged is the one that's in the file.
+  claim before Stored.remove_daily(_, _, _, daily) {
+    any Tree.load(_, period) returned found {
+      period == daily.period and identical(found, some(daily))
+    }
+  }
+
   turn = archive.take_turn(shared: is_dry_run)
   target = target_of(archive, day, today)
   sampled = archive.sample_ports(day, edit problems)
@@ -66,6 +89,17 @@ fn age_day(archive: Tree, day: Date, today: Date, is_dry_run: Bool, edit problem
   if not is_dry_run { removal.remove_empty_folders(archive, day, ports) }
 }
 
+// Whether each port of `was` is in `saved`, or else in a monthly summary that's been stored.
+spec fn loses_nothing(was: Summary, saved: Summary) -> Bool {
+  saved.keeps(was) or any removal.store(_, _) returned stored {
+    was.period is :day(_)
+      and stored.summary.period is :month(_)
+      and every port, tally in was.ports {
+        saved.ports.get(port) == tally or stored.summary.includes(port, tally)
+      }
+  }
+}
+
 // Counts a day's detail into the summary of `target`. Returns none if there's nothing to remove.
 fn gather(
   archive: Tree,
@@ -75,6 +109,33 @@ fn gather(
   ports: [Text],
   edit problems: Problems,
 ) -> Batch? {
+  claim if succeeds and result is some(batch) {
+    batch.day == day and batch.summary.period == target and Tree.load(_, target) returned _
+  }
+
+  claim if succeeds and result is some(batch) {
+    every Tree.load(_, period) returned found {
+      if period != target {
+        identical(found, batch.daily)
+      } else if found is some(was) {
+        batch.summary.keeps(was)
+      }
+    }
+  }
+
+  claim if succeeds and result is some(batch) and batch.daily is some(daily) {
+    target is :month(_) and daily.period == :day(day) and Tree.load(_, :day(day)) returned _
+  }
+
+  claim if succeeds and result is some(batch) {
+    every delivered: [Delivery] {
+      if tree.reads_came_from(delivered) {
+        batch.summary.is_exact(delivered)
+          and if batch.daily is some(daily) { daily.is_exact(delivered) }
+      }
+    }
+  }
+
   daily = if target is :month(_) { archive.load(:day(day)) } else { none }
   undisputed = daily.map(all => all.only((port, _) => not turn.disputes.cover(port, day)))
   if ports.is_empty() and (undisputed?.ports.is_empty() else true) { return none }
@@ -90,6 +151,13 @@ fn gather(
 }
 
 fn Batch.count_daily(edit self, archive: Tree, daily: Summary, edit problems: Problems) {
+  claim @summary.keeps(old @summary)
+  claim every delivered: [Delivery] {
+    if (old @summary).is_exact(delivered) and daily.is_exact(delivered) {
+      @summary.is_exact(delivered)
+    }
+  }
+
   for port, tally in daily.ports {
     match @summary.absorb(port, tally) {
       :counted => @new += tally.count(tally.span)
@@ -100,6 +168,13 @@ fn Batch.count_daily(edit self, archive: Tree, daily: Summary, edit problems: Pr
 }
 
 fn Batch.count_samples(edit self, archive: Tree, port: Str, edit problems: Problems) {
+  claim @summary.keeps(old @summary)
+  claim every delivered: [Delivery] {
+    if (old @summary).is_exact(delivered) and tree.reads_came_from(delivered) {
+      @summary.is_exact(delivered)
+    }
+  }
+
   samples = archive.sample_folder(@day, port)
   var names = List<Text>()
   for name in samples.names() {

@@ -32,6 +32,16 @@ claim never uses io.Folder.remove except [
   removal.Stored.remove_daily,
 ]
 
+// A save replaces the policy, the disputes or a summary, and the last of those is only for `age`.
+claim never uses io.Folder.save except [spares.save]
+claim never uses spares.save except [tree.save_json, removal.store]
+claim before tree.save_json(_, name, _) { name == "policy.json" or name == "disputes.json" }
+
+// So the claims of `age_day` cover every summary that's saved and all detail that's removed.
+claim never uses removal.store except [aging.age_day]
+claim never uses removal.Stored.remove_sample except [aging.age_day]
+claim never uses removal.Stored.remove_daily except [aging.age_day]
+
 // Ages a tree of traffic samples into daily and monthly summaries.
 type Command =
   | init(tree: cli.File, InitOptions)  // set up a folder, which may already have samples

@@ -9,13 +9,16 @@ import ./summary_file
 import ./tree { SampleFolder, Tree, Turn }
 
 // A summary as it was read back from its file, once that had been synced.
-pub type Stored { summary: Summary }
+pub type Stored { pub readonly summary: Summary }
 
 // Call this even if the summary hasn't changed. The run that wrote its file may have been killed
 // before the sync, and then a power cut could still take it away.
 pub fn store(archive: Tree, summary: Summary) -> Stored {
   claim if succeeds { result.summary == summary }
   claim if succeeds { io.Folder.save(durable: true) returned _ }
+  claim before io.Folder.save(_, path, contents, _, _) {
+    path == tree.summary_path(summary.period) and contents == summary_file.encode(summary).bytes
+  }
 
   path = tree.summary_path(summary.period)
   spares.save(archive.folder, path, summary_file.encode(summary))
@@ -30,8 +33,11 @@ pub fn store(archive: Tree, summary: Summary) -> Stored {
 pub fn Stored.remove_sample(self, turn: Turn, samples: SampleFolder, name: Str) {
   require not turn.disputes.cover(samples.port, samples.day)
 
-  claim before io.Folder.remove(_, removed, _) {
-    last SampleFolder.read(_, removed) returned sample and @summary.holds(samples.port, sample)
+  claim before SampleFolder.read(from, _) { identical(from, samples) }
+  claim before io.Folder.remove(folder, removed, _) {
+    identical(folder, samples.folder)
+      and last SampleFolder.read(_, removed) returned sample
+      and @summary.holds(samples.port, sample)
   }
 
   sample = samples.read(name)

@@ -17,6 +17,7 @@ pub fn restore(folder: io.Folder) {
 // Saves a file durably, and gives up spares while the disk is full.
 pub fn save(folder: io.Folder, path: Str, contents: [u8]) {
   claim if succeeds { io.Folder.save(_, path, contents, _, true) returned _ }
+  claim before io.Folder.save(_, saved, _, _, _) { saved == path }
   claim before io.Folder.remove(_, removed, _) { is_spare(removed) }
 
   for name in names {

@@ -68,6 +68,8 @@ fn saved_flow(flow: Flow, interval: Interval) -> SavedFlow {
 }
 
 pub fn decode(contents: [u8], period: Period, interval: Interval) -> Summary {
+  claim if succeeds { result.period == period }
+
   (first_line, some(rows)) = contents.cut('\n') else fail Damage.bad_header
   header = json.decode_saved<Header>(first_line) catch _ { fail Damage.bad_header }
   if header.crc32 != crc.crc32(0, rows) { fail Damage.bad_checksum }

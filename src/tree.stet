@@ -17,7 +17,7 @@ import ./policy { Policy }
 import ./problems { Problems, Unusable }
 import ./sample_file
 import ./spares
-import ./summary { Summary }
+import ./summary { Delivery, Summary }
 import ./summary_file
 import ./tally { Sample }
 
@@ -188,6 +188,12 @@ pub type SampleFolder {
 }
 
 pub fn Tree.sample_folder(self, day: Date, port: Str) -> SampleFolder {
+  claim if succeeds {
+    result.day == day and result.port == port and any io.Folder.subfolder(_, path) returned opened {
+      path == port_path(day, port) and identical(opened, result.folder)
+    }
+  }
+
   folder = @folder.subfolder(port_path(day, port))
   SampleFolder { folder, day, port, interval: @policy.minutes }
 }
@@ -205,8 +211,34 @@ pub fn SampleFolder.conflict(self, name: Str) -> Unusable {
   Unusable { path: @folder.name_of(name), reason: "other numbers were counted for this interval" }
 }
 
+// Whether all that's been read so far came from `delivered`: each sample was delivered for the port
+// whose folder it's in, and each summary was exact.
+pub spec fn reads_came_from(delivered: [Delivery]) -> Bool {
+  (every SampleFolder.read(samples, _) returned sample {
+    delivered.has(Delivery { port: samples.port, sample })
+  })
+    and (every Tree.load(_, _) returned found {
+      if found is some(saved) { saved.is_exact(delivered) }
+    })
+}
+
 // Returns none if the period has no summary.
 pub fn Tree.load(self, period: Period) -> Summary? {
+  claim if succeeds and result is some(found) {
+    found.period == period and any io.Folder.read(_, path, _) returned contents {
+      path == summary_path(period)
+        and summary_file.decode(contents, period, @policy.minutes) returns decoded
+        and decoded == found
+    }
+  }
+
+  // A file that can't be read is never taken for one that isn't there, and so replaced.
+  claim if succeeds and result is none {
+    any io.Folder.read(_, path, _) failed error {
+      path == summary_path(period) and error.reason is :missing
+    }
+  }
+
   path = summary_path(period)
   contents = @folder.read(path) catch io.Error { reason: :missing, .. } { return none }
   summary_file.decode(contents, period, @policy.minutes) catch damage {

@@ -72,6 +72,15 @@ fn age_day(archive: Tree, day: Date, today: Date, is_dry_run: Bool, edit problem
     }
   }
 
+  // Nothing is removed that's under a dispute, by the list that was read for this turn.
+  claim before Stored.remove_sample(_, _, samples, _) {
+    last Tree.disputes returned open and not open.cover(samples.port, samples.day)
+  }
+
+  claim before Stored.remove_daily(_, _, given, _) {
+    last Tree.disputes returned open and identical(given.disputes, open)
+  }
+
   turn = archive.take_turn(shared: is_dry_run)
   target = target_of(archive, day, today)
   sampled = archive.sample_ports(day, edit problems)
@@ -123,6 +132,10 @@ fn gather(
     }
   }
 
+  claim if succeeds and result is some(batch) {
+    every covered in batch.files { ports.has(covered.port) }
+  }
+
   claim if succeeds and result is some(batch) and batch.daily is some(daily) {
     target is :month(_) and daily.period == :day(day) and Tree.load(_, :day(day)) returned _
   }
@@ -168,6 +181,7 @@ fn Batch.count_daily(edit self, archive: Tree, daily: Summary, edit problems: Pr
 }
 
 fn Batch.count_samples(edit self, archive: Tree, port: Str, edit problems: Problems) {
+  claim every covered in @files { covered.port == port or (old @files).has(covered) }
   claim @summary.keeps(old @summary)
   claim every delivered: [Delivery] {
     if (old @summary).is_exact(delivered) and tree.reads_came_from(delivered) {
@@ -199,6 +213,8 @@ fn Batch.count_samples(edit self, archive: Tree, port: Str, edit problems: Probl
 }
 
 fn Batch.remove_samples(self, archive: Tree, turn: Turn, stored: Stored, edit problems: Problems) {
+  proved require every covered in @files { not turn.disputes.cover(covered.port, @day) }
+
   for covered in @files {
     samples = archive.sample_folder(@day, covered.port)
     for name in covered.names {

@@ -2,8 +2,8 @@
 import sim
 import tasks
 import server/scenarios {
-  check_all_or_nothing, check_concurrent, kill, main_host, power_loss, read_file, run_command,
-  write_file,
+  CommandResult, check_all_or_nothing, check_concurrent, kill, main_host, power_loss, read_file,
+  run_command, write_file,
 }
 import ./test_tree { deliver, expect_table, files_in, has_folder, set_policy, with_tree }
 
@@ -118,6 +118,39 @@ test "a dispute that's recorded during a run keeps the detail that it was shown"
       expect shown.exit_code == 0
       expect run_command("report t --from 2027-02-10 --to 2027-02-10") == shown
     }
+  })
+}
+
+// A kill can leave a day's detail beside the summary that has it, and the next run would remove it.
+test "a dispute that's recorded after a kill keeps all that was left" with scenarios {
+  run_as_written()
+  with_busy_tree(() => {
+    during_aging(() => kill())
+    shown = run_command("dispute t y --from 2027-01-10 --to 2027-02-10")
+    (samples, daily) = (files_in("samples"), read_file("t/daily/2027-01-10.jsonl"))
+    expect run_command("age t") == CommandResult {}
+    expect files_in("samples") == samples and read_file("t/daily/2027-01-10.jsonl") == daily
+    expect shown.exit_code == 0
+    expect run_command("report t --from 2027-01-10 --to 2027-02-10") == shown
+  })
+}
+
+// Putting the daily summary back leaves the tree as a kill just before its removal would.
+test "after a kill, a disputed port stays in a daily summary that another leaves" with scenarios {
+  with_tree(() => {
+    for port in ["a", "b"] { deliver("2027-02-10/{port}/0000", 1, 2) }
+    expect run_command("age t").exit_code == 0
+    daily = read_file("t/daily/2027-02-10.jsonl") else panic("the day was aged")
+    set_policy(2, 0)
+    expect run_command("age t").exit_code == 0
+    write_file("t/daily/2027-02-10.jsonl", daily)
+
+    expect run_command("dispute t y --from 2027-02-10 --to 2027-02-10 --port a").exit_code == 0
+    expect run_command("age t").exit_code == 0
+    expect_table("report t", [
+      "a 2027-02-10 2027-02-10 daily 1 3 y",
+      "b 2027-02-10 2027-02-10 monthly 1 3 -",
+    ])
   })
 }
 

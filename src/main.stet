@@ -3,7 +3,7 @@ import io
 import time { Date }
 import ./aging
 import ./calendar { Interval, Period }
-import ./disputes { Dispute }
+import ./disputes { Dispute, Disputes }
 import ./policy { Policy }
 import ./problems { Problems }
 import ./removal
@@ -92,6 +92,25 @@ Range is cli.Cli {
 Ports is cli.Cli { ports as "--port PORT" }
 
 fn run(command: Command, edit found: Problems) {
+  // A dispute only leaves the file when it's settled by its name.
+  claim before tree.save_json<Disputes>(_, _, saved) {
+    if command is :init(_, _) {
+      last io.Folder.exists(_, "disputes.json") returned false
+    } else {
+      Tree.take_turn(_, false) returned _
+        and last Tree.disputes returned was
+        and every earlier in was.open {
+          saved.open.has(earlier) or (command is :settle(_, name) and name == earlier.name)
+        }
+    }
+  }
+
+  claim if succeeds and command is :dispute(_, name, Disputed { from, to, ports }) {
+    any tree.save_json<Disputes>(_, file, saved) returned _ {
+      file == "disputes.json" and saved.open.has(Dispute { name, from, to, ports })
+    }
+  }
+
   match command {
     :init(root, options) => {
       InitOptions { minutes, keep_sample_days, keep_daily_months } = options

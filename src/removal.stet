@@ -32,6 +32,7 @@ pub fn store(archive: Tree, summary: Summary) -> Stored {
 // Reads the file again, since it may have been delivered anew after it was counted.
 pub fn Stored.remove_sample(self, turn: Turn, samples: SampleFolder, name: Str) {
   require not turn.disputes.cover(samples.port, samples.day)
+  proved require not turn.disputes.cover(samples.port, samples.day)
 
   claim before SampleFolder.read(from, _) { identical(from, samples) }
   claim before io.Folder.remove(folder, removed, _) {

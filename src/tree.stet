@@ -76,6 +76,12 @@ fn Tree.of(take folder: io.Folder) -> Tree {
 pub type Turn { lock: io.Lock, pub readonly disputes: Disputes }
 
 pub fn Tree.take_turn(self, shared: Bool = false) -> Turn {
+  claim before Tree.disputes(_) { wait_for_lock.calls.size == 2 and wait_for_lock never failed }
+  claim before io.Folder.lock(_, _, is_shared) { is_shared == shared }
+  claim if succeeds {
+    last Tree.disputes returned open and identical(result.disputes, open)
+  }
+
   // A run waits for its turn while it holds this outer lock. So one that ends a turn can't take the
   // next before those who are waiting, and a dispute doesn't have to wait for a long run to end.
   _queue = wait_for_lock(@folder, shared)
@@ -85,6 +91,8 @@ pub fn Tree.take_turn(self, shared: Bool = false) -> Turn {
 
 // One endless wait would soon log advice to end the other run, though a busy day takes that long.
 fn wait_for_lock(folder: io.Folder, shared: Bool) -> io.Lock {
+  claim if succeeds { io.Folder.lock returned _ }
+
   loop {
     return folder.lock(1h, shared) catch io.Error { reason: :busy, .. } { continue }
   }

@@ -1,7 +1,7 @@
 // Ages a tree one day at a time: count its samples, store the summary, and only then remove them.
 // A run keeps no record of its own. What a killed one leaves behind, the next finds to be repeats.
 import io
-import time { Date }
+import time { Date, YearMonth }
 import ./calendar { Period }
 import ./problems { Problems }
 import ./removal { Stored }
@@ -27,9 +27,44 @@ pub fn run(archive: Tree, today: Date, is_dry_run: Bool, edit problems: Problems
     io.Folder.save never called
       and io.Folder.remove never called
       and io.Folder.remove_folder_if_empty never called
+      and io.Folder.create_new never called
   }
 
-  for day in archive.days(edit problems) {
+  // A day that the policy keeps isn't counted, and keeps its samples, folders and daily summary.
+  claim before Tree.sample_folder(_, day, _) { not archive.policy.keeps_day(day, today) }
+  claim before Stored.remove_sample(_, _, samples, _) {
+    not archive.policy.keeps_day(samples.day, today)
+  }
+
+  claim before removal.remove_empty_folders(_, day, _) { not archive.policy.keeps_day(day, today) }
+  claim before Stored.remove_daily(_, _, _, daily) {
+    daily.period is :day(day)
+      and not archive.policy.keeps_day(day, today)
+      and may_fold(archive, day.year_month(), today)
+  }
+
+  claim before removal.store(_, saved) {
+    match saved.period {
+      :day(day) => not archive.policy.keeps_day(day, today)
+      :month(month) => may_fold(archive, month, today)
+    }
+  }
+
+  // No other day is passed over.
+  claim if succeeds {
+    any Tree.days(_, _) returned days {
+      every day in days {
+        archive.policy.keeps_day(day, today) or age_day(_, day) called
+      }
+    }
+  }
+
+  found = archive.days(edit problems)
+  for at, day in found {
+    invariant every done in found[..at] {
+      archive.policy.keeps_day(done, today) or age_day(_, done) called
+    }
+
     if not archive.policy.samples_are_due(day, today) { continue }
     age_day(archive, day, today, is_dry_run, edit problems) catch e {
       problems.report("{day} wasn't finished: {e}")
@@ -38,6 +73,11 @@ pub fn run(archive: Tree, today: Date, is_dry_run: Bool, edit problems: Problems
     if is_dry_run { continue }
     spares.restore(archive.folder) catch e { problems.report("a spare entry wasn't kept: {e}") }
   }
+}
+
+// A month that the policy keeps gets no summary, unless it has one already.
+spec fn may_fold(archive: Tree, month: YearMonth, today: Date) -> Bool {
+  not archive.policy.keeps_month(month, today) or Tree.has_summary(_, :month(month)) returned true
 }
 
 // Once a month has a summary, its daily ones never grow, even if the policy has changed. One that

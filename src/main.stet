@@ -41,6 +41,9 @@ claim before tree.save_json(_, name, _) { name == "policy.json" or name == "disp
 claim never uses removal.store except [aging.age_day]
 claim never uses removal.Stored.remove_sample except [aging.age_day]
 claim never uses removal.Stored.remove_daily except [aging.age_day]
+claim never uses io.Folder.remove_folder_if_empty except [removal.remove_empty_folders]
+claim never uses removal.remove_empty_folders except [aging.age_day]
+claim never uses aging.age_day except [aging.run]
 
 // Ages a tree of traffic samples into daily and monthly summaries.
 type Command =
@@ -92,6 +95,14 @@ Range is cli.Cli {
 Ports is cli.Cli { ports as "--port PORT" }
 
 fn run(command: Command, edit found: Problems) {
+  // Only `age` ages a tree, and it does so as of the clock's date.
+  claim before aging.run(_, today, is_dry_run, _) {
+    command is :age(_, options)
+      and options.dry_run == is_dry_run
+      and last Clock.now returned now
+      and today == time.date(now)
+  }
+
   // A dispute only leaves the file when it's settled by its name.
   claim before tree.save_json<Disputes>(_, _, saved) {
     if command is :init(_, _) {

@@ -1,6 +1,6 @@
 // A tree's settings, and the rule for when a period has aged.
 import json { Json }
-import time { Date }
+import time { Date, YearMonth }
 import ./calendar { Interval }
 
 // Neither count includes the current day or month, which is never summarized.
@@ -9,15 +9,27 @@ pub data Policy { minutes: Interval, keep_sample_days: Size, keep_daily_months: 
 pub Policy is Json { is_saved = true }
 
 pub fn Policy.samples_are_due(self, day: Date, today: Date) -> Bool {
+  claim result == not @keeps_day(day, today)
   claim if result { day.day_number() < today.day_number() }
 
   time.days_between(day, today) > @keep_sample_days
 }
 
 pub fn Policy.month_is_due(self, day: Date, today: Date) -> Bool {
+  claim result == not @keeps_month(day.year_month(), today)
   claim if result { (day.year, day.month) < (today.year, today.month) }
 
   day.year_month().months_until(today.year_month()) > @keep_daily_months
+}
+
+// Whether this is one of the last `keep_sample_days` days before today, or is later.
+pub spec fn Policy.keeps_day(self, day: Date, today: Date) -> Bool {
+  day.day_number() >= today.day_number() - @keep_sample_days
+}
+
+// Whether this is one of the last `keep_daily_months` months before today's, or is later.
+pub spec fn Policy.keeps_month(self, month: YearMonth, today: Date) -> Bool {
+  month.year * 12 + month.month >= today.year * 12 + today.month - @keep_daily_months
 }
 
 test "a period is due once the days or months to keep have passed" {

@@ -258,7 +258,11 @@ pub fn Tree.load_or_start(self, period: Period) -> Summary {
   @load(period) else Summary(period, @policy.minutes)
 }
 
-pub fn Tree.has_summary(self, period: Period) -> Bool { @folder.exists(summary_path(period)) }
+pub fn Tree.has_summary(self, period: Period) -> Bool {
+  claim if succeeds { io.Folder.exists(_, summary_path(period)) returned result }
+
+  @folder.exists(summary_path(period))
+}
 
 pub fn Tree.daily_conflict(self, day: Date, port: Str) -> Unusable {
   path = @folder.name_of(summary_path(:day(day)))

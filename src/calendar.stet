@@ -44,6 +44,12 @@ pub fn Days.span(self, interval: Interval) -> Span {
   Span { first: @first.day_number() * slots_per_day, end: (@last.day_number() + 1) * slots_per_day }
 }
 
+pub proof fn days_do_not_overlap(day: Date, later: Date, interval: Interval) {
+  require day.day_number() < later.day_number()
+
+  claim Period.day(day).span(interval).end <= Period.day(later).span(interval).first
+}
+
 pub fn start_of(slot: Slot, interval: Interval) -> Moment {
   Moment.from_seconds(slot * interval * 60)
 }

@@ -1,6 +1,6 @@
 // A day or a month, with a tally for each port that has samples in it.
 import ./calendar { Interval, Period }
-import ./tally { Outcome, Sample, Slot, Span, Tally }
+import ./tally { Fingerprint, Outcome, Sample, Slot, Span, Tally }
 
 part proofs/summary
 
@@ -9,6 +9,7 @@ pub type Summary {
   pub readonly interval: Interval,
   pub readonly ports: Map<Text, Tally> = Map(),
 }
+  claim every _, counted in @ports { counted.span == @period.span(@interval) }
 
 pub Summary is Equal
 
@@ -28,9 +29,21 @@ pub fn Summary.includes(self, port: Str, part: Tally) -> Bool {
   @ports.get(port) is some(tally) and tally.includes(part)
 }
 
+// Whether this has every sample of a port that `whole` has in this summary's period.
+pub fn Summary.has_all_of(self, port: Str, whole: Tally) -> Bool {
+  @ports.get(port) is some(tally) and tally.has_all_of(whole, @span())
+}
+
 pub fn Summary.add(edit self, port: Str, sample: Sample) -> Outcome {
   claim (result is :conflict) == not @holds(port, sample)
-  claim if not (old self).has_slot(port, sample.slot) { result is :counted }
+  claim (result is :counted) == ((old self).mark_at(port, sample.slot) is none)
+  claim @span().has(sample.slot)
+  claim every slot: Slot {
+    is_new = result is :counted and slot == sample.slot
+    @mark_at(port, slot)
+      == if is_new { some(sample.fingerprint()) } else { (old self).mark_at(port, slot) }
+  }
+
   claim @differs_only_in(port, old self) and @keeps(old self)
   claim every delivered: [Delivery] {
     if (old self).is_exact(delivered) and delivered.has(Delivery { port, sample }) {
@@ -56,6 +69,11 @@ pub fn Summary.add(edit self, port: Str, sample: Sample) -> Outcome {
 
 pub fn Summary.absorb(edit self, port: Str, part: Tally) -> Outcome {
   claim (result is :conflict) == not @includes(port, part)
+  claim every slot: Slot {
+    is_new = result is :counted and part.mark_at(slot) is not none
+    @mark_at(port, slot) == if is_new { part.mark_at(slot) } else { (old self).mark_at(port, slot) }
+  }
+
   claim @differs_only_in(port, old self) and @keeps(old self)
   claim every delivered: [Delivery] {
     if (old self).is_exact(delivered) and is_exact_tally(port, part, delivered) {
@@ -86,8 +104,8 @@ pub fn Summary.only(self, is_kept: fn(Str, Tally) -> Bool) -> Summary {
   kept
 }
 
-pub spec fn Summary.has_slot(self, port: Str, slot: Slot) -> Bool {
-  @ports.get(port) is some(tally) and tally.mark_at(slot) is not none
+pub spec fn Summary.mark_at(self, port: Str, slot: Slot) -> Fingerprint? {
+  (try @ports.get(port)).mark_at(slot)
 }
 
 pub spec fn Summary.differs_only_in(self, port: Str, earlier: Summary) -> Bool {

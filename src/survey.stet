@@ -40,18 +40,7 @@ pub fn read_month(archive: Tree, month: YearMonth, query: Query, edit problems: 
     ports.extend(daily.ports.keys() + sampled)
     if not query.days.has(day) { continue }
 
-    var detail = Detail { day, known: Summary(:day(day), whole.interval) }
-    detail.count_daily(
-      archive,
-      daily.only((port, _) => query.wants(port)),
-      edit whole,
-      edit problems,
-    )
-    for port in sampled.filter(port => query.wants(port)) {
-      detail.count_samples(archive, port, edit whole, edit problems)
-    }
-
-    port_days.append(detail.port_days(whole).filter(found => query.wants(found.port)))
+    port_days.append(read_day(archive, day, daily, sampled, query, edit whole, edit problems))
   }
 
   Month {
@@ -61,8 +50,28 @@ pub fn read_month(archive: Tree, month: YearMonth, query: Query, edit problems: 
   }
 }
 
-// What's known of one day below the monthly level, and how many of each port's samples have files.
-type Detail { day: Date, known: Summary, file_counts: Map<Text, Int> = Map() }
+// Counts a day's summary and files into `whole`.
+fn read_day(
+  archive: Tree,
+  day: Date,
+  daily: Summary,
+  sampled: [Text],
+  query: Query,
+  edit whole: Summary,
+  edit problems: Problems,
+) -> List<PortDay> {
+  empty = Summary(:day(day), whole.interval)
+  var detail = Detail { day, known: empty, files: empty }
+  detail.count_daily(archive, daily.only((port, _) => query.wants(port)), edit whole, edit problems)
+  for port in sampled.filter(port => query.wants(port)) {
+    detail.count_samples(archive, port, edit whole, edit problems)
+  }
+
+  detail.port_days(whole).filter(found => query.wants(found.port))
+}
+
+// What's known of one day below the monthly level, and how much of that is in its files.
+type Detail { day: Date, known: Summary, files: Summary }
 
 fn Detail.count_daily(
   edit self,
@@ -96,11 +105,10 @@ fn Detail.count_samples(
       continue
     }
 
-    if whole.add(port, sample) is :conflict {
+    if whole.add(port, sample) is :conflict or @known.add(port, sample) is :conflict {
       problems.report("{samples.conflict(name)}")
     } else {
-      _ = @known.add(port, sample)
-      @file_counts.increment(port)
+      _ = @files.add(port, sample)
     }
   }
 }
@@ -111,9 +119,10 @@ fn Detail.port_days(self, whole: Summary) -> List<PortDay> {
   for port, tally in whole.ports {
     count = tally.count(span)
     if count == 0 { continue }
-    if @known.ports.get(port) is some(known) and known.count(span) == count {
-      resolution: Resolution = if @file_counts.get(port) == count { :samples } else { :daily }
-      found.push(PortDay { port, day: @day, resolution, count, traffic: known.traffic })
+    if @known.has_all_of(port, tally) {
+      resolution: Resolution = if @files.has_all_of(port, tally) { :samples } else { :daily }
+      traffic = @known.ports[port].traffic
+      found.push(PortDay { port, day: @day, resolution, count, traffic })
     } else {
       found.push(PortDay { port, day: @day, resolution: :monthly, count, traffic: none })
     }

@@ -148,11 +148,20 @@ pub fn Tally.includes(self, part: Tally) -> Bool {
       if part.mark_at(slot) is not none { @mark_at(slot) == part.mark_at(slot) }
     })
 
-  for slot in part.span.first..part.span.end {
-    if part.mark_at(slot) is some(mark) and @mark_at(slot) != mark { return false }
+  @has_all_of(part, part.span) and is_at_least(@traffic, part.traffic)
+}
+
+// Whether this has every sample that `whole` has in `within`.
+pub fn Tally.has_all_of(self, whole: Tally, within: Span) -> Bool {
+  claim result == every slot in within.first..within.end {
+    if whole.mark_at(slot) is not none { @mark_at(slot) == whole.mark_at(slot) }
   }
 
-  is_at_least(@traffic, part.traffic)
+  for slot in within.first..within.end {
+    if whole.mark_at(slot) is some(mark) and @mark_at(slot) != mark { return false }
+  }
+
+  true
 }
 
 fn Tally.overlaps(self, part: Tally) -> Bool {
@@ -204,6 +213,10 @@ pub fn Tally.absorb(edit self, part: Tally) -> Outcome {
 // Returns the number of samples that were counted in `within`.
 pub fn Tally.count(self, within: Span) -> Int {
   require @span.first <= within.first and within.end <= @span.end
+
+  claim result == range_list(within.first, within.end)
+    .count(slot => Slot.of(slot) is some(at) and @mark_at(at) is not none)
+  claim (result == 0) == every slot in within.first..within.end { @mark_at(slot) is none }
 
   @marks[within.first - @span.first..within.end - @span.first].count(mark => mark is not none)
 }

@@ -1,11 +1,13 @@
 // Reads what a tree holds, at whichever levels it's in. It counts as aging would, so a sample
 // that's at two levels after a killed run is counted once.
 import time { Date, YearMonth }
-import ./calendar { Days }
+import ./calendar { Days, Period }
 import ./problems { Problems }
 import ./summary { Summary }
-import ./tally { Tally, Traffic }
-import ./tree { Tree }
+import ./tally { Fingerprint, Slot, Tally, Traffic }
+import ./tree { SampleFolder, Tree }
+
+part proofs/survey
 
 // The finest level that has all the samples of a port's day.
 pub type Resolution = samples | daily | monthly | missing
@@ -31,14 +33,31 @@ pub type Month {
 pub fn Month.tally_of(self, port: Str) -> Tally { @whole.ports.get(port) else Tally(@whole.span()) }
 
 pub fn read_month(archive: Tree, month: YearMonth, query: Query, edit problems: Problems) -> Month {
+  // No day is given a finer resolution than the files that were read can back.
+  claim if succeeds {
+    every found in result.port_days { is_backed(found, result.whole) }
+  }
+
   _turn = archive.take_turn(shared: true)
   var whole = archive.load_or_start(:month(month))
   var ports = Set.of(whole.ports.keys()), port_days = List<PortDay>()
-  for day in month.first_day().through(month.last_day()) {
+  days = month.first_day().through(month.last_day())
+  for at, day in days {
+    invariant every found in port_days { is_backed(found, whole) }
+    invariant every found in port_days {
+      found.day.day_number() < month.first_day().day_number() + at
+    }
+
     daily = archive.load_or_start(:day(day))
     sampled = archive.sample_ports(day, edit problems)
     ports.extend(daily.ports.keys() + sampled)
     if not query.days.has(day) { continue }
+
+    prove every found in port_days {
+      Period.day(found.day).span(whole.interval).end <= Period.day(day).span(whole.interval).first
+    } by {
+      calendar.days_do_not_overlap(found.day, day, whole.interval)
+    }
 
     port_days.append(read_day(archive, day, daily, sampled, query, edit whole, edit problems))
   }
@@ -47,6 +66,34 @@ pub fn read_month(archive: Tree, month: YearMonth, query: Query, edit problems: 
     whole,
     ports: if query.ports.is_empty() { ports } else { Set.of(query.ports) },
     port_days,
+  }
+}
+
+// Whether each sample that's counted on this port's day was seen at its resolution or a finer one.
+pub spec fn is_backed(found: PortDay, whole: Summary) -> Bool {
+  every slot: Slot {
+    if Period.day(found.day).span(whole.interval).has(slot)
+        and whole.mark_at(found.port, slot) is some(mark) {
+      match found.resolution {
+        :samples => was_in_file(found.port, slot, mark)
+        :daily =>
+          was_in_file(found.port, slot, mark) or was_in_daily(found.day, found.port, slot, mark)
+        :monthly => true
+        :missing => false
+      }
+    }
+  }
+}
+
+spec fn was_in_file(port: Str, slot: Slot, mark: Fingerprint) -> Bool {
+  any SampleFolder.read(samples, _) returned sample {
+    samples.port == port and sample.slot == slot and sample.fingerprint() == mark
+  }
+}
+
+spec fn was_in_daily(day: Date, port: Str, slot: Slot, mark: Fingerprint) -> Bool {
+  any Tree.load(_, period) returned saved {
+    period == :day(day) and saved is some(daily) and daily.mark_at(port, slot) == mark
   }
 }
 
@@ -60,11 +107,54 @@ fn read_day(
   edit whole: Summary,
   edit problems: Problems,
 ) -> List<PortDay> {
+  claim if succeeds { differs_only_on(day, whole, old whole) }
+
+  claim if succeeds {
+    every found in result {
+      found.day == day and found.resolution is not :missing and every slot: Slot {
+        if Period.day(day).span(whole.interval).has(slot)
+            and whole.mark_at(found.port, slot) is some(mark)
+            and found.resolution is not :monthly {
+          was_in_file(found.port, slot, mark)
+            or (found.resolution is :daily and daily.mark_at(found.port, slot) == mark)
+        }
+      }
+    }
+  }
+
   empty = Summary(:day(day), whole.interval)
   var detail = Detail { day, known: empty, files: empty }
   detail.count_daily(archive, daily.only((port, _) => query.wants(port)), edit whole, edit problems)
+  spec start = detail
+  prove every port: Text {
+    every slot: Slot {
+      if start.known.mark_at(port, slot) is some(mark) { daily.mark_at(port, slot) == mark }
+    }
+  }
+
   for port in sampled.filter(port => query.wants(port)) {
+    invariant detail.day == day and detail.known.interval == whole.interval
+    invariant only_gained_files(detail.known, start.known)
+      and only_gained_files(detail.files, start.files)
+    invariant differs_only_on(day, whole, old whole)
+
     detail.count_samples(archive, port, edit whole, edit problems)
+  }
+
+  prove detail.known.span() == Period.day(day).span(whole.interval)
+    and detail.files.span() == detail.known.span()
+  prove every port: Text {
+    every slot: Slot {
+      if detail.files.mark_at(port, slot) is some(mark) { was_in_file(port, slot, mark) }
+    }
+  }
+
+  prove every port: Text {
+    every slot: Slot {
+      if detail.known.mark_at(port, slot) is some(mark) {
+        was_in_file(port, slot, mark) or daily.mark_at(port, slot) == mark
+      }
+    }
   }
 
   detail.port_days(whole).filter(found => query.wants(found.port))
@@ -72,6 +162,8 @@ fn read_day(
 
 // What's known of one day below the monthly level, and how much of that is in its files.
 type Detail { day: Date, known: Summary, files: Summary }
+  claim @known.period == :day(@day) and @files.period == :day(@day)
+  claim @known.interval == @files.interval
 
 fn Detail.count_daily(
   edit self,
@@ -80,7 +172,22 @@ fn Detail.count_daily(
   edit whole: Summary,
   edit problems: Problems,
 ) {
+  proved require @known.interval == whole.interval
+
+  claim @day == old @day and identical(@files, old @files)
+  claim differs_only_on(@day, whole, old whole)
+  claim every port: Text {
+    every slot: Slot {
+      if @known.mark_at(port, slot) is some(mark) {
+        (old @known).mark_at(port, slot) == mark or daily.mark_at(port, slot) == mark
+      }
+    }
+  }
+
   for port, tally in daily.ports {
+    invariant @day == old @day and @known.interval == whole.interval
+    invariant differs_only_on(@day, whole, old whole)
+
     if whole.absorb(port, tally) is :conflict {
       problems.report("{archive.daily_conflict(@day, port)}")
     } else {
@@ -96,6 +203,12 @@ fn Detail.count_samples(
   edit whole: Summary,
   edit problems: Problems,
 ) {
+  proved require @known.interval == whole.interval
+
+  claim @day == old @day and @known.interval == whole.interval
+  claim differs_only_on(@day, whole, old whole)
+  claim only_gained_files(@known, old @known) and only_gained_files(@files, old @files)
+
   samples = archive.sample_folder(@day, port)
 
   // A hidden file is taken to be a delivery that's under way.
@@ -114,6 +227,15 @@ fn Detail.count_samples(
 }
 
 fn Detail.port_days(self, whole: Summary) -> List<PortDay> {
+  claim every found in result {
+    found.day == @day and match found.resolution {
+      :samples => has_all_of(@files, whole, found.port)
+      :daily => has_all_of(@known, whole, found.port)
+      :monthly => true
+      :missing => false
+    }
+  }
+
   span = @known.span()
   var found = List<PortDay>()
   for port, tally in whole.ports {

@@ -1,0 +1,32 @@
+// Terms for the claims on the survey's helpers.
+part of survey
+
+// Whether `whole` has the samples that `earlier` has, and no others, on every other day.
+spec fn differs_only_on(day: Date, whole: Summary, earlier: Summary) -> Bool {
+  whole.interval == earlier.interval and every port: Text {
+    every slot: Slot {
+      Period.day(day).span(whole.interval).has(slot)
+        or whole.mark_at(port, slot) == earlier.mark_at(port, slot)
+    }
+  }
+}
+
+// Whether each sample that `earlier` didn't have was read from a file.
+spec fn only_gained_files(now: Summary, earlier: Summary) -> Bool {
+  every port: Text {
+    every slot: Slot {
+      if now.mark_at(port, slot) is some(mark) {
+        earlier.mark_at(port, slot) == mark or was_in_file(port, slot, mark)
+      }
+    }
+  }
+}
+
+// Whether `level` has all of the port's samples that `whole` has in that period.
+spec fn has_all_of(level: Summary, whole: Summary, port: Str) -> Bool {
+  every slot: Slot {
+    if level.span().has(slot) and whole.mark_at(port, slot) is some(mark) {
+      level.mark_at(port, slot) == mark
+    }
+  }
+}

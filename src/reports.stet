@@ -3,9 +3,9 @@ import time { Date }
 import ./calendar { Days, Interval, Period }
 import ./disputes { Disputes }
 import ./problems { Problems }
-import ./survey { Month, Query }
+import ./survey { Month, PortDay, Query }
 import ./tally { Flow, Tally, Traffic }
-import ./timeline { Timeline }
+import ./timeline { Run, Timeline }
 import ./tree { Tree }
 
 pub fn print_disputes(disputes: Disputes) {
@@ -78,6 +78,19 @@ pub fn print_resolutions(
   only_ports: [Text],
   edit problems: Problems,
 ) {
+  // A row only gives a day the resolution that the files were seen to back.
+  claim before print_run(port, run, _) {
+    run.resolution is :missing or every day: Date {
+      if run.days.first <= day <= run.days.last {
+        any survey.read_month(_, _, _, _) returned month {
+          any found in month.port_days {
+            found.port == port and found.day == day and found.resolution == run.resolution
+          }
+        }
+      }
+    }
+  }
+
   query = Query {
     days: Days { first: from else earliest, last: to else latest },
     ports: only_ports,
@@ -85,10 +98,16 @@ pub fn print_resolutions(
 
   var timeline = Timeline(archive.disputes()), ports = Set.of(only_ports)
   for month in archive.months(edit problems) {
+    invariant every added in timeline.added { was_surveyed(added) }
+
     if month.last_day() < query.days.first or query.days.last < month.first_day() { continue }
     found = survey.read_month(archive, month, query, edit problems)
     ports.add_all(found.ports)
-    for port_day in found.port_days { timeline.add(port_day) }
+    for port_day in found.port_days {
+      invariant every added in timeline.added { was_surveyed(added) }
+
+      timeline.add(port_day)
+    }
   }
 
   Console.print("port\tfrom\tto\tresolution\tsamples\tmissing\tdisputes")
@@ -96,11 +115,17 @@ pub fn print_resolutions(
   first = from else extent?.first else to else return
   days = Days { first, last: to else extent?.last else first }
   for port in ports.keys().sorted() {
-    for run in timeline.runs_of(port, days) {
-      missing = run.days.span(archive.policy.minutes).size() - run.count
-      names = if run.disputes.is_empty() { "-" } else { run.disputes.join(",") }
-      dates = "{run.days.first}\t{run.days.last}"
-      Console.print("{port}\t{dates}\t{run.resolution.name}\t{run.count}\t{missing}\t{names}")
-    }
+    for run in timeline.runs_of(port, days) { print_run(port, run, archive.policy.minutes) }
   }
+}
+
+fn print_run(port: Str, run: Run, interval: Interval) {
+  missing = run.days.span(interval).size() - run.count
+  names = if run.disputes.is_empty() { "-" } else { run.disputes.join(",") }
+  dates = "{run.days.first}\t{run.days.last}"
+  Console.print("{port}\t{dates}\t{run.resolution.name}\t{run.count}\t{missing}\t{names}")
+}
+
+spec fn was_surveyed(found: PortDay) -> Bool {
+  any survey.read_month(_, _, _, _) returned month { month.port_days.has(found) }
 }

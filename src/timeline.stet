@@ -8,18 +8,39 @@ import ./survey { PortDay, Resolution }
 pub data Run { days: Days, resolution: Resolution, count: Int, disputes: List<Name> }
 
 // `runs` only has the days with samples, so a folder that's dated centuries away costs nothing.
-pub type Timeline { disputes: Disputes, runs: Map<Text, List<Run>> = Map() }
+pub type Timeline {
+  disputes: Disputes,
+  runs: Map<Text, List<Run>> = Map(),
+  pub readonly added: ProofOnly<List<PortDay>> = proof_only([]),
+}
+  claim every port, runs in @runs {
+    every run in runs { run.is_from(port, @added) }
+  }
 
 pub fn Timeline.new(take disputes: Disputes) -> Timeline { Timeline { disputes } }
 
+// Whether each of its days was given just this resolution.
+pub spec fn Run.is_from(self, port: Str, added: [PortDay]) -> Bool {
+  every day: Date {
+    if @days.first <= day <= @days.last {
+      any found in added {
+        found.port == port and found.day == day and found.resolution == @resolution
+      }
+    }
+  }
+}
+
 // A port's days have to be added in order.
 pub fn Timeline.add(edit self, found: PortDay) {
+  claim @added == old @added + [found]
+
   run = @run_of(
     found.port,
     Days { first: found.day, last: found.day },
     found.resolution,
     found.count,
   )
+  @added = proof_only(@added + [found])
   edit runs = @runs.get_or_insert(found.port, [])
   if edit runs.last() is some(last) and run.continues(last) {
     last.days.last = found.day
@@ -50,6 +71,10 @@ pub fn Timeline.extent(self) -> Days? {
 
 // Returns runs that cover all of `days`, which has to include every day that was added.
 pub fn Timeline.runs_of(self, port: Str, days: Days) -> List<Run> {
+  claim every run in result {
+    (run.resolution is :missing and run.count == 0) or run.is_from(port, @added)
+  }
+
   var all = List<Run>(), next: Date? = days.first
   for run in @runs.get(port) else [] {
     if next is some(first) and run.days.first.plus_days(-1) is some(last) and first <= last {

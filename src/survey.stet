@@ -3,7 +3,7 @@
 import time { Date, YearMonth }
 import ./calendar { Days, Period }
 import ./problems { Problems }
-import ./summary { Summary }
+import ./summary { Delivery, Summary }
 import ./tally { Fingerprint, Slot, Tally, Traffic }
 import ./tree { SampleFolder, Tree }
 
@@ -38,11 +38,37 @@ pub fn read_month(archive: Tree, month: YearMonth, query: Query, edit problems: 
     every found in result.port_days { is_backed(found, result.whole) }
   }
 
+  // If the summaries that it read were exact, so are the month's numbers and each day's.
+  claim if succeeds {
+    every delivered: [Delivery] {
+      if tree.reads_came_from(delivered) {
+        result.whole.is_exact(delivered)
+          and every found in result.port_days { has_exact_traffic(found, result.whole, delivered) }
+      }
+    }
+  }
+
+  claim if succeeds {
+    result.whole.period == :month(month)
+      and any Tree.load(_, period) returned saved {
+        period == :month(month) and if saved is some(monthly) { result.whole.keeps(monthly) }
+      }
+  }
+
   _turn = archive.take_turn(shared: true)
   var whole = archive.load_or_start(:month(month))
+  spec loaded = whole
   var ports = Set.of(whole.ports.keys()), port_days = List<PortDay>()
   days = month.first_day().through(month.last_day())
   for at, day in days {
+    invariant whole.keeps(loaded)
+    invariant every delivered: [Delivery] {
+      if tree.reads_came_from(delivered) {
+        whole.is_exact(delivered)
+          and every found in port_days { has_exact_traffic(found, whole, delivered) }
+      }
+    }
+
     invariant every found in port_days { is_backed(found, whole) }
     invariant every found in port_days {
       found.day.day_number() < month.first_day().day_number() + at
@@ -85,6 +111,20 @@ pub spec fn is_backed(found: PortDay, whole: Summary) -> Bool {
   }
 }
 
+// Whether a day's traffic, if it's known, is that of an exact tally with all the day's samples.
+pub spec fn has_exact_traffic(found: PortDay, whole: Summary, delivered: [Delivery]) -> Bool {
+  found.traffic is none or any known: Tally {
+    known.traffic == found.traffic
+      and known.span == Period.day(found.day).span(whole.interval)
+      and summary.is_exact_tally(found.port, known, delivered)
+      and every slot: Slot {
+        if known.span.has(slot) and whole.mark_at(found.port, slot) is some(mark) {
+          known.mark_at(slot) == mark
+        }
+      }
+  }
+}
+
 spec fn was_in_file(port: Str, slot: Slot, mark: Fingerprint) -> Bool {
   any SampleFolder.read(samples, _) returned sample {
     samples.port == port and sample.slot == slot and sample.fingerprint() == mark
@@ -107,7 +147,20 @@ fn read_day(
   edit whole: Summary,
   edit problems: Problems,
 ) -> List<PortDay> {
-  claim if succeeds { differs_only_on(day, whole, old whole) }
+  claim if succeeds {
+    differs_only_on(day, whole, old whole) and whole.keeps(old whole)
+  }
+
+  claim if succeeds {
+    every delivered: [Delivery] {
+      if (old whole).is_exact(delivered)
+          and daily.is_exact(delivered)
+          and tree.reads_came_from(delivered) {
+        whole.is_exact(delivered)
+          and every found in result { has_exact_traffic(found, whole, delivered) }
+      }
+    }
+  }
 
   claim if succeeds {
     every found in result {
@@ -136,7 +189,14 @@ fn read_day(
     invariant detail.day == day and detail.known.interval == whole.interval
     invariant only_gained_files(detail.known, start.known)
       and only_gained_files(detail.files, start.files)
-    invariant differs_only_on(day, whole, old whole)
+    invariant differs_only_on(day, whole, old whole) and whole.keeps(old whole)
+    invariant every delivered: [Delivery] {
+      if (old whole).is_exact(delivered)
+          and daily.is_exact(delivered)
+          and tree.reads_came_from(delivered) {
+        whole.is_exact(delivered) and detail.known.is_exact(delivered)
+      }
+    }
 
     detail.count_samples(archive, port, edit whole, edit problems)
   }
@@ -175,7 +235,15 @@ fn Detail.count_daily(
   proved require @known.interval == whole.interval
 
   claim @day == old @day and identical(@files, old @files)
-  claim differs_only_on(@day, whole, old whole)
+  claim differs_only_on(@day, whole, old whole) and whole.keeps(old whole)
+  claim every delivered: [Delivery] {
+    if (old whole).is_exact(delivered)
+        and (old @known).is_exact(delivered)
+        and daily.is_exact(delivered) {
+      whole.is_exact(delivered) and @known.is_exact(delivered)
+    }
+  }
+
   claim every port: Text {
     every slot: Slot {
       if @known.mark_at(port, slot) is some(mark) {
@@ -206,13 +274,22 @@ fn Detail.count_samples(
   proved require @known.interval == whole.interval
 
   claim @day == old @day and @known.interval == whole.interval
-  claim differs_only_on(@day, whole, old whole)
+  claim differs_only_on(@day, whole, old whole) and whole.keeps(old whole)
   claim only_gained_files(@known, old @known) and only_gained_files(@files, old @files)
+  claim every delivered: [Delivery] {
+    if (old whole).is_exact(delivered)
+        and (old @known).is_exact(delivered)
+        and tree.reads_came_from(delivered) {
+      whole.is_exact(delivered) and @known.is_exact(delivered)
+    }
+  }
 
   samples = archive.sample_folder(@day, port)
 
   // A hidden file is taken to be a delivery that's under way.
   for name in samples.names().filter(name => not name.starts_with(".")) {
+    invariant whole.keeps(old whole)
+
     sample = samples.read(name) catch e {
       problems.report("{e}")
       continue
@@ -233,6 +310,13 @@ fn Detail.port_days(self, whole: Summary) -> List<PortDay> {
       :daily => has_all_of(@known, whole, found.port)
       :monthly => true
       :missing => false
+    }
+  }
+
+  claim every found in result {
+    if found.traffic is not none {
+      has_all_of(@known, whole, found.port)
+        and @known.ports.get(found.port)?.traffic == found.traffic
     }
   }
 

@@ -1,4 +1,4 @@
-// Lemmas that name the samples of an exact tally.
+// Lemmas about summaries. Most of them name the samples of an exact tally.
 part of summary
 
 proof fn exact_by(samples: [Sample], port: Str, counted: Tally, delivered: [Delivery]) {
@@ -49,4 +49,10 @@ proof fn exact_after_part(port: Str, was: Tally, now: Tally, part: Tally, delive
       exact_by(ours + theirs, port, now, delivered)
     }
   }
+}
+
+proof fn keeps_is_transitive(first: Summary, second: Summary, third: Summary) {
+  about second.keeps(first), third.keeps(second)
+
+  claim if second.keeps(first) and third.keeps(second) { third.keeps(first) }
 }

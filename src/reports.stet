@@ -1,10 +1,11 @@
 // The tables that the commands print. Cells are separated by tabs, and "-" is no value.
+import io
 import time { Date }
 import ./calendar { Days, Interval, Period }
 import ./disputes { Disputes }
 import ./problems { Problems }
 import ./survey { Month, PortDay, Query }
-import ./tally { Flow, Tally, Traffic }
+import ./tally { Flow, Slot, Span, Tally, Traffic }
 import ./timeline { Run, Timeline }
 import ./tree { Tree }
 
@@ -24,6 +25,19 @@ fn read_period(archive: Tree, period: Period, ports: [Text], edit problems: Prob
 }
 
 pub fn print_totals(archive: Tree, period: Period, only_ports: [Text], edit problems: Problems) {
+  // Each slot is counted as a sample or as missing, and any numbers are the survey's.
+  claim before print_total(port, count, missing, traffic, _) {
+    span = period.span(archive.policy.minutes)
+    any survey.read_month(_, _, _, _) returned month {
+      count == samples_in(month, port, span)
+        and missing == span.size() - count
+        and (traffic is none or match period {
+          :month(_) => traffic == month.whole.ports.get(port)?.traffic
+          :day(_) => any day in month.port_days { day.port == port and day.traffic == traffic }
+        })
+    }
+  }
+
   found = read_period(archive, period, only_ports, edit problems)
   interval = archive.policy.minutes
   span = period.span(interval)
@@ -39,15 +53,32 @@ pub fn print_totals(archive: Tree, period: Period, only_ports: [Text], edit prob
       :day(_) => found.port_days.first_where(other => other.port == port)?.traffic
     }
 
-    Console.print(
-      "{port}\t{count}\t{span.size() - count}\t{traffic_cells(traffic, count, interval)}"
-    )
+    print_total(port, count, span.size() - count, traffic, interval)
   }
+}
+
+spec fn samples_in(month: Month, port: Str, span: Span) -> Int {
+  range_list(span.first, span.end)
+    .count(at => Slot.of(at) is some(slot) and month.whole.mark_at(port, slot) is not none)
+}
+
+fn print_total(port: Str, count: Int, missing: Int, traffic: Traffic?, interval: Interval) {
+  // Where there's nothing to add up, no number is printed, not even a zero.
+  claim if count == 0 {
+    io.printed() == "{port}\t{count}\t{missing}\t-\t-\t-\t-\t-\t-\n".bytes
+  }
+
+  claim if count != 0 and traffic is none {
+    io.printed() == "{port}\t{count}\t{missing}\t?\t?\t?\t?\t?\t?\n".bytes
+  }
+
+  Console.print("{port}\t{count}\t{missing}\t{traffic_cells(traffic, count, interval)}")
 }
 
 // "?" is traffic that was counted, but is only known for the whole month.
 fn traffic_cells(traffic: Traffic?, count: Int, interval: Interval) -> Text {
-  known = traffic else return List<Str>.filled(6, if count == 0 { "-" } else { "?" }).join("\t")
+  if count == 0 { return "-\t-\t-\t-\t-\t-" }
+  known = traffic else return "?\t?\t?\t?\t?\t?"
   "{flow_cells(known.inbound, interval)}\t{flow_cells(known.outbound, interval)}"
 }
 
@@ -56,14 +87,29 @@ fn flow_cells(flow: Flow, interval: Interval) -> Text {
 }
 
 pub fn print_gaps(archive: Tree, period: Period, only_ports: [Text], edit problems: Problems) {
+  // A port's gaps are exactly its slots that have no sample.
+  claim before print_gaps_of(port, gaps, _) {
+    any survey.read_month(_, _, _, _) returned month {
+      every slot: Slot {
+        gaps.any(gap => gap.has(slot))
+          == (period.span(archive.policy.minutes).has(slot)
+            and month.whole.mark_at(port, slot) is none)
+      }
+    }
+  }
+
   found = read_period(archive, period, only_ports, edit problems)
   interval = archive.policy.minutes
   Console.print("port\tfrom\tuntil\tmissing")
   for port in found.ports.keys().sorted() {
-    for gap in found.tally_of(port).gaps(period.span(interval)) {
-      (from, until) = (calendar.format(gap.first, interval), calendar.format(gap.end, interval))
-      Console.print("{port}\t{from}\t{until}\t{gap.size()}")
-    }
+    print_gaps_of(port, found.tally_of(port).gaps(period.span(interval)), interval)
+  }
+}
+
+fn print_gaps_of(port: Str, gaps: [Span], interval: Interval) {
+  for gap in gaps {
+    (from, until) = (calendar.format(gap.first, interval), calendar.format(gap.end, interval))
+    Console.print("{port}\t{from}\t{until}\t{gap.size()}")
   }
 }
 

@@ -14,6 +14,13 @@ pub fn parse(day: Date, name: Str, contents: [u8], interval: Interval) -> Sample
   // A file that's empty or was cut short would otherwise pass for less traffic than there was.
   claim if succeeds { contents.ends_with("\n") }
 
+  // Both numbers are written in the file, so neither is a zero that stands for nothing.
+  claim if succeeds {
+    contents[..contents.size - 1].cut(' ') is (inbound, some(outbound))
+      and parsed_int(inbound) == result.inbound
+      and parsed_int(outbound) == result.outbound
+  }
+
   clock = parse_name(name) else fail Flaw.bad_name
   slot = calendar.slot_starting(day.at(clock), interval) else fail Flaw.bad_name
   line = contents.strip_suffix("\n") else fail Flaw.unfinished

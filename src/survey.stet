@@ -30,7 +30,12 @@ pub type Month {
   pub readonly port_days: List<PortDay> = [],
 }
 
-pub fn Month.tally_of(self, port: Str) -> Tally { @whole.ports.get(port) else Tally(@whole.span()) }
+pub fn Month.tally_of(self, port: Str) -> Tally {
+  claim every slot: Slot { result.mark_at(slot) == @whole.mark_at(port, slot) }
+  claim result.traffic == @whole.ports.get(port)?.traffic
+
+  @whole.ports.get(port) else Tally(@whole.span())
+}
 
 pub fn read_month(archive: Tree, month: YearMonth, query: Query, edit problems: Problems) -> Month {
   // No day is given a finer resolution than the files that were read can back.

@@ -40,6 +40,12 @@ pub fn Period.days(self) -> Days {
 pub fn Period.span(self, interval: Interval) -> Span { @days().span(interval) }
 
 pub fn Days.span(self, interval: Interval) -> Span {
+  // It has just the slots that start on those days.
+  claim every slot: Slot {
+    result.has(slot)
+      == (@first.day_number() * 24 * 60 <= slot * interval < (@last.day_number() + 1) * 24 * 60)
+  }
+
   slots_per_day = minutes_per_day / interval
   Span { first: @first.day_number() * slots_per_day, end: (@last.day_number() + 1) * slots_per_day }
 }

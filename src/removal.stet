@@ -20,6 +20,12 @@ pub fn store(archive: Tree, summary: Summary) -> Stored {
     path == tree.summary_path(summary.period) and contents == summary_file.encode(summary).bytes
   }
 
+  // The file's format is only tested, so this check has to stay.
+  claim before Tree.load(_, _) { io.Folder.save returned _ }
+  claim if succeeds {
+    last Tree.load(_, summary.period) returned some(saved) and saved == summary
+  }
+
   path = tree.summary_path(summary.period)
   spares.save(archive.folder, path, summary_file.encode(summary))
   if archive.load(summary.period) is some(saved) and saved == summary {

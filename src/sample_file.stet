@@ -1,7 +1,7 @@
 // The collector's files. Each is named HHMM for the start of its interval, and holds one line with
 // the bytes in and the bytes out.
 import time { Date, TimeOfDay }
-import ./calendar { Interval }
+import ./calendar { Interval, Period }
 import ./tally { Sample }
 
 pub table Flaw | message: Str {
@@ -20,6 +20,9 @@ pub fn parse(day: Date, name: Str, contents: [u8], interval: Interval) -> Sample
       and parsed_int(inbound) == result.inbound
       and parsed_int(outbound) == result.outbound
   }
+
+  // So a dispute or a policy that keeps the folder's day keeps this sample's.
+  claim if succeeds { Period.day(day).span(interval).has(result.slot) }
 
   clock = parse_name(name) else fail Flaw.bad_name
   slot = calendar.slot_starting(day.at(clock), interval) else fail Flaw.bad_name

@@ -107,12 +107,11 @@ pub fn Tally.mark_at(self, slot: Slot) -> Fingerprint? {
 
 // Two samples can share a fingerprint, so this also asks whether the totals can have this one.
 pub fn Tally.holds(self, sample: Sample) -> Bool {
-  claim if result {
-    @mark_at(sample.slot) == sample.fingerprint()
+  claim result
+    == (@mark_at(sample.slot) == sample.fingerprint()
       and @traffic is some(known)
       and sample.inbound <= known.inbound.peak <= known.inbound.total
-      and sample.outbound <= known.outbound.peak <= known.outbound.total
-  }
+      and sample.outbound <= known.outbound.peak <= known.outbound.total)
 
   @mark_at(sample.slot) == sample.fingerprint() and is_at_least(@traffic, sample.traffic())
 }

@@ -99,7 +99,11 @@ fn wait_for_lock(folder: io.Folder, shared: Bool) -> io.Lock {
 }
 
 // A missing file is a failure, since it may have had disputes in it.
-pub fn Tree.disputes(self) -> Disputes { read_json<Disputes>(@folder, disputes_file) }
+pub fn Tree.disputes(self) -> Disputes {
+  claim if succeeds { io.Folder.read(_, disputes_file, _) returned _ }
+
+  read_json<Disputes>(@folder, disputes_file)
+}
 
 pub fn Tree.change_disputes(self, change: fn(edit Disputes) fails disputes.Refusal) {
   turn = @take_turn()
@@ -209,6 +213,14 @@ pub fn Tree.sample_folder(self, day: Date, port: Str) -> SampleFolder {
 pub fn SampleFolder.names(self) -> List<Text> { @folder.list_names() }
 
 pub fn SampleFolder.read(self, name: Str) -> Sample {
+  claim if succeeds {
+    last io.Folder.read(_, name, _) returned contents
+      and sample_file.parse(@day, name, contents, @interval) returns parsed
+      and parsed == result
+  }
+
+  claim before io.Folder.read(folder, _, _) { identical(folder, @folder) }
+
   contents = @folder.read(name, max_sample_bytes)
   sample_file.parse(@day, name, contents, @interval) catch flaw {
     fail Unusable { path: @folder.name_of(name), reason: flaw.message }

@@ -63,6 +63,8 @@ test "a late file is folded in, a repeat is removed, and a correction is kept" w
 
 test "a file is kept if the summary has its fingerprint and not its bytes" with scenarios {
   with_tree(() => {
+    // A busy day beside it raises the month's peak, but not that of the day's summary.
+    if each(false, true) { deliver("2027-02-09/a/0000", 9_000_000_000, 2) }
     deliver("2027-02-10/a/0000", 1, 2)
     expect run_command("age t").exit_code == 0
     deliver("2027-02-10/a/0000", 7_976_584_768, 2)
@@ -104,6 +106,46 @@ test "a damaged summary isn't replaced, and its day's files stay" with scenarios
         + "it has no summary's header\n"
     expect files_in("samples") == ["2027-02-10/a/0000"]
     expect read_file("t/daily/2027-02-10.jsonl") == ""
+  })
+}
+
+test "a file that may not be read is named and kept, and nothing takes its place" with scenarios {
+  with_tree(() => {
+    deliver("2027-02-10/a/0000", 1, 2)
+    expect run_command("age t").exit_code == 0
+    deliver("2027-02-10/a/0600", 4, 8)
+    denied = each("t/samples/2027-02-10/a/0600", "t/daily/2027-02-10.jsonl", "t/disputes.json")
+    before = main_host().edit_disk(disk => disk.files)
+    main_host().edit_disk(disk => disk.denied = [denied])
+    aged = run_command("age t")
+    expect aged.exit_code == 1 and aged.stdout == "" and aged.stderr.contains(denied)
+    expect main_host().edit_disk(disk => disk.files) == before
+  })
+}
+
+test "summaries are neither used nor replaced once the interval has been changed" with scenarios {
+  with_tree(() => {
+    deliver("2027-02-10/a/0000", 1, 2)
+    expect run_command("age t").exit_code == 0
+    write_file("t/policy.json", `{"minutes":720,"keep_sample_days":2,"keep_daily_months":0}`)
+    deliver("2027-02-10/a/1200", 4, 8)
+    before = main_host().edit_disk(disk => disk.files)
+    reason = "t/daily/2027-02-10.jsonl: it was made for another interval between samples\n"
+    expect run_command("age t")
+      == CommandResult { exit_code: 1, stderr: "rollup: 2027-02-10 wasn't finished: {reason}" }
+    expect run_command("report t") == CommandResult { exit_code: 2, stderr: "rollup: {reason}" }
+    expect main_host().edit_disk(disk => disk.files) == before
+  })
+}
+
+test "a delivery that's under way under a hidden name is passed over" with scenarios {
+  with_tree(() => {
+    hidden: List<Text> = ["2027-02-28/.b/0000", "2027-02-28/a/.0600"]
+    for at in hidden + ["2027-02-28/a/0000"] { deliver(at, 1, 2) }
+    expect_table("report t", ["a 2027-02-28 2027-02-28 samples 1 3 -"])
+    set_policy(0, 1)
+    expect run_command("age t").stderr.lines().size == 1
+    expect files_in("samples") == hidden
   })
 }
 
@@ -149,6 +191,11 @@ test "of a restored daily summary, only a port that clashes with the month is ke
     }
 
     expect (read_file("t/daily/2027-02-10.jsonl") else "").lines()[1..] == backup.lines()[1..2]
+
+    // The line that clashes is left out, so it can't make the day look finer than its month.
+    report = run_command("report t --port a")
+    expect report.exit_code == 1 and report.stderr.contains("its samples of a clash")
+    expect report.stdout.lines()[1..] == ["a\t2027-02-10\t2027-02-10\tmonthly\t1\t3\t-"]
   })
 }
 

@@ -63,6 +63,18 @@ test "a part is absorbed once, and not at all if only some of it was counted" {
   expect whole == tally_of(ten_slots, [early])
 }
 
+test "a part isn't a repeat if any of its totals or peaks is above the whole's" {
+  whole = tally_of(ten_slots, [101, 102].map(slot => Sample { slot, inbound: 5, outbound: 5 }))
+  same = Flow { total: 10, peak: 5, peak_slot: 101 }
+  changed = each(Flow { ..same, total: 9 }, Flow { ..same, peak: 6 })
+  traffic =
+    each(Traffic { inbound: changed, outbound: same }, Traffic { inbound: same, outbound: changed })
+  other = Tally.restore(ten_slots, whole.marks, traffic) else panic("two samples can give these")
+
+  expect whole.includes(other) == (changed.peak == 5)
+  expect other.includes(whole) == (changed.total == 10)
+}
+
 type Offset = Int where 0 <= it < 10
 
 test "going through parts gives the same tally as counting directly" (

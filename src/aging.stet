@@ -128,7 +128,14 @@ fn age_day(archive: Tree, day: Date, today: Date, is_dry_run: Bool, edit problem
   if gather(archive, turn, day, target, ports, edit problems) is some(batch) {
     if not is_dry_run {
       stored = removal.store(archive, batch.summary)
-      if batch.daily is some(daily) { stored.remove_daily(archive, turn, daily) }
+      if batch.daily is some(daily) {
+        prove every Tree.load(_, period) returned found {
+          if period == daily.period { identical(found, some(daily)) }
+        }
+
+        stored.remove_daily(archive, turn, daily)
+      }
+
       batch.remove_samples(archive, turn, stored, edit problems)
     }
 

@@ -21,7 +21,7 @@ pub fn store(archive: Tree, summary: Summary) -> Stored {
   }
 
   // The file's format is only tested, so this check has to stay.
-  claim before Tree.load(_, _) { io.Folder.save returned _ }
+  claim before Tree.load(_, period) { period == summary.period and io.Folder.save returned _ }
   claim if succeeds {
     last Tree.load(_, summary.period) returned some(saved) and saved == summary
   }
@@ -78,6 +78,10 @@ pub fn Stored.remove_daily(self, archive: Tree, turn: Turn, daily: Summary) {
   if kept.ports.is_empty() {
     archive.folder.remove(tree.summary_path(daily.period))
   } else if kept.ports.size < daily.ports.size {
+    prove kept.period == daily.period and every port, tally in daily.ports {
+      kept.ports.get(port) == tally or @summary.includes(port, tally)
+    }
+
     _ = store(archive, kept)
   }
 }

@@ -69,6 +69,7 @@ pub fn Summary.add(edit self, port: Str, sample: Sample) -> Outcome {
 
 pub fn Summary.absorb(edit self, port: Str, part: Tally) -> Outcome {
   claim (result is :conflict) == not @includes(port, part)
+  claim @span().first <= part.span.first and part.span.end <= @span().end
   claim every slot: Slot {
     is_new = result is :counted and part.mark_at(slot) is not none
     @mark_at(port, slot) == if is_new { part.mark_at(slot) } else { (old self).mark_at(port, slot) }

@@ -222,7 +222,18 @@ fn read_day(
     }
   }
 
-  detail.port_days(whole).filter(found => query.wants(found.port))
+  port_days = detail.port_days(whole)
+  prove every delivered: [Delivery] {
+    if detail.known.is_exact(delivered) {
+      every found in port_days { has_exact_traffic(found, whole, delivered) }
+    }
+  } by {
+    prove every found in port_days { has_exact_traffic(found, whole, delivered) } by {
+      if found.traffic is not none { exact_traffic_by(detail.known, found, whole, delivered) }
+    }
+  }
+
+  port_days.filter(found => query.wants(found.port))
 }
 
 // What's known of one day below the monthly level, and how much of that is in its files.
@@ -261,11 +272,17 @@ fn Detail.count_daily(
     invariant @day == old @day and @known.interval == whole.interval
     invariant differs_only_on(@day, whole, old whole)
 
+    spec earlier = whole
     if whole.absorb(port, tally) is :conflict {
       problems.report("{archive.daily_conflict(@day, port)}")
     } else {
       _ = @known.absorb(port, tally)
+      prove every slot: Slot {
+        tally.mark_at(slot) is none or Period.day(@day).span(whole.interval).has(slot)
+      }
     }
+
+    prove differs_only_on(@day, whole, earlier)
   }
 }
 
@@ -294,7 +311,10 @@ fn Detail.count_samples(
   // A hidden file is taken to be a delivery that's under way.
   for name in samples.names().filter(name => not name.starts_with(".")) {
     invariant whole.keeps(old whole)
+    invariant @day == old @day and @known.interval == whole.interval
+    invariant differs_only_on(@day, whole, old whole)
 
+    spec earlier = whole
     sample = samples.read(name) catch e {
       problems.report("{e}")
       continue
@@ -305,6 +325,8 @@ fn Detail.count_samples(
     } else {
       _ = @files.add(port, sample)
     }
+
+    prove differs_only_on(@day, whole, earlier)
   }
 }
 

@@ -1,4 +1,4 @@
-// Terms for the claims on the survey's helpers.
+// Terms and lemmas for the claims on the survey's helpers.
 part of survey
 
 // Whether `whole` has the samples that `earlier` has, and no others, on every other day.
@@ -29,4 +29,12 @@ spec fn has_all_of(level: Summary, whole: Summary, port: Str) -> Bool {
       level.mark_at(port, slot) == mark
     }
   }
+}
+
+proof fn exact_traffic_by(known: Summary, found: PortDay, whole: Summary, delivered: [Delivery]) {
+  require known.period == :day(found.day), known.interval == whole.interval
+  require known.is_exact(delivered), has_all_of(known, whole, found.port)
+  require known.ports.get(found.port)?.traffic == found.traffic
+
+  claim has_exact_traffic(found, whole, delivered)
 }

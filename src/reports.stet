@@ -149,11 +149,7 @@ pub fn print_resolutions(
     if month.last_day() < query.days.first or query.days.last < month.first_day() { continue }
     found = survey.read_month(archive, month, query, edit problems)
     ports.add_all(found.ports)
-    for port_day in found.port_days {
-      invariant every added in timeline.added { was_surveyed(added) }
-
-      timeline.add(port_day)
-    }
+    for port_day in found.port_days { timeline.add(port_day) }
   }
 
   Console.print("port\tfrom\tto\tresolution\tsamples\tmissing\tdisputes")

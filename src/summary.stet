@@ -60,7 +60,6 @@ pub fn Summary.add(edit self, port: Str, sample: Sample) -> Outcome {
       is_exact_tally(port, counted, delivered)
     }
   } by {
-    if not (old @ports).has(port) { exact_by([], port, was, delivered) }
     if outcome is :counted { exact_after_sample(port, was, counted, sample, delivered) }
   }
 
@@ -91,7 +90,6 @@ pub fn Summary.absorb(edit self, port: Str, part: Tally) -> Outcome {
       is_exact_tally(port, counted, delivered)
     }
   } by {
-    if not (old @ports).has(port) { exact_by([], port, was, delivered) }
     if outcome is :counted { exact_after_part(port, was, counted, part, delivered) }
   }
 

@@ -251,6 +251,7 @@ fn Detail.count_daily(
   proved require @known.interval == whole.interval
 
   claim @day == old @day and identical(@files, old @files)
+  claim only_gained_from(daily, @known, old @known)
   claim differs_only_on(@day, whole, old whole) and whole.keeps(old whole)
   claim every delivered: [Delivery] {
     if (old whole).is_exact(delivered)
@@ -260,19 +261,13 @@ fn Detail.count_daily(
     }
   }
 
-  claim every port: Text {
-    every slot: Slot {
-      if @known.mark_at(port, slot) is some(mark) {
-        (old @known).mark_at(port, slot) == mark or daily.mark_at(port, slot) == mark
-      }
-    }
-  }
-
   for port, tally in daily.ports {
+    invariant only_gained_from(daily, @known, old @known)
     invariant @day == old @day and @known.interval == whole.interval
     invariant differs_only_on(@day, whole, old whole)
 
     spec earlier = whole
+    spec known_earlier = @known
     if whole.absorb(port, tally) is :conflict {
       problems.report("{archive.daily_conflict(@day, port)}")
     } else {
@@ -280,6 +275,8 @@ fn Detail.count_daily(
       prove every slot: Slot {
         tally.mark_at(slot) is none or Period.day(@day).span(whole.interval).has(slot)
       }
+
+      prove only_gained_from(daily, @known, known_earlier)
     }
 
     prove differs_only_on(@day, whole, earlier)

@@ -22,6 +22,17 @@ spec fn only_gained_files(now: Summary, earlier: Summary) -> Bool {
   }
 }
 
+// Whether each sample that `earlier` didn't have is in `daily`.
+spec fn only_gained_from(daily: Summary, now: Summary, earlier: Summary) -> Bool {
+  every port: Text {
+    every slot: Slot {
+      if now.mark_at(port, slot) is some(mark) {
+        earlier.mark_at(port, slot) == mark or daily.mark_at(port, slot) == mark
+      }
+    }
+  }
+}
+
 // Whether `level` has all of the port's samples that `whole` has in that period.
 spec fn has_all_of(level: Summary, whole: Summary, port: Str) -> Bool {
   every slot: Slot {

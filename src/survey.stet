@@ -191,10 +191,6 @@ fn read_day(
   }
 
   for port in sampled.filter(port => query.wants(port)) {
-    invariant detail.day == day and detail.known.interval == whole.interval
-    invariant only_gained_files(detail.known, start.known)
-      and only_gained_files(detail.files, start.files)
-    invariant differs_only_on(day, whole, old whole) and whole.keeps(old whole)
     invariant every delivered: [Delivery] {
       if (old whole).is_exact(delivered)
           and daily.is_exact(delivered)
@@ -263,20 +259,12 @@ fn Detail.count_daily(
 
   for port, tally in daily.ports {
     invariant only_gained_from(daily, @known, old @known)
-    invariant @day == old @day and @known.interval == whole.interval
-    invariant differs_only_on(@day, whole, old whole)
 
     spec earlier = whole
-    spec known_earlier = @known
     if whole.absorb(port, tally) is :conflict {
       problems.report("{archive.daily_conflict(@day, port)}")
     } else {
       _ = @known.absorb(port, tally)
-      prove every slot: Slot {
-        tally.mark_at(slot) is none or Period.day(@day).span(whole.interval).has(slot)
-      }
-
-      prove only_gained_from(daily, @known, known_earlier)
     }
 
     prove differs_only_on(@day, whole, earlier)

@@ -61,24 +61,58 @@ another 3, with 140 MB of memory (slow/full_size.py).
 
 ## How sure it is
 
+A summary is *exact* if each port's totals and peaks are those of the samples that it has
+fingerprints for, each counted once, and all of those were delivered for that port. A summary is
+*stored* once its durable save has succeeded and it has been read back.
+
 **Proved**
-- Adding a sample to one port's summary, or a day's summary to a month's, gives exactly the totals
-  and peaks of the samples in it, in whatever order they came. No interval is counted twice. The gaps
-  are exactly the intervals with no sample, and with no samples there's no total, not even zero.
-- A sample file is only removed if, when it was last read, a stored summary had its fingerprint for
-  that port and interval. A port only leaves a daily summary if a stored monthly one has all its
-  fingerprints and no open dispute covers it. A summary counts as stored once its durable save has
-  succeeded. Nothing else removes files, apart from the spares.
-- Recording or settling a dispute leaves the others open. The current day and month are never due.
-  A dry run saves and removes nothing.
+- **Totals.** Adding a sample to a port, or a day's summary to a month's, gives exactly the totals
+  and peaks of the samples in it, in whatever order they came, and changes no other port. If the
+  summaries that `age` reads are exact, so is every one that it stores.
+- **Nothing is lost.** A summary only replaces one that has just been read, or a file that's
+  missing. It has all of that one's ports and samples, and no lower total or peak, apart from daily
+  lines that are in a stored monthly summary.
+- **Removal.** A sample file is only removed if, when it was last read, a stored summary had its
+  fingerprint for that port and interval, and peaks and totals that are no lower. If that summary is
+  exact, the file's own bytes are in its totals, unless two deliveries share a fingerprint (see
+  Limits). A port only leaves a daily summary if a stored monthly one has its samples in the same
+  way. No other file is removed but the spares, and only `age` saves a summary.
+- **Disputes.** No sample file is removed, and no port leaves a daily summary, while a dispute
+  covers it, going by disputes.json as it was read once that day's locks were taken. A `dispute`
+  that succeeds has saved it, and only `settle` with its name takes one out.
+- **The policy.** `age` doesn't count or remove anything of a day that the policy keeps. It doesn't
+  fold a month that the policy keeps, unless that has a monthly summary already. The current day and
+  month are never due. It takes up every other day that it finds. A dry run saves and removes
+  nothing.
+- **Missing samples.** A file is only a sample if it has both numbers and a final newline. In
+  `totals` and `gaps`, an interval is missing exactly if no sample was counted for it, and a row
+  with no samples has `-` for every total and peak. Any numbers that `totals` has for a month or a
+  day are exact, if the summaries that it read were.
+- **The report** only says `samples` if it read a file for every sample that it counted for that
+  port and day, and `daily` if each was in a file or in the day's summary. That holds for each day
+  of a row.
 
-**Checked on every call:** a summary reads back as it was written before anything is removed, no
-open dispute covers a sample that's being removed, and a summary that's read has the right checksum.
+**Where the proofs stop**
+- They're about one run and the calls that it makes. They take it that a durable save survives, and
+  that the locks keep other runs out.
+- They say what may be removed, and not that it will be. That `age` finishes a day is only tested.
+- They're about the files that were read. That the tables read every file, leave out no row, and
+  give the finest resolution that's true is only tested. So are the report's counts and dispute
+  names.
+- They end at the values that a row is printed from. Turning those into text is only tested, but for
+  the rows of `totals` that have `-` or `?`.
 
-**Only tested:** reading the collector's files, the calendar, sending each sample to the right
-summary, the locks, and all that's printed. The whole program is compared with a plain model, and
-run through simulated kills, power cuts, failing disks and overlapping commands, and real kills. A
-disk that's out of entries is only imitated, by one that's out of bytes.
+**Checked on every call:** a summary reads back as it was written before anything is removed, and a
+summary that's read has the right checksum, period and interval. One that another program wrote with
+wrong totals and the right checksum is believed, unless they don't fit its own peaks and counts.
+
+**Only tested:** the formats of the summaries, the policy and the disputes, the time that a file's
+name stands for, listing the tree, the locks, and the messages and exit codes. The whole program is
+compared with a plain model, over late, repeated, corrected and unreadable files, overlapping
+disputes and changes of policy. That covers all that `age`, `dispute`, `settle`, `report`, `totals`
+and `gaps` print, their exit codes, and the sample files and summaries that are left. The program is
+also run through simulated kills, power cuts, failing disks and overlapping commands, and real
+kills. A disk that's out of entries is only imitated, by one that's out of bytes.
 
 **Limits:** a sample that comes again with other numbers is taken for a repeat if its fingerprint is
 the same, a chance of 1 in 4 billion, and neither number is above the summary's peak. It's also lost

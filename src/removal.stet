@@ -37,6 +37,7 @@ pub fn store(archive: Tree, summary: Summary) -> Stored {
 
 // Reads the file again, since it may have been delivered anew after it was counted.
 pub fn Stored.remove_sample(self, turn: Turn, samples: SampleFolder, name: Str) {
+  // Every caller has to prove this, and it's tested as well, since a removal can't be undone.
   require not turn.disputes.cover(samples.port, samples.day)
   proved require not turn.disputes.cover(samples.port, samples.day)
 

@@ -76,6 +76,7 @@ fn Tree.of(take folder: io.Folder) -> Tree {
 pub type Turn { lock: io.Lock, pub readonly disputes: Disputes }
 
 pub fn Tree.take_turn(self, shared: Bool = false) -> Turn {
+  // The disputes are only read once both locks have been taken.
   claim before Tree.disputes(_) { wait_for_lock.calls.size == 2 and wait_for_lock never failed }
   claim before io.Folder.lock(_, _, is_shared) { is_shared == shared }
   claim if succeeds {

@@ -82,7 +82,7 @@ fingerprints for, each counted once, and all of those were delivered for that po
   that succeeds has saved it, and only `settle` with its name takes one out.
 - **The policy.** `age` doesn't count or remove anything of a day that the policy keeps. It doesn't
   fold a month that the policy keeps, unless that has a monthly summary already. The current day and
-  month are never due. It takes up every other day that it finds. A dry run saves and removes
+  month are never due. `age` starts on each due day that it finds. A dry run saves and removes
   nothing.
 - **Missing samples.** A file is only a sample if it has both numbers and a final newline. In
   `totals` and `gaps`, an interval is missing exactly if no sample was counted for it, and a row

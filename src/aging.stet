@@ -32,6 +32,10 @@ pub fn run(archive: Tree, today: Date, is_dry_run: Bool, edit problems: Problems
 
   // A day that the policy keeps isn't counted, and keeps its samples, folders and daily summary.
   claim before Tree.sample_folder(_, day, _) { not archive.policy.keeps_day(day, today) }
+  claim before Tree.load(_, period) {
+    if period is :day(day) { not archive.policy.keeps_day(day, today) }
+  }
+
   claim before Stored.remove_sample(_, _, samples, _) {
     not archive.policy.keeps_day(samples.day, today)
   }
@@ -50,7 +54,7 @@ pub fn run(archive: Tree, today: Date, is_dry_run: Bool, edit problems: Problems
     }
   }
 
-  // No other day is passed over.
+  // It starts on each day that it finds and the policy doesn't keep.
   claim if succeeds {
     any Tree.days(_, _) returned days {
       every day in days {

@@ -20,8 +20,12 @@ pub fn print_disputes(disputes: Disputes) {
 }
 
 fn read_period(archive: Tree, period: Period, ports: [Text], edit problems: Problems) -> Month {
-  days = period.days()
-  survey.read_month(archive, days.first.year_month(), Query { days, ports }, edit problems)
+  month = match period {
+    :day(day) => day.year_month()
+    :month(whole) => whole
+  }
+
+  survey.read_month(archive, month, Query { days: period.days(), ports }, edit problems)
 }
 
 pub fn print_totals(archive: Tree, period: Period, only_ports: [Text], edit problems: Problems) {
@@ -32,13 +36,21 @@ pub fn print_totals(archive: Tree, period: Period, only_ports: [Text], edit prob
       count == samples_in(month, port, span)
         and missing == span.size() - count
         and (traffic is none or match period {
-          :month(_) => traffic == month.whole.ports.get(port)?.traffic
-          :day(_) => any day in month.port_days { day.port == port and day.traffic == traffic }
+          :month(_) =>
+            month.whole.period == period and traffic == month.whole.ports.get(port)?.traffic
+          :day(day) => any known in month.port_days {
+            known.port == port and known.day == day and known.traffic == traffic
+          }
         })
     }
   }
 
   found = read_period(archive, period, only_ports, edit problems)
+  prove if period is :month(_) { found.whole.period == period }
+  prove if period is :day(day) {
+    every known in found.port_days { known.day == day }
+  }
+
   interval = archive.policy.minutes
   span = period.span(interval)
   Console.print(

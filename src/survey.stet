@@ -40,7 +40,7 @@ pub fn Month.tally_of(self, port: Str) -> Tally {
 pub fn read_month(archive: Tree, month: YearMonth, query: Query, edit problems: Problems) -> Month {
   // No day is given a finer resolution than the files that were read can back.
   claim if succeeds {
-    every found in result.port_days { is_backed(found, result.whole) }
+    every found in result.port_days { query.days.has(found.day) and is_backed(found, result.whole) }
   }
 
   // If the summaries that it read were exact, so are the month's numbers and each day's.
@@ -74,7 +74,7 @@ pub fn read_month(archive: Tree, month: YearMonth, query: Query, edit problems: 
       }
     }
 
-    invariant every found in port_days { is_backed(found, whole) }
+    invariant every found in port_days { query.days.has(found.day) and is_backed(found, whole) }
     invariant every found in port_days {
       found.day.day_number() < month.first_day().day_number() + at
     }

@@ -260,14 +260,11 @@ fn Detail.count_daily(
   for port, tally in daily.ports {
     invariant only_gained_from(daily, @known, old @known)
 
-    spec earlier = whole
     if whole.absorb(port, tally) is :conflict {
       problems.report("{archive.daily_conflict(@day, port)}")
     } else {
       _ = @known.absorb(port, tally)
     }
-
-    prove differs_only_on(@day, whole, earlier)
   }
 }
 

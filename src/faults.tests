@@ -3,7 +3,7 @@ import sim
 import tasks
 import server/scenarios {
   CommandResult, check_all_or_nothing, check_concurrent, kill, main_host, power_loss, read_file,
-  run_command, write_file,
+  run_command, start_command, wait, write_file,
 }
 import ./test_tree { deliver, expect_table, files_in, has_folder, set_policy, with_tree }
 
@@ -119,6 +119,30 @@ test "a dispute that's recorded during a run keeps the detail that it was shown"
       expect run_command("report t --from 2027-02-10 --to 2027-02-10") == shown
     }
   })
+}
+
+// Holds a run up on its first day while other commands start, and then disputes its later days.
+fn expect_dispute_comes_next(others: [Text], held_for: Duration) {
+  with_tree(() => {
+    later: List<Text> = ["2027-02-11/a/0000", "2027-02-12/a/0000"]
+    for at in later + ["2027-02-10/a/0000"] { deliver(at, 1, 2) }
+    expect main_host().edit_disk(disk => disk.stall("t/samples/2027-02-10/a/0000"))
+    commands = ["age t"] + others + ["dispute t x --from 2027-02-11 --to 2027-02-12"]
+    runs = commands.map(command => {
+      wait(100ms)
+      start_command(command)
+    })
+
+    wait(held_for)
+    expect files_in("daily") == []
+    _ = main_host().edit_disk(disk => disk.stall(none))
+    for run in runs { expect run.wait_for_exit(1m) == 0 }
+    expect files_in("samples") == later
+  })
+}
+
+test "a dispute that waits beside a report is recorded before the next day goes" with scenarios {
+  expect_dispute_comes_next(["report t"], 10s)
 }
 
 // A kill can leave a day's detail beside the summary that has it, and the next run would remove it.

@@ -145,6 +145,20 @@ test "a dispute that waits beside a report is recorded before the next day goes"
   expect_dispute_comes_next(["report t"], 10s)
 }
 
+const waiters: List<Text> = [
+  "report t",
+  "totals t 2027-02",
+  "age t --dry-run",
+  "age t",
+  "dispute t y --from 2027-01-01 --to 2027-01-01",
+]
+
+// Those who have waited longer try a lock less often, so the time decides who gets it first.
+test "no run starts another day while a dispute waits, whoever else is waiting" with scenarios {
+  others = [waiters[each(0..waiters.size)], waiters[each(0..waiters.size)]]
+  expect_dispute_comes_next(others, each(100ms, 3s, 10s, 30s))
+}
+
 // A kill can leave a day's detail beside the summary that has it, and the next run would remove it.
 test "a dispute that's recorded after a kill keeps all that was left" with scenarios {
   run_as_written()

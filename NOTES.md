@@ -35,7 +35,7 @@
   named, kept and left out of the totals.
 - Nothing is aged while disputes.json is missing or damaged.
 - A dispute can't bring detail back. Late files for its days stay as files until it's settled.
-- A dispute takes effect once a running `age` has finished the day that it's on.
+- A dispute takes effect once a running `age` has finished the day that it's on or waiting for.
 - An open dispute's name can't be used for other days or ports. The same command again succeeds.
 - A day's resolution is the finest level that has all its samples, so one late file doesn't raise it.
 - A `missing` row of the report names every dispute that covers any of its days.

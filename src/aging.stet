@@ -125,6 +125,7 @@ fn age_day(archive: Tree, day: Date, today: Date, is_dry_run: Bool, edit problem
     last Tree.disputes returned open and identical(given.disputes, open)
   }
 
+  archive.let_disputes_go_first()
   turn = archive.take_turn(shared: is_dry_run)
   target = target_of(archive, day, today)
   sampled = archive.sample_ports(day, edit problems)

@@ -84,7 +84,7 @@ pub fn Tree.take_turn(self, shared: Bool = false) -> Turn {
   }
 
   // A run waits for its turn while it holds this outer lock. So one that ends a turn can't take the
-  // next before those who are waiting, and a dispute doesn't have to wait for a long run to end.
+  // next before whoever is first in the queue. Those behind aren't in any order.
   _queue = wait_for_lock(@folder, shared)
   lock = wait_for_lock(@folder.subfolder(samples_folder), shared)
   Turn { lock, disputes: @disputes() }
@@ -107,6 +107,7 @@ pub fn Tree.disputes(self) -> Disputes {
 }
 
 pub fn Tree.change_disputes(self, change: fn(edit Disputes) fails disputes.Refusal) {
+  _waiting = wait_for_lock(@folder.subfolder(daily_folder), shared: true)
   turn = @take_turn()
   var changed = turn.disputes
   change(edit changed) catch refusal {
@@ -114,6 +115,11 @@ pub fn Tree.change_disputes(self, change: fn(edit Disputes) fails disputes.Refus
   }
 
   save_json(@folder, disputes_file, changed)
+}
+
+// Those who are waiting to change the disputes share a lock on daily/. This waits for them all.
+pub fn Tree.let_disputes_go_first(self) {
+  _nobody_waiting = wait_for_lock(@folder.subfolder(daily_folder), shared: false)
 }
 
 // Hidden names aren't ours, and nor is the folder that the top of a disk has.

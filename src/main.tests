@@ -252,6 +252,13 @@ test "a dispute that makes no sense is refused" with scenarios {
   })
 }
 
+test "the * that stands for all ports in a list isn't taken for a port's name" with scenarios {
+  with_tree(() => {
+    expect run_command("dispute t x --from 2027-02-10 --to 2027-02-10 --port '*'").exit_code == 2
+    expect_table("disputes t", [])
+  })
+}
+
 test "a month's totals, peaks and gaps are the same at every level" with scenarios {
   with_tree(() => {
     deliver("2027-02-01/a/0000", 10, 7)

@@ -1,4 +1,5 @@
 // These tests run the real main on a simulated machine.
+import shlex
 import server/scenarios {
   CommandResult, main_host, read_file, remove_file, run_command, write_file,
 }
@@ -256,6 +257,28 @@ test "the * that stands for all ports in a list isn't taken for a port's name" w
   with_tree(() => {
     expect run_command("dispute t x --from 2027-02-10 --to 2027-02-10 --port '*'").exit_code == 2
     expect_table("disputes t", [])
+  })
+}
+
+const name_parts: List<Text> = ["", "a", "ü", " ", "*", "/", ".", "\t", "\r", "\n", "lost+found"]
+
+test "--port takes just the names that samples can have, and keeps their files" with scenarios {
+  port = name_parts[each(0..name_parts.size)] + name_parts[each(0..name_parts.size)]
+  option = shlex.join(["--port", port])
+  with_tree(() => {
+    if not port.contains("/") and port is not "" | "." | ".." {
+      deliver("2027-02-10/{port}/0000", 1, 2)
+    }
+
+    files = files_in("samples")
+    is_port = run_command("report t").stdout.lines().size > 1
+    dispute = "dispute t x --from 2027-02-10 --to 2027-02-10"
+    for command in [dispute, "report t", "totals t 2027-02", "gaps t 2027-02"] {
+      expect run_command("{command} {option}").exit_code == if is_port { 0 } else { 2 }
+    }
+
+    expect not run_command("disputes t").stdout.ends_with("\t*\n")
+    expect run_command("age t").stdout == "" and files_in("samples") == files
   })
 }
 

@@ -29,6 +29,8 @@
 - A sample file that's empty, has no final newline or can't be read counts as missing, and is left.
 - Links are never followed. Whatever isn't a sample is named and left, and keeps its folders.
 - Hidden names and lost+found are passed over, but `age` names a hidden file in a due port's folder.
+- A port's name can't be empty, hidden or `*`, or have a slash or a control character. `--port`
+  refuses such a name. It takes any other, even one that has no samples yet.
 - A damaged summary is never replaced. `age` leaves the days that need it and goes on, and the
   commands that read its month print no table.
 - A port's line in a daily summary that's only partly in the monthly one, as after a restore, is

@@ -9,7 +9,7 @@ import ./problems { Problems }
 import ./removal
 import ./reports
 import ./spares
-import ./tree { Tree }
+import ./tree { PortName, Tree }
 
 // These are the only ways in which the program changes a tree.
 claim never uses files except [
@@ -67,19 +67,19 @@ data AgeOptions {
 }
 
 data Disputed {
-  from: Date,         // the first day, in UTC
-  to: Date,           // the last day
-  ports: List<Text>,  // only this port, and not all of them
+  from: Date,             // the first day, in UTC
+  to: Date,               // the last day
+  ports: List<PortName>,  // only this port, and not all of them
 } where from <= to, "--to is before --from"
 
 data Range {
-  from: Date?,        // the first day, in UTC
-  to: Date?,          // the last day
-  ports: List<Text>,  // only this port, and not all of them
+  from: Date?,            // the first day, in UTC
+  to: Date?,              // the last day
+  ports: List<PortName>,  // only this port, and not all of them
 } where not (from is some(first) and to is some(last) and last < first), "--to is before --from"
 
 data Ports {
-  ports: List<Text>,  // only this port, and not all of them
+  ports: List<PortName>,  // only this port, and not all of them
 }
 
 Command is cli.Cli

@@ -125,6 +125,16 @@ pub fn Tree.let_disputes_go_first(self) {
 // Hidden names aren't ours, and nor is the folder that the top of a disk has.
 fn is_ignored(name: Str) -> Bool { name.starts_with(".") or name == "lost+found" }
 
+pub type PortName = Text where is_port_name(it), "can't be the name of a port's folder"
+
+// In a list of disputes, * stands for all ports.
+fn is_port_name(name: Str) -> Bool {
+  name is not "" | "*"
+    and not name.contains("/")
+    and not is_ignored(name)
+    and printf.replace_control_chars(name) == name
+}
+
 pub fn day_path(day: Date) -> Text { "{samples_folder}/{day}" }
 pub fn port_path(day: Date, port: Str) -> Text { "{day_path(day)}/{port}" }
 
@@ -188,7 +198,7 @@ pub fn Tree.sample_ports(self, day: Date, edit problems: Problems) -> List<Text>
   for entry in entries {
     name = entry.name
     if is_ignored(name) { continue }
-    if entry.stat.kind is :folder and printf.replace_control_chars(name) == name {
+    if entry.stat.kind is :folder and is_port_name(name) {
       ports.push(name)
     } else {
       problems.report("{@folder.name_of(port_path(day, name))}: it isn't a port's folder")

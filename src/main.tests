@@ -139,6 +139,18 @@ test "summaries are neither used nor replaced once the interval has been changed
   })
 }
 
+test "a new day isn't summarized at another interval than the days before it" with scenarios {
+  with_tree(() => {
+    deliver("2027-02-10/a/0000", 1, 2)
+    expect run_command("age t").exit_code == 0
+    set_policy(2, 1, minutes: 180)
+    deliver("2027-02-11/a/0000", 4, 8)
+    expect run_command("age t").exit_code == 2
+    set_policy(2, 1)
+    expect_table("totals t 2027-02", ["a 2 110 5 4 2027-02-11T00:00Z 10 8 2027-02-11T00:00Z"])
+  })
+}
+
 test "a delivery that's under way under a hidden name is passed over" with scenarios {
   with_tree(() => {
     hidden: List<Text> = ["2027-02-28/.b/0000", "2027-02-28/a/.0600"]

@@ -13,10 +13,10 @@ pub fn with_tree(scene: fn()) {
   })
 }
 
-pub fn set_policy(keep_sample_days: Int, keep_daily_months: Int) {
+pub fn set_policy(keep_sample_days: Int, keep_daily_months: Int, minutes: Int = 360) {
   write_file(
     "t/policy.json",
-    "\{\"minutes\":360,\"keep_sample_days\":{keep_sample_days},"
+    "\{\"minutes\":{minutes},\"keep_sample_days\":{keep_sample_days},"
       + "\"keep_daily_months\":{keep_daily_months}}",
   )
 }

@@ -151,6 +151,30 @@ test "a new day isn't summarized at another interval than the days before it" wi
   })
 }
 
+table DueDay | text: Text {
+  jan_31     | "2027-01-31"
+  feb_1      | "2027-02-01"
+  feb_2      | "2027-02-02"
+}
+
+data Night { day: DueDay, is_hourly: Bool, folds_months: Bool }
+type Nights = List<Night> where 1 <= it.size <= 4
+
+test "the first summary's interval can always read every sample" (nights: Nights) with scenarios {
+  with_tree(() => {
+    for night in nights + [nights[0]] {
+      set_policy(2, if night.folds_months { 0 } else { 2 }, if night.is_hourly { 60 } else { 360 })
+      deliver("{night.day.text}/a/0000", 1, 2)
+      expect run_command("age t").exit_code
+        == if night.is_hourly == nights[0].is_hourly { 0 } else { 2 }
+    }
+
+    report = run_command("report t")
+    counts = report.stdout.lines().filter_map(row => (try row.split('\t').get(4)).to_int())
+    expect report.exit_code == 0 and counts.sum() == Set.of(nights.map(night => night.day)).size
+  })
+}
+
 test "a delivery that's under way under a hidden name is passed over" with scenarios {
   with_tree(() => {
     hidden: List<Text> = ["2027-02-28/.b/0000", "2027-02-28/a/.0600"]

@@ -22,7 +22,8 @@
 ## Other rules
 - A day that isn't due is never touched, even if it has a summary from a shorter policy.
 - Once a month has a summary, its due days and late files go there, even if the policy is lengthened.
-- `minutes` can't be changed once there are summaries. Those of another interval are refused.
+- `minutes` can't be changed once there are summaries: `age` does nothing until it's put back. A
+  summary of another interval than the rest is treated as damaged.
 - Of equal peaks, the earliest is kept.
 - A file or a daily line whose totals or peaks are above its summary's is never a repeat, whatever
   its fingerprints are. It's named and kept.

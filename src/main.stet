@@ -128,7 +128,9 @@ fn run(command: Command, edit found: Problems) {
       tree.create(root.path(), Policy { minutes, keep_sample_days, keep_daily_months })
     }
     :age(root, AgeOptions { dry_run }) => {
-      aging.run(Tree.open_to_edit(root.path()), time.date(Clock.now()), dry_run, edit found)
+      archive = Tree.open_to_edit(root.path())
+      archive.check_interval()
+      aging.run(archive, time.date(Clock.now()), dry_run, edit found)
     }
     :dispute(root, name, Disputed { from, to, ports }) => {
       archive = Tree.open_to_edit(root.path())

@@ -124,11 +124,17 @@ test "a file that may not be read is named and kept, and nothing takes its place
   })
 }
 
-test "summaries are neither used nor replaced once the interval has been changed" with scenarios {
+test "a restored summary of another interval is neither used nor replaced" with scenarios {
   with_tree(() => {
     deliver("2027-02-10/a/0000", 1, 2)
     expect run_command("age t").exit_code == 0
-    write_file("t/policy.json", `{"minutes":720,"keep_sample_days":2,"keep_daily_months":0}`)
+    backup = read_file("t/daily/2027-02-10.jsonl") else panic("the day was aged")
+    remove_file("t/daily/2027-02-10.jsonl")
+    set_policy(2, 0, minutes: 720)
+    deliver("2027-01-10/a/0000", 1, 2)
+    expect run_command("age t").exit_code == 0
+
+    write_file("t/daily/2027-02-10.jsonl", backup)
     deliver("2027-02-10/a/1200", 4, 8)
     before = main_host().edit_disk(disk => disk.files)
     reason = "t/daily/2027-02-10.jsonl: it was made for another interval between samples\n"
@@ -145,7 +151,11 @@ test "a new day isn't summarized at another interval than the days before it" wi
     expect run_command("age t").exit_code == 0
     set_policy(2, 1, minutes: 180)
     deliver("2027-02-11/a/0000", 4, 8)
-    expect run_command("age t").exit_code == 2
+    expect run_command("age t") == CommandResult {
+      exit_code: 2,
+      stderr: "rollup: t/policy.json: `minutes` isn't what the summaries were made with\n",
+    }
+
     set_policy(2, 1)
     expect_table("totals t 2027-02", ["a 2 110 5 4 2027-02-11T00:00Z 10 8 2027-02-11T00:00Z"])
   })

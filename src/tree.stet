@@ -287,6 +287,29 @@ pub fn Tree.load_or_start(self, period: Period) -> Summary {
   @load(period) else Summary(period, @policy.minutes)
 }
 
+// Fails if `minutes` has been changed since the summaries were made. A month that had summaries of
+// two intervals could never be added up.
+pub fn Tree.check_interval(self) {
+  var is_changed = false
+  for name in @folder.list_names(daily_folder) + @folder.list_names(monthly_folder) {
+    period = Period.read(name.trim_suffix(suffix)) else continue
+
+    // One that's unreadable or damaged only stops the days that need it, and is named then.
+    contents = @folder.read(summary_path(period)) catch _ { continue }
+    _ = summary_file.decode(contents, period, @policy.minutes) catch damage {
+      if damage is :other_interval { is_changed = true }
+      continue
+    }
+
+    return
+  }
+
+  if is_changed {
+    path = @folder.name_of(policy_file)
+    fail Unusable { path, reason: "`minutes` isn't what the summaries were made with" }
+  }
+}
+
 pub fn Tree.has_summary(self, period: Period) -> Bool {
   claim if succeeds { io.Folder.exists(_, summary_path(period)) returned result }
 

@@ -4,7 +4,7 @@ import server/scenarios {
   CommandResult, main_host, read_file, remove_file, run_command, write_file,
 }
 import ./test_tree {
-  deliver, expect_table, files_in, has_folder, on_empty_disk, set_policy, with_tree,
+  deliver, expect_table, files_in, has_folder, move_aside, on_empty_disk, set_policy, with_tree,
 }
 
 fn expect_output(command: Str, lines: [Str]) {
@@ -381,6 +381,17 @@ test "an empty file is a missing sample, and a damaged summary gives no totals" 
     write_file("t/monthly/2027-02.jsonl", "")
     refused = run_command("totals t 2027-02")
     expect refused.exit_code == 2 and refused.stdout == ""
+  })
+}
+
+test "a month gets no totals while the folder of its summary is gone" with scenarios {
+  with_tree(() => {
+    deliver("2027-01-10/a/0000", 1, 2)
+    expect run_command("age t").exit_code == 0
+    deliver("2027-01-11/a/0000", 4, 8)
+    move_aside("monthly")
+    expect run_command("totals t 2027-01")
+      == CommandResult { exit_code: 2, stderr: "rollup: \"t/monthly\": no such file or folder\n" }
   })
 }
 

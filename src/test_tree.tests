@@ -1,4 +1,5 @@
 // Helpers for the tests that run the real main on a simulated machine, where it's 2027-03-01.
+import io
 import server/scenarios { CommandResult, main_host, run_command, write_file }
 import ./main
 
@@ -40,3 +41,8 @@ pub fn files_in(folder: Str) -> List<Text> {
 }
 
 pub fn has_folder(path: Str) -> Bool { main_host().edit_disk(disk => disk.is_folder("t/{path}")) }
+
+// Adds .old to the name of a file or a folder of the tree.
+pub fn move_aside(path: Str) {
+  main_host().run_function(() => io.Folder.open_to_edit("t").rename(path, "{path}.old"))
+}

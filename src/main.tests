@@ -395,6 +395,28 @@ test "a month gets no totals while the folder of its summary is gone" with scena
   })
 }
 
+test "every table names a folder or a summary that's been moved aside" with scenarios {
+  with_tree(() => {
+    for day in ["01-10", "02-10", "02-28"] { deliver("2027-{day}/a/0000", 1, 2) }
+    expect run_command("age t").exit_code == 0
+    path = each(
+      "samples",
+      "daily",
+      "monthly",
+      "samples/2027-02-28",
+      "daily/2027-02-10.jsonl",
+      "monthly/2027-01.jsonl",
+    )
+
+    move_aside(path)
+    for command in ["report t", "totals t 2027-01", "totals t 2027-02-10", "gaps t 2027-02"] {
+      printed = run_command(command)
+      expect printed.stderr.contains("t/{path}")
+      expect printed.exit_code == if path.contains("/") { 1 } else { 2 }
+    }
+  })
+}
+
 test "the report has every port's resolution on every day" with scenarios {
   with_tree(() => {
     expect_table("report t", [])

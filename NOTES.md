@@ -29,6 +29,8 @@
   its fingerprints are. It's named and kept.
 - A sample file that's empty, has no final newline or can't be read counts as missing, and is left.
 - Links are never followed. Whatever isn't a sample is named and left, and keeps its folders.
+- Every table names what's misnamed in samples/, daily/ or monthly/, whatever its period. If one of
+  those folders is missing, no table is printed and nothing is aged.
 - Hidden names and lost+found are passed over, but `age` names a hidden file in a due port's folder.
 - A port's name can't be empty, hidden or `*`, or have a slash or a control character. `--port`
   refuses such a name. It takes any other, even one that has no samples yet.

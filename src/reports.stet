@@ -25,6 +25,8 @@ fn read_period(archive: Tree, period: Period, ports: [Text], edit problems: Prob
     :month(whole) => whole
   }
 
+  // This fails if a level's folder is gone, and names any stray, which may belong to the period.
+  _ = archive.months(edit problems)
   survey.read_month(archive, month, Query { days: period.days(), ports }, edit problems)
 }
 

@@ -228,3 +228,12 @@ test "on a full disk, a spare makes room, and without one nothing is removed" wi
     expect read_file("t/.spare-2") == ""
   })
 }
+
+test "a dispute on a full disk takes back the spare that it gave up" with scenarios {
+  with_tree(() => {
+    write_file("t/.spare-1", " ".repeat(10_000))
+    main_host().edit_disk(disk => disk.free_bytes = 0)
+    expect run_command("dispute t x --from 2027-02-10 --to 2027-02-10").exit_code == 0
+    expect read_file("t/.spare-1") == ""
+  })
+}

@@ -19,6 +19,7 @@ pub fn save(folder: io.Folder, path: Str, contents: [u8]) {
   claim if succeeds { io.Folder.save(_, path, contents, _, true) returned _ }
   claim before io.Folder.save(_, saved, _, _, _) { saved == path }
   claim before io.Folder.remove(_, removed, _) { is_spare(removed) }
+  claim after io.Folder.remove(_, _, _) returned _ { restore called }
 
   for name in names {
     folder.save(path, contents) catch io.Error { reason: :full, .. } {

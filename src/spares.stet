@@ -14,21 +14,30 @@ pub fn restore(folder: io.Folder) {
   }
 }
 
-// Saves a file durably, and gives up spares while the disk is full.
+// Saves a file durably, and gives up spares while the disk is full. It takes back at once any entry
+// that's then free, such as that of the file that was replaced, before the collector can.
 pub fn save(folder: io.Folder, path: Str, contents: [u8]) {
   claim if succeeds { io.Folder.save(_, path, contents, _, true) returned _ }
   claim before io.Folder.save(_, saved, _, _, _) { saved == path }
   claim before io.Folder.remove(_, removed, _) { is_spare(removed) }
   claim after io.Folder.remove(_, _, _) returned _ { restore called }
 
-  for name in names {
-    folder.save(path, contents) catch io.Error { reason: :full, .. } {
-      folder.remove(name)
-      continue
+  folder.save(path, contents) catch io.Error { reason: :full, .. } {
+    make_room_and_save(folder, path, contents) catch e {
+      restore(folder)
+      fail e
     }
 
+    restore(folder)
+  }
+}
+
+fn make_room_and_save(folder: io.Folder, path: Str, contents: [u8]) {
+  for name in names {
+    folder.remove(name)
+    folder.save(path, contents) catch io.Error { reason: :full, .. } { continue }
     return
   }
 
-  folder.save(path, contents)
+  fail folder.error(path, :full)
 }

@@ -216,6 +216,22 @@ test "disputes that are changed at once are all kept, and survive a fault" with 
   })
 }
 
+test "an emptied folder that can't be removed doesn't keep the others" with scenarios {
+  with_tree(() => {
+    for port in ["a", "b"] { deliver("2027-02-10/{port}/0000", 1, 2) }
+    change = each(0..=30)
+    main_host().edit_disk(disk => disk.failing_changes = [change])
+    aged = run_command("age t")
+    if change == 30 { expect aged.exit_code == 0 }  // So no change was left out.
+    for port in ["a", "b"] {
+      path = "samples/2027-02-10/{port}"
+      if has_folder(path) and read_file("t/{path}/0000") is none {
+        expect aged.exit_code == 1 and aged.stderr.contains(path)
+      }
+    }
+  })
+}
+
 // The simulated disk has no limit on entries, so a spare that's been filled stands in for one.
 test "on a full disk, a spare makes room, and without one nothing is removed" with scenarios {
   with_tree(() => {

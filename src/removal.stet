@@ -98,6 +98,10 @@ spec fn Stored.can_replace(self, turn: Turn, daily: Summary, port: Text) -> Bool
 // refuses to remove one that a late file has just arrived in. This also makes the removal of the
 // day's samples durable.
 pub fn remove_empty_folders(archive: Tree, day: Date, ports: [Text]) {
+  claim every port in ports {
+    io.Folder.remove_folder_if_empty(_, tree.port_path(day, port), _) called
+  }
+
   var remaining = List<Text>()
   for path in ports.map(port => tree.port_path(day, port)) + [tree.day_path(day)] {
     if archive.folder.remove_folder_if_empty(path, durable: false) { continue }

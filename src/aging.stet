@@ -40,7 +40,10 @@ pub fn run(archive: Tree, today: Date, is_dry_run: Bool, edit problems: Problems
     not archive.policy.keeps_day(samples.day, today)
   }
 
-  claim before removal.remove_empty_folders(_, day, _) { not archive.policy.keeps_day(day, today) }
+  claim before removal.remove_empty_folders(_, day, _, _) {
+    not archive.policy.keeps_day(day, today)
+  }
+
   claim before Stored.remove_daily(_, _, _, daily) {
     daily.period is :day(day)
       and not archive.policy.keeps_day(day, today)
@@ -147,7 +150,9 @@ fn age_day(archive: Tree, day: Date, today: Date, is_dry_run: Bool, edit problem
     Console.print(batch.describe())
   }
 
-  if not is_dry_run { removal.remove_empty_folders(archive, day, ports) }
+  if not is_dry_run {
+    removal.remove_empty_folders(archive, day, ports, edit problems)
+  }
 }
 
 // Whether each port of `was` is in `saved`, or else in a monthly summary that's been stored.

@@ -2,7 +2,7 @@
 // one.
 import io
 import time { Date }
-import ./problems { Unusable }
+import ./problems { Problems, Unusable }
 import ./spares
 import ./summary { Summary }
 import ./summary_file
@@ -97,15 +97,21 @@ spec fn Stored.can_replace(self, turn: Turn, daily: Summary, port: Text) -> Bool
 // Removes those of the ports' folders that are empty, and then the day's if that is. The kernel
 // refuses to remove one that a late file has just arrived in. This also makes the removal of the
 // day's samples durable.
-pub fn remove_empty_folders(archive: Tree, day: Date, ports: [Text]) {
+pub fn remove_empty_folders(archive: Tree, day: Date, ports: [Text], edit problems: Problems) {
   claim every port in ports {
     io.Folder.remove_folder_if_empty(_, tree.port_path(day, port), _) called
   }
 
   var remaining = List<Text>()
   for path in ports.map(port => tree.port_path(day, port)) + [tree.day_path(day)] {
-    if archive.folder.remove_folder_if_empty(path, durable: false) { continue }
-    if archive.folder.stat(path)?.kind == :folder { remaining.push(path) }
+    {
+      if archive.folder.remove_folder_if_empty(path, durable: false) { continue }
+      if archive.folder.stat(path)?.kind != :folder { continue }
+    } catch e {
+      problems.report("{e}")
+    }
+
+    remaining.push(path)
   }
 
   archive.folder.sync_all(remaining + [tree.samples_folder])

@@ -163,5 +163,10 @@ pub fn main() -> u8 {
     return 2
   }
 
+  if Stdout.flush() is :failed(reason) {
+    problems.print("the output is incomplete: {reason}")
+    return 2
+  }
+
   if found.count == 0 { 0 } else { 1 }
 }

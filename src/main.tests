@@ -467,6 +467,7 @@ test "the first and last possible days are aged and reported like any others" wi
       "a 0000-01-02 9999-12-30 missing 0 14609692 -",
       "a 9999-12-31 9999-12-31 samples 1 3 -",
     ])
+    expect_table("gaps t 9999-12-31 --port b", ["b 9999-12-31T00:00Z 10000-01-01T00:00Z 4"])
   })
 }
 

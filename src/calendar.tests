@@ -17,3 +17,11 @@ test "a day lies in its month, and its first slot starts at midnight" (day: Date
   expect slot_starting(day.start_of_day(), interval) == span.first
   expect slot_starting(day.start_of_day() + 1s, interval) is none
 }
+
+test "a day is printed as running from its own midnight to another" (day: Date) {
+  interval = each(1, 5, 1440)
+  span = Period.day(day).span(interval)
+  (from, until) = (format(span.first, interval), format(span.end, interval))
+  expect from == "{day}T00:00Z"
+  expect until.ends_with("T00:00Z") and until != from
+}

@@ -66,9 +66,12 @@ pub fn slot_starting(at: Moment, interval: Interval) -> Slot? {
   if start_of(slot, interval) == at { slot } else { none }
 }
 
+const end_of_9999 = Date { year: 9999, month: 12, day: 31 }.start_of_day() + 24h
+
 // Formats a slot's start as in 2026-10-03T14:05Z.
 pub fn format(slot: Slot, interval: Interval) -> Text {
   start = start_of(slot, interval)
+  if start == end_of_9999 { return "10000-01-01T00:00Z" }  // No Date has this year.
   clock = time.time_of_day(start)
   "{time.date(start)}T{clock.hour.zero_pad(2)}:{clock.minute.zero_pad(2)}Z"
 }

@@ -20,6 +20,8 @@ pub fn print_disputes(disputes: Disputes) {
 }
 
 fn read_period(archive: Tree, period: Period, ports: [Text], edit problems: Problems) -> Month {
+  claim if succeeds and period is :month(_) { result.whole.period == period }
+
   month = match period {
     :day(day) => day.year_month()
     :month(whole) => whole

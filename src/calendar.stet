@@ -31,6 +31,13 @@ pub data Days { first: Date, last: Date }
 pub fn Days.has(self, day: Date) -> Bool { @first <= day and day <= @last }
 
 pub fn Period.days(self) -> Days {
+  claim every day: Date {
+    result.has(day) == match self {
+      :day(only) => day == only
+      :month(month) => day.year == month.year and day.month == month.month
+    }
+  }
+
   match self {
     :day(day) => Days { first: day, last: day }
     :month(month) => Days { first: month.first_day(), last: month.last_day() }

@@ -289,6 +289,23 @@ test "nothing is aged while the disputes can't be read" with scenarios {
   })
 }
 
+test "nothing is aged while the policy can't be read" with scenarios {
+  policy = each(
+    "",
+    `{"minutes":360}`,
+    `{"minutes":360,"keep_sample_days":-1,"keep_daily_months":1}`,
+    `{"minutes":360,"keep_samples_days":99,"keep_daily_months":1}`,
+  )
+
+  with_tree(() => {
+    deliver("2020-02-10/a/0000", 1, 2)
+    write_file("t/policy.json", policy)
+    aged = run_command("age t")
+    expect aged.exit_code == 2 and aged.stderr.starts_with("rollup: t/policy.json: ")
+    expect files_in("samples") == ["2020-02-10/a/0000"]
+  })
+}
+
 test "a dispute that makes no sense is refused" with scenarios {
   with_tree(() => {
     expect run_command("dispute t x --from 2027-02-10 --to 2027-02-09").exit_code == 2

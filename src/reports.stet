@@ -37,15 +37,13 @@ pub fn print_totals(archive: Tree, period: Period, only_ports: [Text], edit prob
   claim before print_total(port, count, missing, traffic, _) {
     span = period.span(archive.policy.minutes)
     any survey.read_month(_, _, _, _) returned month {
-      count == samples_in(month, port, span)
-        and missing == span.size() - count
-        and (traffic is none or match period {
-          :month(_) =>
-            month.whole.period == period and traffic == month.whole.ports.get(port)?.traffic
-          :day(day) => any known in month.port_days {
-            known.port == port and known.day == day and known.traffic == traffic
-          }
-        })
+      count == samples_in(month, port, span) and missing == span.size() - count and match period {
+        :month(_) =>
+          month.whole.period == period and traffic == month.whole.ports.get(port)?.traffic
+        :day(day) => traffic is none or any known in month.port_days {
+          known.port == port and known.day == day and known.traffic == traffic
+        }
+      }
     }
   }
 

@@ -5,7 +5,11 @@ import io
 // A day can need two, and the collector may take one that's been given up.
 const names: List<Text> = [".spare-1", ".spare-2", ".spare-3", ".spare-4"]
 
-pub fn is_spare(path: Str) -> Bool { names.any(name => name == path) }
+pub fn is_spare(path: Str) -> Bool {
+  claim if result { path.starts_with(".spare-") }
+
+  names.any(name => name == path)
+}
 
 // Makes the spares that are missing, as far as there's room.
 pub fn restore(folder: io.Folder) {

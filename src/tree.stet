@@ -49,6 +49,8 @@ pub fn create(path: Path, policy: Policy) {
 }
 
 fn save_json<T: Json>(folder: io.Folder, name: Str, value: T) {
+  claim if succeeds { io.Folder.save(_, name, _, _, true) returned _ }
+
   spares.save(folder, name, "{json.pretty(json.encode(value))}\n")
 }
 
@@ -64,6 +66,12 @@ pub fn Tree.open_to_edit(path: Path) -> Tree { Tree.of(io.Folder.open_to_edit(pa
 pub fn Tree.open_to_read(path: Path) -> Tree { Tree.of(io.Folder.open_to_read(path)) }
 
 fn Tree.of(take folder: io.Folder) -> Tree {
+  claim if succeeds {
+    last io.Folder.read(_, policy_file, _) returned contents
+      and json.decode_saved<Policy>(contents) returns saved
+      and saved == result.policy
+  }
+
   policy = read_json<Policy>(folder, policy_file) catch io.Error { reason: :missing, .. } {
     fail Unusable { path: folder.name, reason: "it has no {policy_file}, so run `rollup init`" }
   }
@@ -101,7 +109,11 @@ fn wait_for_lock(folder: io.Folder, shared: Bool) -> io.Lock {
 
 // A missing file is a failure, since it may have had disputes in it.
 pub fn Tree.disputes(self) -> Disputes {
-  claim if succeeds { io.Folder.read(_, disputes_file, _) returned _ }
+  claim if succeeds {
+    last io.Folder.read(_, disputes_file, _) returned contents
+      and json.decode_saved<Disputes>(contents) returns saved
+      and saved.open == result.open
+  }
 
   read_json<Disputes>(@folder, disputes_file)
 }

@@ -8,6 +8,15 @@
   can't take the first one back out. So the first stays counted, and the second is left in place and
   reported for a person to decide. To tell it from a plain repeat, a summary keeps a 32-bit
   fingerprint of each sample, which is most of its size.
+- **May a correction very rarely be lost?** It's removed unreported if it has the first delivery's
+  fingerprint, or lands just as that's being removed (README.md, Limits). A 64-bit fingerprint would
+  all but end the first, and double the summaries' size. Renaming each file before its last read
+  would end the second, if the collector delivers by renaming too.
+- **Is there a list of the ports?** We have none, so a port that's silent for a whole month isn't in
+  that month's tables unless it's named, and `gaps` has no rows if all of them were. An empty folder
+  lists its port only until it's aged. With a list, each would be shown as missing.
+- **Are bills in UTC?** Our days and months are. Frankfurt's begin an hour or two earlier, and their
+  totals can't be worked out from a summary. A dispute of local days should start a day earlier.
 - **What is a peak?** We take the most bytes in one sample, for each port and direction. A 95th
   percentile can't be worked out from a summary, so samples have to be kept until they're billed.
 
@@ -22,8 +31,8 @@
 ## Other rules
 - A day that isn't due is never touched, even if it has a summary from a shorter policy.
 - Once a month has a summary, its due days and late files go there, even if the policy is lengthened.
-- `minutes` can't be changed once there are summaries: `age` does nothing until it's put back. A
-  summary of another interval than the rest is treated as damaged.
+- `minutes` can't be changed once there are summaries: `age` does nothing until it's put back,
+  unless none of them can be read. A stray summary of another interval is treated as damaged.
 - Of equal peaks, the earliest is kept.
 - A file or a daily line whose totals or peaks are above its summary's is never a repeat, whatever
   its fingerprints are. It's named and kept.

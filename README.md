@@ -39,7 +39,7 @@ The report is:
 
 `dispute`, `report`, `totals` and `gaps` take `--port`, any number of times. Cells are separated by
 tabs, and all times are UTC. The exit code is 1 if something was left or wasn't counted, which is
-named on standard error, and 2 if the command couldn't be carried out.
+named on standard error, and 2 if the command couldn't be carried out or its output was lost.
 
 ## The tree
 
@@ -50,6 +50,8 @@ named on standard error, and 2 if the command couldn't be carried out.
     .spare-1 to .spare-4           entries to give up when the disk has no others
 
 A collector that sends a late file should make its folder again and retry if the folder has gone.
+Runs take turns by locking the tree's folders, so don't run one under `flock TREE`: it would wait
+forever.
 
 A summary is lines of JSON. The first has its `period`, its `minutes` and the `crc32` of the rest.
 Each other has a `port`, the `total`, `peak` and `peak_at` of its `inbound` and `outbound` bytes, its
@@ -83,7 +85,7 @@ fingerprints for, each counted once, and all of those were delivered for that po
 - **The policy.** `age` doesn't count or remove anything of a day that the policy keeps. It doesn't
   fold a month that the policy keeps, unless that has a monthly summary already. The current day and
   month are never due. `age` starts on each due day that it finds. A dry run saves and removes
-  nothing.
+  nothing. A policy.json or disputes.json that can't be read is never taken for a default.
 - **Missing samples.** A file is only a sample if it has both numbers and a final newline. In
   `totals` and `gaps`, an interval is missing exactly if no sample was counted for it, and a row
   with no samples has `-` for every total and peak. Any numbers that `totals` has for a month or a
@@ -107,14 +109,15 @@ summary that's read has the right checksum, period and interval. One that anothe
 wrong totals and the right checksum is believed, unless they don't fit its own peaks and counts.
 
 **Only tested:** the formats of the summaries, the policy and the disputes, the time that a file's
-name stands for, listing the tree, the locks, and the messages and exit codes. The whole program is
-compared with a plain model, over late, repeated, corrected and unreadable files, overlapping
-disputes and changes of policy. That covers all that `age`, `dispute`, `settle`, `report`, `totals`
-and `gaps` print, their exit codes, and the sample files and summaries that are left. The program is
-also run through simulated kills, power cuts, failing disks and overlapping commands, and real
-kills. A disk that's out of entries is only imitated, by one that's out of bytes.
+name stands for, listing the tree, ports' names, the refusal of a changed `minutes`, the locks, and
+the messages and exit codes. The whole program is compared with a plain model, over late, repeated,
+corrected and unreadable files, overlapping disputes and changes of policy. That covers all that
+`age`, `dispute`, `settle`, `report`, `totals` and `gaps` print, their exit codes, and the sample
+files and summaries that are left. The program is also run through simulated kills, power cuts,
+failing disks and overlapping commands, and real kills. A disk that's out of entries is only
+imitated, by one that's out of bytes.
 
 **Limits:** a sample that comes again with other numbers is taken for a repeat if its fingerprint is
-the same, a chance of 1 in 4 billion, and neither number is above the summary's peak. It's also lost
-if it lands in the instant between the last read of the first delivery and its removal. The locks
-only keep out runs on the same machine.
+the same, a chance of 1 in 4 billion, and neither number is above the summary's peak, which is the
+month's once that's been folded. It's also lost if it lands in the instant between the last read of
+the first delivery and its removal. The locks only keep out runs on the same machine.

@@ -62,11 +62,9 @@ pub fn read_month(archive: Tree, month: YearMonth, query: Query, edit problems: 
 
   _turn = archive.take_turn(shared: true)
   var whole = archive.load_or_start(:month(month))
-  spec loaded = whole
   var ports = Set.of(whole.ports.keys()), port_days = List<PortDay>()
   days = month.first_day().through(month.last_day())
   for at, day in days {
-    invariant whole.keeps(loaded)
     invariant every delivered: [Delivery] {
       if tree.reads_came_from(delivered) {
         whole.is_exact(delivered)

@@ -155,6 +155,7 @@ const waiters: List<Text> = [
 
 // Those who have waited longer try a lock less often, so the time decides who gets it first.
 test "no run starts another day while a dispute waits, whoever else is waiting" with scenarios {
+  set_time_limit(120s)
   others = [waiters[each(0..waiters.size)], waiters[each(0..waiters.size)]]
   expect_dispute_comes_next(others, each(100ms, 3s, 10s, 30s))
 }

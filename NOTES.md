@@ -1,24 +1,7 @@
 # Notes
 
 ## Open questions about the spec
-- **What does the collector write?** The spec gives no layout. We take
-  `samples/YYYY-MM-DD/PORT/HHMM`, in UTC, holding the bytes in and out during that interval. They
-  aren't running counters. Another layout would change src/sample_file.stet and src/tree.stet.
-- **What if a sample is delivered again with other numbers?** It may be a correction, and a summary
-  can't take the first one back out. So the first stays counted, and the second is left in place and
-  reported for a person to decide. To tell it from a plain repeat, a summary keeps a 32-bit
-  fingerprint of each sample, which is most of its size.
-- **May a correction very rarely be lost?** It's removed unreported if it has the first delivery's
-  fingerprint, or lands just as that's being removed (README.md, Limits). A 64-bit fingerprint would
-  all but end the first, and double the summaries' size. Renaming each file before its last read
-  would end the second, if the collector delivers by renaming too.
-- **Is there a list of the ports?** We have none, so a port that's silent for a whole month isn't in
-  that month's tables unless it's named, and `gaps` has no rows if all of them were. An empty folder
-  lists its port only until it's aged. With a list, each would be shown as missing.
-- **Are bills in UTC?** Our days and months are. Frankfurt's begin an hour or two earlier, and their
-  totals can't be worked out from a summary. A dispute of local days should start a day earlier.
-- **What is a peak?** We take the most bytes in one sample, for each port and direction. A 95th
-  percentile can't be worked out from a summary, so samples have to be kept until they're billed.
+None.
 
 ## Rules that must always hold
 1. No file is removed until what it holds is in a summary that's safely on the disk.
@@ -27,13 +10,19 @@
 4. A missing sample never becomes a zero.
 5. A period under dispute keeps all the detail that it had when the dispute was recorded.
 6. The report never promises finer detail than the tree still has.
+7. Aging never changes a bill, even if it's killed at any point.
+8. Any figure in a bill is exactly what the month's original samples give, each counted once and no
+   missing one taken as a zero. It's never an estimate.
 
 ## Other rules
+- A sample holds the bytes of its own interval, and isn't a running counter.
+- A sample that comes again with other numbers is left and named. The first stays counted, in the
+  bill too.
 - A day that isn't due is never touched, even if it has a summary from a shorter policy.
 - Once a month has a summary, its due days and late files go there, even if the policy is lengthened.
 - `minutes` can't be changed once there are summaries: `age` does nothing until it's put back,
   unless none of them can be read. A stray summary of another interval is treated as damaged.
-- Of equal peaks, the earliest is kept.
+- A peak is the most bytes in one sample, for a port and a direction. Of equals, the earliest is kept.
 - A file or a daily line whose totals or peaks are above its summary's is never a repeat, whatever
   its fingerprints are. It's named and kept.
 - A sample file that's empty, has no final newline or can't be read counts as missing, and is left.
@@ -54,4 +43,14 @@
 - A day's resolution is the finest level that has all its samples, so one late file doesn't raise it.
 - A `missing` row of the report names every dispute that covers any of its days.
 - A table lists the ports that have anything in the months that it covers, or those that were named.
+  There's no list of ports, so a port with only empty folders has its row of `-` until they're aged,
+  in `bill` as in `totals`.
 - Intervals that are still to come count as missing.
+- A month's 95th percentile is the sample after the first n / 20, rounded down, of a port's n counted
+  ones, from most bytes to fewest and the earlier first among equals. Late files count, even once
+  the month is folded.
+- A port's bill has `?` for a month if any sample is counted from a summary that was made before
+  `bill` existed, and neither late files, repeats nor folding end that. A restored daily line that
+  repeats or clashes with its month isn't counted, so it changes no bill, however old it is.
+- An aged month may take at most one entry more than it did before `bill`. With 1,000 ports and
+  every 5-minute sample, a folded one may take at most half as many bytes again.

@@ -1,0 +1,62 @@
+fn ranking_of(capacity: Size, readings: [Reading]) -> Ranking {
+  var ranking = Ranking(capacity)
+  for reading in readings { ranking.add(reading) }
+  ranking
+}
+
+// Each has one byte more than the one before it.
+fn rising(count: Size) -> List<Reading> {
+  List.filled_by(count, slot => Reading { bytes: u64(slot + 1), slot })
+}
+
+expect ranking_of(40, rising(1)).percentile().bytes == 1
+expect ranking_of(40, rising(19)).percentile().bytes == 19
+expect ranking_of(40, rising(20)).percentile().bytes == 19
+expect ranking_of(40, rising(40)).percentile().bytes == 38
+expect ranking_of(8928, rising(8928)).percentile().bytes == 8928 - 446
+expect ranking_of(8928, rising(8928)).highest.size == 447
+
+test "the earlier of equal readings comes first, whichever was added first" {
+  zeros = List.filled_by(20, slot => Reading { bytes: 0, slot })
+  expect ranking_of(40, each(zeros, zeros.reversed())).percentile() == zeros[1]
+}
+
+test "low readings that come late move the percentile down" {
+  var ranking = ranking_of(60, rising(4))
+  for slot in 4..60 {
+    ranking.add(Reading { bytes: 0, slot })
+    expect ranking.percentile().bytes == 4 - (slot + 1) / 20
+  }
+}
+
+type Part = Int where 0 <= it < 3
+
+test "any mix of parts gives what sorting all the readings does" (
+  first: (u64, Part),
+  rest: List<(u64, Part)>,
+) {
+  // Repeating the pattern makes ties, and enough readings for most of them to be dropped.
+  pattern = [first] + rest
+  count = each(1, 19, 20, 99, 100)
+  readings = List.filled_by(count, at => {
+    Reading { bytes: pattern[at % pattern.size].0, slot: at * 37 % 100 }
+  })
+
+  var parts = List.filled(3, Ranking(100)), whole = Ranking(100)
+  for at, reading in readings { parts[pattern[at % pattern.size].1].add(reading) }
+  for part in parts { whole.absorb(part) }
+
+  sorted = readings.sorted_by(reading => (u64.max_value() - reading.bytes, reading.slot))
+  expect whole.percentile() == sorted[count / 20]
+  expect whole == ranking_of(100, readings)
+  expect Ranking.restore(100, count, whole.highest) == whole
+}
+
+test "a saved ranking has to be in order, and neither short nor long" {
+  [low, middle, high] = rising(3) else panic("there are three")
+  expect Ranking.restore(20, 3, [high, middle]) is not none
+  expect Ranking.restore(20, 3, [high]) is none
+  expect Ranking.restore(20, 3, [high, middle, low]) is none
+  expect Ranking.restore(20, 3, [middle, high]) is none
+  expect Ranking.restore(20, 3, [high, high]) is none
+}

@@ -51,8 +51,8 @@ pub fn Summary.add(edit self, port: Str, sample: Sample) -> Outcome {
     }
   }
 
-  span = @span()
-  edit counted = @ports.get_or_insert_by(port, () => Tally(span))
+  (span, capacity) = (@span(), calendar.slots_in_longest_month(@interval))
+  edit counted = @ports.get_or_insert_by(port, () => Tally(span, capacity))
   spec was = counted
   outcome = counted.add(sample)
   prove every delivered: [Delivery] {
@@ -81,8 +81,8 @@ pub fn Summary.absorb(edit self, port: Str, part: Tally) -> Outcome {
     }
   }
 
-  span = @span()
-  edit counted = @ports.get_or_insert_by(port, () => Tally(span))
+  (span, capacity) = (@span(), calendar.slots_in_longest_month(@interval))
+  edit counted = @ports.get_or_insert_by(port, () => Tally(span, capacity))
   spec was = counted
   outcome = counted.absorb(part)
   prove every delivered: [Delivery] {

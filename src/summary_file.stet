@@ -3,8 +3,9 @@
 import crc
 import json { Json }
 import ./calendar { Interval, Period }
+import ./ranking { Ranking, Reading }
 import ./summary { Summary }
-import ./tally { Fingerprint, Flow, Span, Tally, Traffic }
+import ./tally { Fingerprint, Flow, Rankings, Slot, Span, Tally, Traffic }
 
 // `crc32` covers all the lines after the header.
 data Header { period: Period, minutes: Interval, crc32: u32 }
@@ -15,10 +16,17 @@ data Row {
   outbound: SavedFlow,
   missing: List<Gap>,
   fingerprints: List<u8>,  // four bytes for each sample that isn't missing, in order
+  highest: Highest?,       // none if any of its samples was summarized before these were kept
 }
 
 data SavedFlow { total: i128, peak: u64, peak_at: Moment }
 data Gap { from: Moment, samples: Size }
+
+// A reading is its bytes in 64 bits, and then in 16 how many slots into the period it is. A month
+// has at most 44,640.
+data Highest { inbound: List<u8>, outbound: List<u8> }
+
+const reading_size = 10
 
 Header is Json { is_saved = true }
 Row is Json { is_saved = true }
@@ -59,7 +67,21 @@ fn row_of(port: Str, tally: Tally, interval: Interval) -> Row {
     outbound: saved_flow(traffic.outbound, interval),
     missing,
     fingerprints,
+    highest: tally.rankings.map(both => {
+      Highest { inbound: pack(both.inbound, tally.span), outbound: pack(both.outbound, tally.span) }
+    }),
   }
+}
+
+fn pack(ranked: Ranking, span: Span) -> List<u8> {
+  var packed = List<u8>()
+  packed.reserve(ranked.highest.size * reading_size)
+  for reading in ranked.highest {
+    packed.put_le64(reading.bytes)
+    packed.put_le16(u16(reading.slot - span.first))
+  }
+
+  packed
 }
 
 fn saved_flow(flow: Flow, interval: Interval) -> SavedFlow {
@@ -94,7 +116,26 @@ fn tally_of(row: Row, span: Span, interval: Interval) -> Tally? {
     outbound: try flow_of(row.outbound, interval),
   }
 
-  Tally.restore(span, try marks_of(row, span, interval), traffic)
+  marks = try marks_of(row, span, interval)
+  highest = row.highest else return Tally.restore(span, marks, traffic, none)
+  count = row.fingerprints.size / 4
+  rankings = Rankings {
+    inbound: try unpack(highest.inbound, count, span, interval),
+    outbound: try unpack(highest.outbound, count, span, interval),
+  }
+
+  Tally.restore(span, marks, traffic, rankings)
+}
+
+fn unpack(packed: [u8], count: Size, span: Span, interval: Interval) -> Ranking? {
+  var highest = List<Reading>()
+  highest.reserve(packed.size / reading_size)
+  for reading in packed.chunks(reading_size) {
+    slot = try Slot.of(span.first + try reading.le16(8))
+    highest.push(Reading { bytes: try reading.le64(0), slot })
+  }
+
+  Ranking.restore(calendar.slots_in_longest_month(interval), count, highest)
 }
 
 fn flow_of(saved: SavedFlow, interval: Interval) -> Flow? {

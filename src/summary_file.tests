@@ -12,18 +12,51 @@ fn small_summary() -> Summary {
   summary
 }
 
-const small_row = `{"port":"xe-1",`
+// This is how it was written before there were bills.
+const unranked_row = `{"port":"xe-1",`
   + `"inbound":{"total":"40","peak":30,"peak_at":"2026-10-03T18:00:00.000Z"},`
   + `"outbound":{"total":"0","peak":0,"peak_at":"2026-10-03T00:00:00.000Z"},`
   + `"missing":[{"from":"2026-10-03T06:00:00.000Z","samples":2}],`
   + `"fingerprints":"efEIGGCDHio="}`
 
+const small_inbound = "HgAAAAAAAAADAAoAAAAAAAAAAAA="
+
+const small_row = unranked_row.trim_suffix("}")
+  + `,"highest":{"inbound":"`
+  + small_inbound
+  + `","outbound":"AAAAAAAAAAAAAAAAAAAAAAAAAwA="}}`
+
 fn file_with(rows: Str) -> Text {
   `{"period":"2026-10-03","minutes":360,"crc32":` + "{crc.crc32(0, "{rows}\n")}}\n{rows}\n"
 }
 
-// The fingerprints here were worked out with zlib. Old summaries depend on their never changing.
+// The base64 here was worked out with Python. Old summaries depend on its never changing.
 expect encode(small_summary()) == file_with(small_row)
+
+test "a summary that has no rankings opens, and is written back as it was" {
+  earlier = decode(file_with(unranked_row), day, six_hours)
+  expect earlier.ports["xe-1"].rankings is none
+  expect earlier.ports["xe-1"].traffic == small_summary().ports["xe-1"].traffic
+  expect encode(earlier) == file_with(unranked_row)
+}
+
+test "the last minute of the longest month reads back" {
+  month = Period.month(YearMonth { year: 2026, month: 10 })
+  var summary = Summary(month, 1)
+  _ = summary.add("a", Sample { slot: summary.span().end - 1, inbound: 1, outbound: 2 })
+  expect decode(encode(summary), month, 1) == summary
+}
+
+test "rankings make a full month's line less than half as long again" {
+  var summary = Summary(:month(YearMonth { year: 2027, month: each(1, 2) }), 5)
+  span = summary.span()
+  for slot in span.first..span.end {
+    _ = summary.add("a", Sample { slot, inbound: u64.max_value(), outbound: u64.max_value() })
+  }
+
+  written = encode(summary)
+  expect written.size * 2 < written.cut_text(`,"highest"`).0.size * 3
+}
 
 type Offset = Int where 0 <= it < 28 * 4
 
@@ -69,5 +102,20 @@ test "a line that no samples could give is refused, even with the right checksum
     "{small_row}\n{small_row}",
   )
 
+  expect decode(file_with(rows), day, six_hours) fails :bad_row
+}
+
+test "a ranking that its line's samples couldn't give is refused" {
+  inbound = each(
+    "",
+    "HgAAAAAAAAADAA==",              // One is left out.
+    "HgAAAAAAAAADAAoAAAAAAAAA",      // One is cut short.
+    "HgAAAAAAAAADAB8AAAAAAAAAAAA=",  // They're out of order.
+    "HQAAAAAAAAADAAoAAAAAAAAAAAA=",  // The first isn't the peak.
+    "HgAAAAAAAAADAAoAAAAAAAAAAQA=",  // The second is of a missing sample.
+    "HgAAAAAAAAADAAoAAAAAAAAABAA=",  // It's of the next day.
+  )
+
+  rows = small_row.replace(small_inbound, inbound)
   expect decode(file_with(rows), day, six_hours) fails :bad_row
 }

@@ -34,7 +34,7 @@ pub fn Month.tally_of(self, port: Str) -> Tally {
   claim every slot: Slot { result.mark_at(slot) == @whole.mark_at(port, slot) }
   claim result.traffic == @whole.ports.get(port)?.traffic
 
-  @whole.ports.get(port) else Tally(@whole.span())
+  @whole.ports.get(port) else Tally(@whole.span(), calendar.slots_in_longest_month(@whole.interval))
 }
 
 pub fn read_month(archive: Tree, month: YearMonth, query: Query, edit problems: Problems) -> Month {

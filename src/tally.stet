@@ -1,5 +1,6 @@
-// What's kept of one port's samples: their totals, their peaks, and which ones there were.
+// What's kept of one port's samples: their totals, peaks and rankings, and which ones there were.
 import crc
+import ./ranking { Ranking, Reading }
 
 // A sampling interval, counted from the start of 1970. The range covers the years 0 to 9999 at one
 // sample a minute.
@@ -57,12 +58,26 @@ fn combine(had: Traffic?, more: Traffic) -> Traffic {
   }
 }
 
+pub data Rankings { inbound: Ranking, outbound: Ranking }
+
+fn Rankings.add(edit self, sample: Sample) {
+  @inbound.add(Reading { bytes: sample.inbound, slot: sample.slot })
+  @outbound.add(Reading { bytes: sample.outbound, slot: sample.slot })
+}
+
+fn Rankings.absorb(edit self, part: Rankings) {
+  @inbound.absorb(part.inbound)
+  @outbound.absorb(part.outbound)
+}
+
 // `marks` has an item for each slot of `span`, which is none if that sample is missing. `traffic`
-// is none until there's a sample.
+// is none until there's a sample. `rankings` is none for good once a sample has been counted from a
+// summary that was saved without them.
 pub type Tally {
   pub readonly span: Span,
   pub readonly marks: List<Fingerprint?>,
   pub readonly traffic: Traffic?,
+  pub readonly rankings: Rankings?,
 }
   claim @marks.size == @span.end - @span.first
   claim if @traffic is some(known) {
@@ -82,14 +97,21 @@ pub type Outcome =
   | repeat    // It was counted before.
   | conflict  // Something else was counted in its place.
 
-pub fn Tally.new(span: Span) -> Tally {
+// `capacity` is the most samples that it may be billed with, so a day's is that of a whole month.
+pub fn Tally.new(span: Span, capacity: Size) -> Tally {
   claim result.span == span and result.summarizes([])
 
-  Tally { span, marks: List<Fingerprint?>.filled(span.size(), none), traffic: none }
+  rankings = Rankings { inbound: Ranking(capacity), outbound: Ranking(capacity) }
+  Tally { span, marks: List<Fingerprint?>.filled(span.size(), none), traffic: none, rankings }
 }
 
 // Rebuilds a tally that was saved. Returns none if no samples could have given these parts.
-pub fn Tally.restore(span: Span, take marks: List<Fingerprint?>, traffic: Traffic) -> Tally? {
+pub fn Tally.restore(
+  span: Span,
+  take marks: List<Fingerprint?>,
+  traffic: Traffic,
+  take rankings: Rankings?,
+) -> Tally? {
   claim if result is some(tally) { tally.span == span }
 
   if marks.size != span.size() { return none }
@@ -98,7 +120,19 @@ pub fn Tally.restore(span: Span, take marks: List<Fingerprint?>, traffic: Traffi
     if not can_be(flow, span, marks) or flow.total > i128(flow.peak) * count { return none }
   }
 
-  Tally { span, marks, traffic }
+  if rankings is some(both) {
+    if both.inbound.count != count or both.outbound.count != count { return none }
+    if not can_rank(both.inbound, traffic.inbound, span, marks) { return none }
+    if not can_rank(both.outbound, traffic.outbound, span, marks) { return none }
+  }
+
+  Tally { span, marks, traffic, rankings }
+}
+
+// A ranking starts with the peak, and has no sample that's missing.
+fn can_rank(ranked: Ranking, flow: Flow, span: Span, marks: [Fingerprint?]) -> Bool {
+  ranked.highest.first() == Reading { bytes: flow.peak, slot: flow.peak_slot }
+    and ranked.highest.all(reading => marks.get(reading.slot - span.first) is some(some(_)))
 }
 
 pub fn Tally.mark_at(self, slot: Slot) -> Fingerprint? {
@@ -137,6 +171,7 @@ pub fn Tally.add(edit self, sample: Sample) -> Outcome {
   if @mark_at(sample.slot) is not none { return :conflict }
   @marks[sample.slot - @span.first] = sample.fingerprint()
   @traffic = combine(@traffic, sample.traffic())
+  if edit @rankings is some(rankings) { rankings.add(sample) }
   :counted
 }
 
@@ -206,6 +241,12 @@ pub fn Tally.absorb(edit self, part: Tally) -> Outcome {
   }
 
   if part.traffic is some(more) { @traffic = combine(@traffic, more) }
+  if part.rankings is some(theirs) {
+    if edit @rankings is some(ours) { ours.absorb(theirs) }
+  } else {
+    @rankings = none
+  }
+
   :counted
 }
 

@@ -1,6 +1,6 @@
 import cli
 import io
-import time { Date }
+import time { Date, YearMonth }
 import ./aging
 import ./calendar { Interval, Period }
 import ./disputes { Dispute, Disputes }
@@ -55,6 +55,7 @@ type Command =
   | report(tree: cli.File, Range)  // print the resolution of every port's days
   | totals(tree: cli.File, period: Period, Ports)  // print a day's or a month's bytes and peaks
   | gaps(tree: cli.File, period: Period, Ports)  // list a day's or a month's missing samples
+  | bill(tree: cli.File, month: YearMonth, Ports)  // print a month's 95th percentiles
 
 data InitOptions {
   minutes: Interval = 5,         // the time from one sample to the next
@@ -151,6 +152,9 @@ fn run(command: Command, edit found: Problems) {
     }
     :gaps(root, period, Ports { ports }) => {
       reports.print_gaps(Tree.open_to_read(root.path()), period, ports, edit found)
+    }
+    :bill(root, month, Ports { ports }) => {
+      reports.print_bills(Tree.open_to_read(root.path()), month, ports, edit found)
     }
   }
 }

@@ -336,7 +336,7 @@ test "--port takes just the names that samples can have, and keeps their files" 
     files = files_in("samples")
     is_port = run_command("report t").stdout.lines().size > 1
     dispute = "dispute t x --from 2027-02-10 --to 2027-02-10"
-    for command in [dispute, "report t", "totals t 2027-02", "gaps t 2027-02"] {
+    for command in [dispute, "report t", "totals t 2027-02", "gaps t 2027-02", "bill t 2027-02"] {
       expect run_command("{command} {option}").exit_code == if is_port { 0 } else { 2 }
     }
 
@@ -426,7 +426,14 @@ test "every table names a folder or a summary that's been moved aside" with scen
     )
 
     move_aside(path)
-    for command in ["report t", "totals t 2027-01", "totals t 2027-02-10", "gaps t 2027-02"] {
+    commands = [
+      "report t",
+      "totals t 2027-01",
+      "totals t 2027-02-10",
+      "gaps t 2027-02",
+      "bill t 2027-02",
+    ]
+    for command in commands {
       printed = run_command(command)
       expect printed.stderr.contains("t/{path}")
       expect printed.exit_code == if path.contains("/") { 1 } else { 2 }

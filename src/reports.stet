@@ -1,9 +1,11 @@
 // The tables that the commands print. Cells are separated by tabs, and "-" is no value.
 import io
-import time { Date }
+import time { Date, YearMonth }
+import ./bill { Figure }
 import ./calendar { Days, Interval, Period }
-import ./disputes { Disputes }
+import ./disputes { Disputes, Name }
 import ./problems { Problems }
+import ./ranking { Reading }
 import ./survey { Month, PortDay, Query }
 import ./tally { Flow, Slot, Span, Tally, Traffic }
 import ./timeline { Run, Timeline }
@@ -127,6 +129,43 @@ fn print_gaps_of(port: Str, gaps: [Span], interval: Interval) {
   }
 }
 
+pub fn print_bills(archive: Tree, month: YearMonth, only_ports: [Text], edit problems: Problems) {
+  period = Period.month(month)
+  found = read_period(archive, period, only_ports, edit problems)
+  open = archive.disputes()
+  interval = archive.policy.minutes
+  span = period.span(interval)
+  Console.print(
+    "port\tsamples\tmissing\tin_p95\tin_p95_at\tout_p95\tout_p95_at\tbits_per_second\tdisputes"
+  )
+
+  for port in found.ports.keys().sorted() {
+    tally = found.tally_of(port)
+    count = tally.count(span)
+    cells = figure_cells(bill.figure_of(tally, interval), interval)
+    names = names_cell(open.names_during(port, period.days()))
+    Console.print("{port}\t{count}\t{span.size() - count}\t{cells}\t{names}")
+  }
+}
+
+fn figure_cells(figure: Figure, interval: Interval) -> Text {
+  match figure {
+    :no_samples => "-\t-\t-\t-\t-"
+    :unknown => "?\t?\t?\t?\t?"
+    :exact(inbound, outbound, bits_per_second) => {
+      "{reading_cells(inbound, interval)}\t{reading_cells(outbound, interval)}\t{bits_per_second}"
+    }
+  }
+}
+
+fn reading_cells(reading: Reading, interval: Interval) -> Text {
+  "{reading.bytes}\t{calendar.format(reading.slot, interval)}"
+}
+
+fn names_cell(names: [Name]) -> Text {
+  if names.is_empty() { "-" } else { names.join(",") }
+}
+
 const earliest = Date { year: 0, month: 1, day: 1 }
 const latest = Date { year: 9999, month: 12, day: 31 }
 
@@ -177,7 +216,7 @@ pub fn print_resolutions(
 
 fn print_run(port: Str, run: Run, interval: Interval) {
   missing = run.days.span(interval).size() - run.count
-  names = if run.disputes.is_empty() { "-" } else { run.disputes.join(",") }
+  names = names_cell(run.disputes)
   dates = "{run.days.first}\t{run.days.last}"
   Console.print("{port}\t{dates}\t{run.resolution.name}\t{run.count}\t{missing}\t{names}")
 }

@@ -1,6 +1,7 @@
 // Helpers for the tests that run the real main on a simulated machine, where it's 2027-03-01.
+import crc
 import io
-import server/scenarios { CommandResult, main_host, run_command, write_file }
+import server/scenarios { CommandResult, main_host, read_file, run_command, write_file }
 import ./main
 
 pub fn on_empty_disk(scene: fn()) { scenarios.run(main.main, autostart: false, scene) }
@@ -45,4 +46,17 @@ pub fn has_folder(path: Str) -> Bool { main_host().edit_disk(disk => disk.is_fol
 // Adds .old to the name of a file or a folder of the tree.
 pub fn move_aside(path: Str) {
   main_host().run_function(() => io.Folder.open_to_edit("t").rename(path, "{path}.old"))
+}
+
+// Rewrites every summary as the program wrote it before there were bills.
+pub fn strip_rankings() {
+  for folder in ["daily", "monthly"] {
+    for path in files_in(folder).map(name => "t/{folder}/{name}") {
+      contents = read_file(path) else panic("it was listed")
+      rows = contents.lines()[1..]
+        .map(row => { "{row.cut_text(`,"highest"`).0.trim_suffix("}")}}\n" })
+        .join("")
+      write_file(path, "{contents.cut_text(`"crc32"`).0}\"crc32\":{crc.crc32(0, rows)}}\n{rows}")
+    }
+  }
 }

@@ -1,0 +1,144 @@
+// These tests run the real main on a simulated machine.
+import server/scenarios { CommandResult, main_host, run_command, write_file }
+import ./test_tree { deliver, expect_table, files_in, set_policy, strip_rankings, with_tree }
+
+const heading =
+  "port\tsamples\tmissing\tin_p95\tin_p95_at\tout_p95\tout_p95_at\tbits_per_second\tdisputes\n"
+
+fn table_of(rows: [Str]) -> Text {
+  heading + rows.map(row => "{row.replace(" ", "\t")}\n").join("")
+}
+
+// `hour` is counted from the start of 2020-03.
+fn deliver_hour(port: Str, hour: Int, inbound: Int, outbound: Int) {
+  at = "2020-03-{(hour / 24 + 1).zero_pad(2)}/{port}/{(hour % 24).zero_pad(2)}00"
+  deliver(at, u64(inbound), u64(outbound))
+}
+
+fn age_to_days() {
+  set_policy(62, 100_000, minutes: 60)
+  expect run_command("age t").exit_code == 0
+}
+
+fn age_to_months() {
+  set_policy(62, 12, minutes: 60)
+  expect run_command("age t").exit_code == 0
+}
+
+test "a bill is the same at every level, and late files move it down" with scenarios {
+  with_tree(() => {
+    set_policy(62, 100_000, minutes: 60)
+    for n in 0..20 {
+      deliver_hour("xe-1", n / 10 * 24 + n % 10, 9000 * (n + 1), 45000)
+    }
+
+    for n in 0..19 { deliver_hour("xe-2", 24 + n, 0, 1300 + 1000 * n) }
+    dispute = "dispute t inv-17 --from 2020-03-02 --to 2020-03-02 --port xe-2"
+    expect run_command(dispute).exit_code == 0
+    disputed = "xe-2 19 725 0 2020-03-02T00:00Z 19300 2020-03-02T18:00Z 42 inv-17"
+    first = "xe-1 20 724 171000 2020-03-02T08:00Z 45000 2020-03-01T01:00Z 380 -"
+    billed = CommandResult { stdout: table_of([first, disputed]) }
+    expect run_command("bill t 2020-03") == billed
+    age_to_days()
+    expect run_command("bill t 2020-03") == billed
+    deliver("2020-03-02/xe-1/0900", 180000, 45000)
+    age_to_months()
+    deliver("2020-03-02/xe-1/0900", 180000, 45000)
+    expect run_command("bill t 2020-03") == billed
+
+    for n in 0..20 { deliver_hour("xe-1", 48 + n, 5, 5) }
+    deliver("2020-03-01/xe-1/0000", 999999, 999999)
+    write_file("t/samples/2020-03-03/xe-2/0000", "")
+    lower = "xe-1 40 704 162000 2020-03-02T07:00Z 45000 2020-03-01T02:00Z 360 -"
+    before = main_host().edit_disk(disk => disk.files)
+    expect run_command("bill t 2020-03") == CommandResult {
+      exit_code: 1,
+      stdout: table_of([lower, disputed]),
+      stderr: run_command("totals t 2020-03").stderr,
+    }
+
+    expect main_host().edit_disk(disk => disk.files) == before
+  })
+}
+
+test "a month that fills up after it's folded is billed on the last sample kept" with scenarios {
+  with_tree(() => {
+    for hour in 0..48 { deliver_hour("a", hour, 9000 - hour, 9000 + hour) }
+    age_to_days()
+    age_to_months()
+    expect_table("bill t 2020-03", ["a 48 696 8998 2020-03-01T02:00Z 9045 2020-03-02T21:00Z 20 -"])
+
+    for hour in 48..744 { deliver_hour("a", hour, 0, 0) }
+    full = "a 744 0 8963 2020-03-02T13:00Z 9010 2020-03-01T10:00Z 20 -"
+    expect_table("bill t 2020-03", [full])
+    age_to_months()
+    expect_table("bill t 2020-03", [full])
+  })
+}
+
+const earlier_summary = `{"period":"2020-03","minutes":60,"crc32":1457484161}`
+  + "\n"
+  + `{"port":"xe-1","inbound":{"total":"6800","peak":5600,"peak_at":"2020-03-01T01:00:00.000Z"},`
+  + `"outbound":{"total":"11200","peak":7800,"peak_at":"2020-03-01T01:00:00.000Z"},`
+  + `"missing":[{"from":"2020-03-01T02:00:00.000Z","samples":742}],"fingerprints":"uT6NUFRntrY="}`
+  + "\n"
+
+test "a port has ? if it's in an earlier summary, and - if it has no samples" with scenarios {
+  with_tree(() => {
+    set_policy(62, 12, minutes: 60)
+    write_file("t/monthly/2020-03.jsonl", earlier_summary)
+    deliver("2020-03-05/xe-1/0000", 900, 900)
+    deliver("2020-03-05/xe-2/0000", 0, 0)
+    deliver("2020-03-05/xe-3/0000", 1, 1)
+    if each(false, true) { age_to_months() }
+    expect_table("bill t 2020-03 --port xe-9 --port xe-2 --port xe-1", [
+      "xe-1 3 741 ? ? ? ? ? -",
+      "xe-2 1 743 0 2020-03-05T00:00Z 0 2020-03-05T00:00Z 0 -",
+      "xe-9 0 744 - - - - - -",
+    ])
+  })
+}
+
+test "an earlier daily summary's ? lasts, and touches no other port or month" with scenarios {
+  with_tree(() => {
+    deliver("2020-03-02/a/0000", 900, 900)
+    age_to_days()
+    strip_rankings()
+    for step in 0..4 {
+      for at in ["03-01/a/0000", "03-02/a/0000", "03-02/a/0100", "03-02/b/0000", "04-01/a/0000"] {
+        deliver("2020-{at}", 900, 900)
+      }
+
+      if step == 1 { age_to_days() }
+      if step == 2 { age_to_months() }
+      expect_table("bill t 2020-03", [
+        "a 3 741 ? ? ? ? ? -",
+        "b 1 743 900 2020-03-02T00:00Z 900 2020-03-02T00:00Z 2 -",
+      ])
+      expect_table("bill t 2020-04", ["a 1 719 900 2020-04-01T00:00Z 900 2020-04-01T00:00Z 2 -"])
+    }
+
+    expect files_in("daily") == []
+  })
+}
+
+test "the largest sample in the shortest interval has an exact rate" with scenarios {
+  with_tree(() => {
+    set_policy(62, 12, minutes: 1)
+    deliver("2020-02-29/xe-1/2359", 1, u64.max_value())
+    deliver("2020-03-01/xe-1/0000", 7, 7)
+    if each(false, true) { expect run_command("age t").exit_code == 0 }
+    expect_table("bill t 2020-02", [
+      "xe-1 1 41759 1 2020-02-29T23:59Z 18446744073709551615 2020-02-29T23:59Z "
+        + "2459565876494606882 -",
+    ])
+  })
+}
+
+test "only a month can be billed" with scenarios {
+  with_tree(() => {
+    refused = run_command("bill t {each("2020-02-29", "2020", "2020-13", "2020-2", "May", "''")}")
+    stderr = "rollup: MONTH must be a year and month, such as 2026-01 (see --help)\n"
+    expect refused == CommandResult { exit_code: 2, stderr }
+  })
+}

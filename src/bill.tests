@@ -76,6 +76,20 @@ test "a month that fills up after it's folded is billed on the last sample kept"
   })
 }
 
+test "whatever fails during a fold, a figure below the peak stays as it was" with scenarios {
+  with_tree(() => {
+    for hour in 14..33 { deliver_hour("a", hour, 1000 + hour, 1000 - hour) }
+    age_to_days()
+    for hour in 32..34 { deliver_hour("a", hour, 1000 + hour, 1000 - hour) }
+    set_policy(62, 12, minutes: 60)
+    row = "a 20 724 1032 2020-03-02T08:00Z 985 2020-03-01T15:00Z 2 -"
+    _ = simulate(() => run_command("age t"))
+    expect_table("bill t 2020-03", [row])
+    age_to_months()
+    expect_table("bill t 2020-03", [row])
+  })
+}
+
 const earlier_summary = `{"period":"2020-03","minutes":60,"crc32":1457484161}`
   + "\n"
   + `{"port":"xe-1","inbound":{"total":"6800","peak":5600,"peak_at":"2020-03-01T01:00:00.000Z"},`

@@ -35,6 +35,10 @@ fn expect_every_sample_once() {
     "held 1 123 2 2 2027-01-10T00:00Z 20 20 2027-01-10T00:00Z",
   ])
   expect_table("totals t 2027-02", ["a 2 110 24 16 2027-02-10T06:00Z 240 160 2027-02-10T06:00Z"])
+  expect_table("bill t 2027-01", [
+    "a 2 122 4 2027-01-10T06:00Z 40 2027-01-10T06:00Z 0 -",
+    "held 1 123 2 2027-01-10T00:00Z 20 2027-01-10T00:00Z 0 x",
+  ])
 }
 
 fn expect_fully_aged() {

@@ -1,7 +1,7 @@
 // Compares the program with a plain model, which keeps every sample and notes the level it's at.
 // The model calls none of the program's code, and has a calendar of its own.
 import server/scenarios { CommandResult, read_file, run_command, write_file }
-import ./test_tree { deliver, files_in, has_folder, set_policy, with_tree }
+import ./test_tree { deliver, files_in, has_folder, set_policy, strip_rankings, with_tree }
 
 // Days are counted from 2027-01-01, and each has four slots.
 const today = 59
@@ -101,6 +101,7 @@ data Round {
   days: KeptDays,
   months: KeptMonths,
   query: Query,
+  is_before_bills: Bool,  // whether the run is of the program that kept no rankings
 } where deliveries.size <= 8 and changes.size <= 2
 
 type Rounds = List<Round> where it.size <= 6
@@ -113,6 +114,7 @@ data Model {
   daily: Map<Place, Reading> = Map(),
   monthly: Map<Place, Reading> = Map(),
   disputes: List<Dispute> = [],
+  unranked: List<Place> = [],
 }
 
 fn places(port: Port, first_day: Int, end_day: Int) -> List<Place> {
@@ -275,6 +277,40 @@ fn Model.expect_period(self, period: Str, named: Named, first_day: Int, end_day:
   expect run_command("gaps t {period}{named.options}") == @table(missing, ports, first_day, end_day)
 }
 
+// Returns the bytes and the slot of the 95th percentile.
+fn percentile(amounts: [(u64, Int)]) -> (u64, Int) {
+  amounts.sorted_by(((bytes, slot)) => (u64.max_value() - bytes, slot))[amounts.size / 20]
+}
+
+fn Model.bill(self, month: Month, named: Named) -> CommandResult {
+  ports = @listed(named, month.first, month.first)
+  var lines: List<Text> = [
+    "port samples missing in_p95 in_p95_at out_p95 out_p95_at bits_per_second disputes",
+  ]
+  for port in ports {
+    within = places(port, month.first, month.end)
+    samples = within.filter_map(place => (place.1, try @counted(place)))
+    cells = if samples.is_empty() {
+      "- - - - -"
+    } else if within.any(place => @unranked.has(place)) {
+      "? ? ? ? ?"
+    } else {
+      inbound = percentile(samples.map(((slot, reading)) => (reading.inbound.bytes, slot)))
+      outbound = percentile(samples.map(((slot, reading)) => (reading.outbound.bytes, slot)))
+      rate = max(inbound.0, outbound.0) / (6 * 3600 / 8)
+      "{inbound.0} {minute(inbound.1)}Z {outbound.0} {minute(outbound.1)}Z {rate}"
+    }
+
+    names = @disputes_of(port, month.first, month.end - 1)
+    lines.push(
+      "{port.name} {samples.size} {within.size - samples.size} {cells} "
+        + if names.is_empty() { "-" } else { names.join(",") }
+    )
+  }
+
+  @table(lines, ports, month.first, month.end)
+}
+
 // A summarized sample whose file has come again is there in full detail.
 fn Model.resolution(self, port: Port, day: Int) -> Str {
   counted = places(port, day, day + 1).filter(place => @counted(place) is not none)
@@ -376,6 +412,7 @@ fn Model.expect_same(self, query: Query) {
   Query { from, to, named } = query
   for month in [Month.january, :february] {
     @expect_period(month.text, named, month.first, month.end)
+    expect run_command("bill t {month.text}{named.options}") == @bill(month, named)
   }
 
   for day in Day.all {
@@ -417,6 +454,11 @@ test "the tree agrees with a model that keeps every sample" (rounds: Rounds) wit
       model.expect_same(round.query)
       set_policy(round.days.count, round.months)
       expect run_command("age t") == model.age(round)
+      if round.is_before_bills {
+        strip_rankings()
+        model.unranked = model.daily.keys() + model.monthly.keys()
+      }
+
       model.expect_same(everything)
     }
   })

@@ -1,5 +1,5 @@
 #!/usr/bin/env python3
-"""Kills the built program as it removes files, delivers samples again, and checks the totals."""
+"""Kills the built program as it removes files, delivers samples again, and checks totals and bills."""
 import os
 import random
 import subprocess
@@ -40,8 +40,23 @@ def expected_totals():
     return rows
 
 
-def check_totals():
+def expected_bills():
+    rows = []
+    for port in PORTS:
+        keys = sorted(key for key in samples if key[0] == port)
+        cells = [port, len(keys), SLOTS_IN_MONTH - len(keys)]
+        for direction in (0, 1):
+            ranked = sorted(keys, key=lambda key: -samples[key][direction])
+            _, day, minute = billed = ranked[len(keys) // 20]
+            cells += [samples[billed][direction], f"{day}T{minute // 60:02}:{minute % 60:02}Z"]
+        cells += [max(cells[3], cells[5]) * 8 // 300, "-"]
+        rows.append("\t".join(map(str, cells)))
+    return rows
+
+
+def check_tables():
     assert rollup("totals", "tree", "2020-02").splitlines()[1:] == expected_totals()
+    assert rollup("bill", "tree", "2020-02").splitlines()[1:] == expected_bills()
 
 
 def kill_once_gone(path):
@@ -64,7 +79,7 @@ samples = {
 rollup("init", "tree", "--keep-daily-months", "100000")
 for key in samples:
     deliver(key)
-check_totals()
+check_tables()
 gaps = rollup("gaps", "tree", "2020-02")
 
 kills = 0
@@ -76,10 +91,10 @@ for attempt in range(12):
     for key in again:
         deliver(key)
     kills += kill_once_gone(path_of(again[0]))
-    check_totals()
+    check_tables()
 
 rollup("age", "tree")
-check_totals()
+check_tables()
 assert kills > 0
 assert rollup("gaps", "tree", "2020-02") == gaps
 assert os.listdir("tree/samples") == [] and os.listdir("tree/monthly") == ["2020-02.jsonl"]

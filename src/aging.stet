@@ -32,7 +32,7 @@ pub fn run(archive: Tree, today: Date, is_dry_run: Bool, edit problems: Problems
 
   // A day that the policy keeps isn't counted, and keeps its samples, folders and daily summary.
   claim before Tree.sample_folder(_, day, _) { not archive.policy.keeps_day(day, today) }
-  claim before Tree.load(_, period) {
+  claim before Tree.load(_, period, _) {
     if period is :day(day) { not archive.policy.keeps_day(day, today) }
   }
 
@@ -104,7 +104,10 @@ fn age_day(archive: Tree, day: Date, today: Date, is_dry_run: Bool, edit problem
   }
 
   // A summary only replaces one that was read during this turn, and loses nothing of it.
-  claim before Tree.load(_, _) { Tree.take_turn(_, is_dry_run) returned _ }
+  claim before Tree.load(_, _, with_rankings) {
+    with_rankings and Tree.take_turn(_, is_dry_run) returned _
+  }
+
   claim before removal.store(_, saved) {
     Tree.load(_, saved.period) returned _
       and every Tree.load(_, period) returned found {

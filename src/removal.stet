@@ -21,7 +21,7 @@ pub fn store(archive: Tree, summary: Summary) -> Stored {
   }
 
   // The file's format is only tested, so this check has to stay.
-  claim before Tree.load(_, period) { period == summary.period and io.Folder.save returned _ }
+  claim before Tree.load(_, period, _) { period == summary.period and io.Folder.save returned _ }
   claim if succeeds {
     last Tree.load(_, summary.period) returned some(saved) and saved == summary
   }

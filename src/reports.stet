@@ -21,7 +21,13 @@ pub fn print_disputes(disputes: Disputes) {
   }
 }
 
-fn read_period(archive: Tree, period: Period, ports: [Text], edit problems: Problems) -> Month {
+fn read_period(
+  archive: Tree,
+  period: Period,
+  ports: [Text],
+  edit problems: Problems,
+  with_rankings: Bool = false,
+) -> Month {
   claim if succeeds and period is :month(_) { result.whole.period == period }
 
   month = match period {
@@ -31,7 +37,8 @@ fn read_period(archive: Tree, period: Period, ports: [Text], edit problems: Prob
 
   // This fails if a level's folder is gone, and names any stray, which may belong to the period.
   _ = archive.months(edit problems)
-  survey.read_month(archive, month, Query { days: period.days(), ports }, edit problems)
+  query = Query { days: period.days(), ports, with_rankings }
+  survey.read_month(archive, month, query, edit problems)
 }
 
 pub fn print_totals(archive: Tree, period: Period, only_ports: [Text], edit problems: Problems) {
@@ -131,7 +138,7 @@ fn print_gaps_of(port: Str, gaps: [Span], interval: Interval) {
 
 pub fn print_bills(archive: Tree, month: YearMonth, only_ports: [Text], edit problems: Problems) {
   period = Period.month(month)
-  found = read_period(archive, period, only_ports, edit problems)
+  found = read_period(archive, period, only_ports, edit problems, with_rankings: true)
   open = archive.disputes()
   interval = archive.policy.minutes
   span = period.span(interval)

@@ -89,7 +89,13 @@ fn saved_flow(flow: Flow, interval: Interval) -> SavedFlow {
   SavedFlow { total: flow.total, peak: flow.peak, peak_at }
 }
 
-pub fn decode(contents: [u8], period: Period, interval: Interval) -> Summary {
+// Rankings are most of a daily summary, so it's much quicker to read one without them.
+pub fn decode(
+  contents: [u8],
+  period: Period,
+  interval: Interval,
+  with_rankings: Bool = true,
+) -> Summary {
   claim if succeeds { result.period == period }
 
   (first_line, some(rows)) = contents.cut('\n') else fail Damage.bad_header
@@ -101,7 +107,8 @@ pub fn decode(contents: [u8], period: Period, interval: Interval) -> Summary {
   var summary = Summary(period, interval)
   for line in rows.split('\n') {
     if line.is_empty() { continue }
-    row = json.decode_saved<Row>(line) catch _ { fail Damage.bad_row }
+    var row = json.decode_saved<Row>(line) catch _ { fail Damage.bad_row }
+    if not with_rankings { row.highest = none }
     tally = tally_of(row, summary.span(), interval) else fail Damage.bad_row
     if summary.ports.has(row.port) { fail Damage.bad_row }
     _ = summary.absorb(row.port, tally)

@@ -38,6 +38,7 @@ test "a summary that has no rankings opens, and is written back as it was" {
   expect earlier.ports["xe-1"].rankings is none
   expect earlier.ports["xe-1"].traffic == small_summary().ports["xe-1"].traffic
   expect encode(earlier) == file_with(unranked_row)
+  expect decode(file_with(small_row), day, six_hours, with_rankings: false) == earlier
 }
 
 test "the last minute of the longest month reads back" {

@@ -15,8 +15,8 @@ pub type Resolution = samples | daily | monthly | missing
 // `traffic` is none if the day's is only known as part of the month's.
 pub data PortDay { port: Text, day: Date, resolution: Resolution, count: Int, traffic: Traffic? }
 
-// With no ports, it's about all of them.
-pub data Query { days: Days, ports: List<Text> }
+// With no ports, it's about all of them. Only a bill needs the summaries' rankings.
+pub data Query { days: Days, ports: List<Text>, with_rankings: Bool = false }
 
 fn Query.wants(self, port: Str) -> Bool { @ports.is_empty() or @ports.any(named => named == port) }
 
@@ -61,7 +61,7 @@ pub fn read_month(archive: Tree, month: YearMonth, query: Query, edit problems: 
   }
 
   _turn = archive.take_turn(shared: true)
-  var whole = archive.load_or_start(:month(month))
+  var whole = archive.load_or_start(:month(month), query.with_rankings)
   var ports = Set.of(whole.ports.keys()), port_days = List<PortDay>()
   days = month.first_day().through(month.last_day())
   for at, day in days {
@@ -77,7 +77,7 @@ pub fn read_month(archive: Tree, month: YearMonth, query: Query, edit problems: 
       found.day.day_number() < month.first_day().day_number() + at
     }
 
-    daily = archive.load_or_start(:day(day))
+    daily = archive.load_or_start(:day(day), query.with_rankings)
     sampled = archive.sample_ports(day, edit problems)
     ports.extend(daily.ports.keys() + sampled)
     if not query.days.has(day) { continue }

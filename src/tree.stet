@@ -272,11 +272,11 @@ pub spec fn reads_came_from(delivered: [Delivery]) -> Bool {
 }
 
 // Returns none if the period has no summary.
-pub fn Tree.load(self, period: Period) -> Summary? {
+pub fn Tree.load(self, period: Period, with_rankings: Bool = true) -> Summary? {
   claim if succeeds and result is some(found) {
     found.period == period and any io.Folder.read(_, path, _) returned contents {
       path == summary_path(period)
-        and summary_file.decode(contents, period, @policy.minutes) returns decoded
+        and summary_file.decode(contents, period, @policy.minutes, with_rankings) returns decoded
         and decoded == found
     }
   }
@@ -290,13 +290,13 @@ pub fn Tree.load(self, period: Period) -> Summary? {
 
   path = summary_path(period)
   contents = @folder.read(path) catch io.Error { reason: :missing, .. } { return none }
-  summary_file.decode(contents, period, @policy.minutes) catch damage {
+  summary_file.decode(contents, period, @policy.minutes, with_rankings) catch damage {
     fail Unusable { path: @folder.name_of(path), reason: damage.message }
   }
 }
 
-pub fn Tree.load_or_start(self, period: Period) -> Summary {
-  @load(period) else Summary(period, @policy.minutes)
+pub fn Tree.load_or_start(self, period: Period, with_rankings: Bool = true) -> Summary {
+  @load(period, with_rankings) else Summary(period, @policy.minutes)
 }
 
 // Fails if `minutes` has been changed since the summaries were made. A month that had summaries of

@@ -1,7 +1,7 @@
 // What a port is billed on for a month.
 import ./calendar { Interval }
 import ./ranking { Reading }
-import ./tally { Tally }
+import ./tally { Sample, Tally }
 
 pub type Figure =
   | no_samples
@@ -9,8 +9,55 @@ pub type Figure =
   | exact(inbound: Reading, outbound: Reading, bits_per_second: i128)
 
 pub fn figure_of(month: Tally, interval: Interval) -> Figure {
+  claim result.is_that_of(month, interval)
+
   if month.traffic is none { return :no_samples }
   rankings = month.rankings else return :unknown
   (inbound, outbound) = (rankings.inbound.percentile(), rankings.outbound.percentile())
   :exact(inbound, outbound, i128(max(inbound.bytes, outbound.bytes)) * 8 / (interval * 60))
+}
+
+pub spec fn Figure.is_that_of(self, month: Tally, interval: Interval) -> Bool {
+  (self is :unknown) == (month.traffic is not none and month.rankings is none)
+    and every samples: [Sample] {
+      if month.summarizes(samples) { @is_right_for(samples, interval) }
+    }
+}
+
+spec fn Figure.is_right_for(self, samples: [Sample], interval: Interval) -> Bool {
+  match self {
+    :no_samples => samples.size == 0
+    :unknown => samples.size > 0
+    :exact(inbound, outbound, rate) => {
+      (bits, seconds) = (max(Int(inbound.bytes), Int(outbound.bytes)) * 8, interval * 60)
+      ranking.is_percentile(inbound, tally.inbound_of(samples))
+        and ranking.is_percentile(outbound, tally.outbound_of(samples))
+        and rate * seconds <= bits < (rate + 1) * seconds
+    }
+  }
+}
+
+// A bill depends only on which samples there are, and not on the order in which they came or the
+// summaries that they went through.
+pub proof fn same_samples_give_same_figure(
+  a: Figure,
+  b: Figure,
+  samples: [Sample],
+  others: [Sample],
+  interval: Interval,
+) {
+  require a.is_right_for(samples, interval), b.is_right_for(others, interval)
+  require is_permutation(samples, others)
+
+  claim a == b or a is :unknown or b is :unknown
+
+  if a is :exact(a_in, a_out, _) and b is :exact(b_in, b_out, _) {
+    ranking.percentile_is_unique(a_in, b_in, tally.inbound_of(samples), tally.inbound_of(others))
+    ranking.percentile_is_unique(
+      a_out,
+      b_out,
+      tally.outbound_of(samples),
+      tally.outbound_of(others),
+    )
+  }
 }

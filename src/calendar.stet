@@ -8,7 +8,11 @@ const minutes_per_day = 24 * 60
 pub type Interval = Int
   where it > 0 and minutes_per_day % it == 0, "has to divide a day evenly, as 5 or 15 does"
 
-pub fn slots_in_longest_month(interval: Interval) -> Size { 31 * (minutes_per_day / interval) }
+pub fn slots_in_longest_month(interval: Interval) -> Size {
+  claim every period: Period { period.span(interval).size() <= result }
+
+  31 * (minutes_per_day / interval)
+}
 
 pub type Period = day(Date) | month(YearMonth)
 

@@ -1,6 +1,8 @@
 // The highest of a port's samples in one direction, which are all that a 95th percentile needs.
 import ./tally { Slot }
 
+part proofs/ranking
+
 // One direction of a sample.
 pub data Reading { bytes: u64, slot: Slot }
 
@@ -19,10 +21,15 @@ pub type Ranking {
   pub readonly count: Size = 0,
   pub readonly highest: List<Reading> = [],
 }
+  claim @highest.size == min(@count, most_kept(@capacity))
 
 fn most_kept(capacity: Size) -> Int { capacity / one_in + 1 }
 
-pub fn Ranking.new(capacity: Size) -> Ranking { Ranking { capacity } }
+pub fn Ranking.new(capacity: Size) -> Ranking {
+  claim result.capacity == capacity and result.ranks([])
+
+  Ranking { capacity }
+}
 
 // Rebuilds a ranking that was saved. Returns none if no readings could have given these parts.
 pub fn Ranking.restore(capacity: Size, count: Size, take highest: List<Reading>) -> Ranking? {
@@ -35,6 +42,10 @@ pub fn Ranking.restore(capacity: Size, count: Size, take highest: List<Reading>)
 }
 
 pub fn Ranking.add(edit self, reading: Reading) {
+  claim every readings: [Reading] {
+    if (old self).ranks(readings) and not readings.has(reading) { @ranks(readings + [reading]) }
+  }
+
   @highest.insert(@highest.partition_point(kept => kept.outranks(reading)), reading)
   @highest.truncate(most_kept(@capacity))
   @count += 1
@@ -44,16 +55,43 @@ pub fn Ranking.add(edit self, reading: Reading) {
 pub fn Ranking.absorb(edit self, part: Ranking) {
   require part.capacity == @capacity
 
+  claim every ours: [Reading] {
+    every theirs: [Reading] {
+      if (old self).ranks(ours) and part.ranks(theirs) and are_apart(ours, theirs) {
+        @ranks(ours + theirs)
+      }
+    }
+  }
+
   @highest = merge(@highest, part.highest, most_kept(@capacity))
   @count += part.count
 }
 
 // Returns the first `limit` readings of two lists that are each in order.
 fn merge(ours: [Reading], theirs: [Reading], limit: Size) -> List<Reading> {
+  claim result.size == min(ours.size + theirs.size, limit)
+  claim if is_in_order(ours) and is_in_order(theirs) and are_apart(ours, theirs) {
+    is_top_of(result, ours + theirs, limit)
+  }
+
   size = min(ours.size + theirs.size, limit)
   var merged = List<Reading>(), i = 0, j = 0
   merged.reserve(size)
   while i + j < size {
+    invariant merged.size == i + j
+    invariant every kept in merged { ours.has(kept) or theirs.has(kept) }
+    invariant every other: Reading {
+      count_before(other, merged)
+        == count_before(other, ours[..i]) + count_before(other, theirs[..j])
+    }
+
+    invariant if is_in_order(ours) and is_in_order(theirs) and are_apart(ours, theirs) {
+      is_in_order(merged) and every kept in merged {
+        (every at in i..ours.size { kept.outranks(ours[at]) })
+          and every at in j..theirs.size { kept.outranks(theirs[at]) }
+      }
+    }
+
     if j == theirs.size or (i < ours.size and ours[i].outranks(theirs[j])) {
       merged.push(ours[i])
       i += 1
@@ -69,5 +107,34 @@ fn merge(ours: [Reading], theirs: [Reading], limit: Size) -> List<Reading> {
 pub fn Ranking.percentile(self) -> Reading {
   require 0 < @count <= @capacity
 
+  claim every readings: [Reading] {
+    if @ranks(readings) { is_percentile(result, readings) }
+  }
+
+  prove if is_in_order(@highest) {
+    count_before(@highest[@count / one_in], @highest) == @count / one_in
+  } by {
+    place_in_order(@highest, @count / one_in)
+  }
+
   @highest[@count / one_in]
+}
+
+// How many of the readings have more bytes than this one, or as many and are earlier.
+spec fn count_before(reading: Reading, readings: [Reading]) -> Int {
+  readings.count(other => {
+    other.bytes > reading.bytes or (other.bytes == reading.bytes and other.slot < reading.slot)
+  })
+}
+
+// Whether this is the reading that comes next once a twentieth of them have been passed over.
+pub spec fn is_percentile(reading: Reading, readings: [Reading]) -> Bool {
+  readings.has(reading) and count_before(reading, readings) == readings.size / 20
+}
+
+// Whether this is the ranking of just these readings, each counted once.
+pub spec fn Ranking.ranks(self, readings: [Reading]) -> Bool {
+  opaque
+
+  @count == readings.size and is_top_of(@highest, readings, most_kept(@capacity))
 }

@@ -137,6 +137,21 @@ fn print_gaps_of(port: Str, gaps: [Span], interval: Interval) {
 }
 
 pub fn print_bills(archive: Tree, month: YearMonth, only_ports: [Text], edit problems: Problems) {
+  // It counts as `print_totals` does, and each figure is that of the survey's samples.
+  claim before print_bill(port, count, missing, figure, _, interval) {
+    span = Period.month(month).span(interval)
+    interval == archive.policy.minutes and any survey.read_month(_, _, query, _) returned found {
+      query.with_rankings
+        and found.whole.period == :month(month)
+        and count == samples_in(found, port, span)
+        and missing == span.size() - count
+        and match found.whole.ports.get(port) {
+          some(counted) => figure.is_that_of(counted, interval)
+          none => figure is :no_samples
+        }
+    }
+  }
+
   period = Period.month(month)
   found = read_period(archive, period, only_ports, edit problems, with_rankings: true)
   open = archive.disputes()
@@ -149,10 +164,21 @@ pub fn print_bills(archive: Tree, month: YearMonth, only_ports: [Text], edit pro
   for port in found.ports.keys().sorted() {
     tally = found.tally_of(port)
     count = tally.count(span)
-    cells = figure_cells(bill.figure_of(tally, interval), interval)
-    names = names_cell(open.names_during(port, period.days()))
-    Console.print("{port}\t{count}\t{span.size() - count}\t{cells}\t{names}")
+    names = open.names_during(port, period.days())
+    print_bill(port, count, span.size() - count, bill.figure_of(tally, interval), names, interval)
   }
+}
+
+fn print_bill(
+  port: Str,
+  count: Int,
+  missing: Int,
+  figure: Figure,
+  names: [Name],
+  interval: Interval,
+) {
+  cells = figure_cells(figure, interval)
+  Console.print("{port}\t{count}\t{missing}\t{cells}\t{names_cell(names)}")
 }
 
 fn figure_cells(figure: Figure, interval: Interval) -> Text {

@@ -33,6 +33,7 @@ pub type Month {
 pub fn Month.tally_of(self, port: Str) -> Tally {
   claim every slot: Slot { result.mark_at(slot) == @whole.mark_at(port, slot) }
   claim result.traffic == @whole.ports.get(port)?.traffic
+  claim if @whole.ports.get(port) is some(counted) { result == counted }
 
   @whole.ports.get(port) else Tally(@whole.span(), calendar.slots_in_longest_month(@whole.interval))
 }

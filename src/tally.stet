@@ -61,11 +61,25 @@ fn combine(had: Traffic?, more: Traffic) -> Traffic {
 pub data Rankings { inbound: Ranking, outbound: Ranking }
 
 fn Rankings.add(edit self, sample: Sample) {
+  claim every samples: [Sample] {
+    if (old self).rank(samples) and (every other in samples { other.slot != sample.slot }) {
+      @rank(samples + [sample])
+    }
+  }
+
   @inbound.add(Reading { bytes: sample.inbound, slot: sample.slot })
   @outbound.add(Reading { bytes: sample.outbound, slot: sample.slot })
 }
 
 fn Rankings.absorb(edit self, part: Rankings) {
+  claim every ours: [Sample] {
+    every theirs: [Sample] {
+      if (old self).rank(ours) and part.rank(theirs) and share_no_slot(ours, theirs) {
+        @rank(ours + theirs)
+      }
+    }
+  }
+
   @inbound.absorb(part.inbound)
   @outbound.absorb(part.outbound)
 }
@@ -99,7 +113,7 @@ pub type Outcome =
 
 // `capacity` is the most samples that it may be billed with, so a day's is that of a whole month.
 pub fn Tally.new(span: Span, capacity: Size) -> Tally {
-  claim result.span == span and result.summarizes([])
+  claim result.span == span and result.summarizes([]) and result.rankings is not none
 
   rankings = Rankings { inbound: Ranking(capacity), outbound: Ranking(capacity) }
   Tally { span, marks: List<Fingerprint?>.filled(span.size(), none), traffic: none, rankings }
@@ -167,6 +181,8 @@ pub fn Tally.add(edit self, sample: Sample) -> Outcome {
     if result is :counted and (old self).summarizes(samples) { @summarizes(samples + [sample]) }
   }
 
+  claim (@rankings is none) == (old @rankings is none)
+
   if @holds(sample) { return :repeat }
   if @mark_at(sample.slot) is not none { return :conflict }
   @marks[sample.slot - @span.first] = sample.fingerprint()
@@ -233,6 +249,9 @@ pub fn Tally.absorb(edit self, part: Tally) -> Outcome {
     }
   }
 
+  claim (@rankings is none)
+    == (old @rankings is none or (result is :counted and part.rankings is none))
+
   if @includes(part) { return :repeat }
   if @overlaps(part) { return :conflict }
 
@@ -290,6 +309,7 @@ pub spec fn Tally.summarizes(self, samples: [Sample]) -> Bool {
       }
     })
     and is_traffic_of(@traffic, samples)
+    and if @rankings is some(both) { both.rank(samples) }
 }
 
 // The totals, peaks and gaps depend only on which samples there are, and not on the order in which
@@ -313,6 +333,26 @@ spec fn has_one_for_each_slot(samples: [Sample]) -> Bool {
   every i in 0..samples.size {
     every j in 0..i { samples[i].slot != samples[j].slot }
   }
+}
+
+spec fn share_no_slot(ours: [Sample], theirs: [Sample]) -> Bool {
+  every sample in ours {
+    every other in theirs { other.slot != sample.slot }
+  }
+}
+
+pub spec fn Rankings.rank(self, samples: [Sample]) -> Bool {
+  opaque
+
+  @inbound.ranks(inbound_of(samples)) and @outbound.ranks(outbound_of(samples))
+}
+
+pub spec fn inbound_of(samples: [Sample]) -> [Reading] {
+  samples.map(sample => Reading { bytes: sample.inbound, slot: sample.slot })
+}
+
+pub spec fn outbound_of(samples: [Sample]) -> [Reading] {
+  samples.map(sample => Reading { bytes: sample.outbound, slot: sample.slot })
 }
 
 spec fn is_traffic_of(traffic: Traffic?, samples: [Sample]) -> Bool {

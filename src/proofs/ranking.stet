@@ -1,0 +1,45 @@
+// Terms and lemmas for the claims on rankings.
+part of ranking
+
+// Whether `top` is the first `limit` of the readings, in order.
+spec fn is_top_of(top: [Reading], readings: [Reading], limit: Int) -> Bool {
+  is_in_order(top) and (every kept in top { readings.has(kept) }) and every other: Reading {
+    count_before(other, top) == min(count_before(other, readings), limit)
+  }
+}
+
+spec fn is_in_order(readings: [Reading]) -> Bool {
+  every i in 0..readings.size {
+    every j in 0..i { readings[j].outranks(readings[i]) }
+  }
+}
+
+pub spec fn are_apart(ours: [Reading], theirs: [Reading]) -> Bool {
+  every reading in ours { not theirs.has(reading) }
+}
+
+proof fn place_in_order(readings: [Reading], at: Int) {
+  require is_in_order(readings), 0 <= at < readings.size
+
+  claim count_before(readings[at], readings) == at
+
+  prove count_before(readings[at], readings[..at]) == at
+  prove count_before(readings[at], readings[at..]) == 0
+}
+
+pub proof fn percentile_is_unique(a: Reading, b: Reading, readings: [Reading], others: [Reading]) {
+  require is_percentile(a, readings), is_percentile(b, others), is_permutation(readings, others)
+
+  claim a == b
+
+  prove is_percentile(b, readings)
+
+  if a.outranks(b) { lower_has_more_before(a, b, readings) }
+  if b.outranks(a) { lower_has_more_before(b, a, readings) }
+}
+
+proof fn lower_has_more_before(high: Reading, low: Reading, readings: [Reading]) {
+  require high.outranks(low)
+
+  claim count_before(high, readings) + Int(readings.has(high)) <= count_before(low, readings)
+}

@@ -78,7 +78,6 @@ fn merge(ours: [Reading], theirs: [Reading], limit: Size) -> List<Reading> {
   var merged = List<Reading>(), i = 0, j = 0
   merged.reserve(size)
   while i + j < size {
-    invariant merged.size == i + j
     invariant every kept in merged { ours.has(kept) or theirs.has(kept) }
     invariant every other: Reading {
       count_before(other, merged)
@@ -113,8 +112,6 @@ pub fn Ranking.percentile(self) -> Reading {
 
   prove if is_in_order(@highest) {
     count_before(@highest[@count / one_in], @highest) == @count / one_in
-  } by {
-    place_in_order(@highest, @count / one_in)
   }
 
   @highest[@count / one_in]

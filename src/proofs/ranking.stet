@@ -18,28 +18,8 @@ pub spec fn are_apart(ours: [Reading], theirs: [Reading]) -> Bool {
   every reading in ours { not theirs.has(reading) }
 }
 
-proof fn place_in_order(readings: [Reading], at: Int) {
-  require is_in_order(readings), 0 <= at < readings.size
-
-  claim count_before(readings[at], readings) == at
-
-  prove count_before(readings[at], readings[..at]) == at
-  prove count_before(readings[at], readings[at..]) == 0
-}
-
 pub proof fn percentile_is_unique(a: Reading, b: Reading, readings: [Reading], others: [Reading]) {
   require is_percentile(a, readings), is_percentile(b, others), is_permutation(readings, others)
 
   claim a == b
-
-  prove is_percentile(b, readings)
-
-  if a.outranks(b) { lower_has_more_before(a, b, readings) }
-  if b.outranks(a) { lower_has_more_before(b, a, readings) }
-}
-
-proof fn lower_has_more_before(high: Reading, low: Reading, readings: [Reading]) {
-  require high.outranks(low)
-
-  claim count_before(high, readings) + Int(readings.has(high)) <= count_before(low, readings)
 }

@@ -6,14 +6,17 @@ samples. The others are written as daily summaries, by the format that README.md
 """
 import base64
 import json
+import multiprocessing
 import os
+import random
+import struct
 import subprocess
 import time
 import zlib
 
 PROGRAM = os.environ["PROGRAM"]
 PORTS = [f"xe-{n:04}" for n in range(1000)]
-BYTES = 3_000_000_000_000
+DAYS = [f"2020-01-{day:02}" for day in range(1, 32)]
 
 
 def rollup(*arguments):
@@ -26,12 +29,49 @@ def rollup(*arguments):
     return output
 
 
+def samples_of(port, day):
+    rng = random.Random(port + day)
+    return [(rng.getrandbits(64), rng.getrandbits(42)) for _ in range(288)]
+
+
+def clock(slot):
+    return f"{slot // 12:02}:{slot % 12 * 5:02}"
+
+
+def ranked(samples, direction):
+    """Returns pairs of bytes and slot, in a bill's order."""
+    readings = [(sample[direction], slot) for slot, sample in enumerate(samples)]
+    return sorted(readings, key=lambda reading: -reading[0])
+
+
+def packed(layout, items):
+    return base64.b64encode(b"".join(struct.pack(layout, *item) for item in items)).decode()
+
+
+def daily_row(port, day):
+    samples = samples_of(port, day)
+    fingerprints = [[zlib.crc32(struct.pack("<QQ", *sample))] for sample in samples]
+    row = {"port": port, "missing": [], "fingerprints": packed("<I", fingerprints), "highest": {}}
+    for direction, name in enumerate(["inbound", "outbound"]):
+        readings = ranked(samples, direction)
+        peak, slot = readings[0]
+        total = sum(sample[direction] for sample in samples)
+        row[name] = {"total": str(total), "peak": peak, "peak_at": f"{day}T{clock(slot)}:00Z"}
+        row["highest"][name] = packed("<QH", readings)
+    return row
+
+
+def expected_bill(port):
+    samples = [sample for day in DAYS for sample in samples_of(port, day)]
+    cells = [port, 8928, 0]
+    for direction in (0, 1):
+        billed, slot = ranked(samples, direction)[8928 // 20]
+        cells += [billed, f"{DAYS[slot // 288]}T{clock(slot % 288)}Z"]
+    return "\t".join(map(str, cells + [max(cells[3], cells[5]) * 8 // 300, "-"]))
+
+
 def write_daily(day):
-    flow = {"total": str(288 * BYTES), "peak": BYTES, "peak_at": f"{day}T00:00:00Z"}
-    fingerprint = zlib.crc32(BYTES.to_bytes(8, "little") * 2).to_bytes(4, "little")
-    row = {"inbound": flow, "outbound": flow, "missing": []}
-    row["fingerprints"] = base64.b64encode(fingerprint * 288).decode()
-    rows = "".join(json.dumps({"port": port, **row}) + "\n" for port in PORTS)
+    rows = "".join(json.dumps(daily_row(port, day)) + "\n" for port in PORTS)
     header = {"period": day, "minutes": 5, "crc32": zlib.crc32(rows.encode())}
     with open(f"tree/daily/{day}.jsonl", "w") as file:
         file.write(json.dumps(header) + "\n" + rows)
@@ -40,22 +80,29 @@ def write_daily(day):
 def write_samples(day, ports):
     for port in ports:
         os.makedirs(f"tree/samples/{day}/{port}")
-        for minute in range(0, 1440, 5):
-            with open(f"tree/samples/{day}/{port}/{minute // 60:02}{minute % 60:02}", "w") as file:
-                file.write(f"{BYTES} {BYTES}\n")
+        for slot, sample in enumerate(samples_of(port, day)):
+            with open(f"tree/samples/{day}/{port}/{clock(slot).replace(':', '')}", "w") as file:
+                file.write("%d %d\n" % sample)
 
 
 rollup("init", "tree", "--keep-daily-months", "100000")
-for day in range(1, 31):
-    write_daily(f"2020-01-{day:02}")
+
+# Other processes do this, since a command's peak memory starts from this one's.
+with multiprocessing.get_context("fork").Pool() as pool:
+    pool.map(write_daily, DAYS[:-1])
 write_samples("2020-01-31", PORTS)
 
 totals = rollup("totals", "tree", "2020-01")
-assert totals.splitlines()[1].split("\t")[1:4] == ["8928", "0", str(8928 * BYTES)]
+inbound = sum(sample[0] for day in DAYS for sample in samples_of(PORTS[0], day))
+assert totals.splitlines()[1].split("\t")[1:4] == ["8928", "0", str(inbound)]
+bills = rollup("bill", "tree", "2020-01")
+assert bills.splitlines()[1::50] == [expected_bill(port) for port in PORTS[::50]]
 rollup("report", "tree")
 print("Samples to a daily summary")
 rollup("age", "tree")
 assert rollup("totals", "tree", "2020-01") == totals
+assert rollup("bill", "tree", "2020-01") == bills
+print(f"A daily summary has {os.path.getsize('tree/daily/2020-01-31.jsonl'):,} bytes")
 
 with open("tree/policy.json", "w") as policy:
     policy.write('{"minutes": 5, "keep_sample_days": 62, "keep_daily_months": 12}')
@@ -65,7 +112,10 @@ print("Repeats in a monthly summary")
 write_samples("2020-01-15", PORTS[:1])
 assert rollup("age", "tree").endswith(": 0 new, 288 repeated\n")
 assert rollup("totals", "tree", "2020-01") == totals
+assert rollup("bill", "tree", "2020-01") == bills
 rollup("gaps", "tree", "2020-01")
 rollup("report", "tree")
 assert os.listdir("tree/samples") == os.listdir("tree/daily") == []
-print(f"The monthly summary has {os.path.getsize('tree/monthly/2020-01.jsonl') >> 20} MB")
+size = os.path.getsize("tree/monthly/2020-01.jsonl")
+print(f"The monthly summary has {size:,} bytes")
+assert size <= 1.5 * 47_863_052  # It took this many before there were bills.

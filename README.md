@@ -1,8 +1,9 @@
 # rollup
 
 Ages a tree of traffic samples into daily and monthly summaries that keep each port's byte totals,
-peaks and missing samples. A file is only removed once a summary on the disk holds it. Late files
-are folded in, disputed periods keep their detail, and a run can be killed at any point.
+peaks, missing samples and monthly 95th percentiles. A file is only removed once a summary on the
+disk holds it. Late files are folded in, disputed periods keep their detail, and a run can be killed
+at any point.
 
 Build it with `stet release`, and install out/main as `rollup`. Then run `rollup age TREE` nightly.
 
@@ -17,6 +18,7 @@ Build it with `stet release`, and install out/main as `rollup`. Then run `rollup
     rollup report tree
     rollup totals tree 2020-03
     rollup gaps tree 2020-03-02
+    rollup bill tree 2020-03
     rollup settle tree invoice-17
 
 The report is:
@@ -36,10 +38,16 @@ The report is:
 | `report TREE` | Prints each port's resolution on every day: `samples`, `daily`, `monthly` or `missing`. It takes `--from` and `--to`. |
 | `totals TREE PERIOD` | Prints a day's or a month's bytes and peaks. `-` means that there's no sample, and `?` that the day is only known as part of its month. |
 | `gaps TREE PERIOD` | Lists a day's or a month's missing samples. |
+| `bill TREE MONTH` | Prints a month's 95th percentiles, however far it has aged, and each port's open disputes. `-` means that there's no sample, and `?` that some were summarized before `bill` existed (see Limits). |
 
-`dispute`, `report`, `totals` and `gaps` take `--port`, any number of times. Cells are separated by
-tabs, and all times are UTC. The exit code is 1 if something was left or wasn't counted, which is
-named on standard error, and 2 if the command couldn't be carried out or its output was lost.
+`dispute`, `report`, `totals`, `gaps` and `bill` take `--port`, any number of times. Cells are
+separated by tabs, and all times are UTC. The exit code is 1 if something was left or wasn't
+counted, which is named on standard error, and 2 if the command couldn't be carried out or its
+output was lost.
+
+For each direction, `bill` orders a port's n samples from most bytes to fewest, the earlier first
+among equals, and passes over n / 20, rounded down. The next is the `p95`. Missing samples aren't
+among the n, and zeros are. `bits_per_second` is the larger `p95` as a rate, rounded down.
 
 ## The tree
 
@@ -58,19 +66,35 @@ Each other has a `port`, the `total`, `peak` and `peak_at` of its `inbound` and 
 `missing` runs, and its `fingerprints`. Those are, in base64, the CRC-32 of each sample's two 64-bit
 numbers, all little-endian.
 
-With 1,000 ports, a day's 288,000 files were aged in 3 seconds. A month became one file of 45 MB in
-another 3, with 140 MB of memory (slow/full_size.py).
+A line's `highest` has its first `inbound` and `outbound` samples in a bill's order, as many as a
+full 31-day month could need. At 5 minutes that's 447, so a day keeps them all. They're in base64
+too, each as its bytes in 64 bits and then, in 16, how many intervals into the period it starts.
+
+These were measured with 1,000 ports and every 5-minute sample of 31 days (slow/full_size.py).
+Bills add no entry to the tree.
+
+| | Daily summaries | The monthly summary |
+|-|-|-|
+| Size | 9.5 MB each | 59.8 MB |
+| Size before there were bills | 1.8 MB each | 47.9 MB |
+| `age`, to make it | 4 s and 58 MB, from a day's 288,000 files | 8 s and 184 MB, from 31 daily ones |
+| `bill` | 0.8 s and 100 MB | 0.1 s and 115 MB |
+
+`bill`, like `totals`, takes about 1.5 s more for each day that's still in files.
 
 ## How sure it is
 
-A summary is *exact* if each port's totals and peaks are those of the samples that it has
-fingerprints for, each counted once, and all of those were delivered for that port. A summary is
+A summary is *exact* if each port's totals, peaks and any `highest` are those of the samples that it
+has fingerprints for, each counted once, and all of those were delivered for that port. A summary is
 *stored* once its durable save has succeeded and it has been read back.
 
 **Proved**
 - **Totals.** Adding a sample to a port, or a day's summary to a month's, gives exactly the totals
   and peaks of the samples in it, in whatever order they came, and changes no other port. If the
   summaries that `age` reads are exact, so is every one that it stores.
+- **Bills.** If the summaries that `bill` reads are exact, any percentile, time or rate that it has
+  is just what the counted samples give by the rule above. The same samples give the same figures,
+  whatever order they came in and whichever summaries they went through.
 - **Nothing is lost.** A summary only replaces one that has just been read, or a file that's
   missing. It has all of that one's ports and samples, and no lower total or peak, apart from daily
   lines that are in a stored monthly summary.
@@ -101,6 +125,8 @@ fingerprints for, each counted once, and all of those were delivered for that po
 - They're about the files that were read. That the tables read every file, leave out no row, and
   give the finest resolution that's true is only tested. So are the report's counts and dispute
   names.
+- They allow `?` for any bill. That it's only there for summaries from before `bill`, and then
+  lasts, is only tested. So are a bill's dispute names.
 - They end at the values that a row is printed from. Turning those into text is only tested, but for
   the rows of `totals` that have `-` or `?`.
 
@@ -112,8 +138,9 @@ wrong totals and the right checksum is believed, unless they don't fit its own p
 name stands for, listing the tree, ports' names, the refusal of a changed `minutes`, the locks, and
 the messages and exit codes. The whole program is compared with a plain model, over late, repeated,
 corrected and unreadable files, overlapping disputes and changes of policy. That covers all that
-`age`, `dispute`, `settle`, `report`, `totals` and `gaps` print, their exit codes, and the sample
-files and summaries that are left. The program is also run through simulated kills, power cuts,
+`age`, `dispute`, `settle`, `report`, `totals`, `gaps` and `bill` print, their exit codes, and the
+sample files and summaries that are left. The model's months have under 20 samples, so bills of
+fuller ones are checked apart. The program is also run through simulated kills, power cuts,
 failing disks and overlapping commands, and real kills. A disk that's out of entries is only
 imitated, by one that's out of bytes.
 
@@ -121,3 +148,10 @@ imitated, by one that's out of bytes.
 the same, a chance of 1 in 4 billion, and neither number is above the summary's peak, which is the
 month's once that's been folded. It's also lost if it lands in the instant between the last read of
 the first delivery and its removal. The locks only keep out runs on the same machine.
+
+If any of a port's samples of a month was summarized before `bill` existed, that port's five figures
+are `?` for that month. Late files, folding and sending the samples again don't change that. The
+program from before `bill` takes a summary that has `highest` for a damaged one, and leaves it.
+
+A port that has only empty folders in a month has a row of `-` in `bill` and `totals` until `age`
+removes them, and then only if it's named.

@@ -1,7 +1,9 @@
 # Notes
 
 ## Open questions about the spec
-None.
+- Is `?` the right bill where a month was folded before `--percentile` existed, and the figure for a
+  P from 90 to 94 is below the samples that it kept? The ticket doesn't say. Those samples are gone
+  and rule 8 forbids an estimate, so the port's five cells are `?`, and the exit code is unchanged.
 
 ## Rules that must always hold
 1. No file is removed until what it holds is in a summary that's safely on the disk.
@@ -13,6 +15,9 @@ None.
 7. Aging never changes a bill, even if it's killed at any point.
 8. Any figure in a bill is exactly what the month's original samples give, each counted once and no
    missing one taken as a zero. It's never an estimate.
+9. `bill` prints the same with `--percentile 95` as without it, and every summary that has `highest`
+   gives that figure, whichever version made it.
+10. For the same port and month, a higher percentile never gives a lower figure.
 
 ## Other rules
 - A sample holds the bytes of its own interval, and isn't a running counter.
@@ -46,9 +51,12 @@ None.
   There's no list of ports, so a port with only empty folders has its row of `-` until they're aged,
   in `bill` as in `totals`.
 - Intervals that are still to come count as missing.
-- A month's 95th percentile is the sample after the first n / 20, rounded down, of a port's n counted
-  ones, from most bytes to fewest and the earlier first among equals. Late files count, even once
-  the month is folded.
+- A month's Pth percentile is the sample after the first n × (100 − P) / 100, rounded down, of a
+  port's n counted ones, from most bytes to fewest and the earlier first among equals. Late files
+  count, even once the month is folded.
+- Where a monthly summary from before `--percentile` left samples out, a figure is given just if it's
+  no further down than the last one kept, in both directions. Late files can move it across that
+  line either way, but aging and repeats can't.
 - A port's bill has `?` for a month if any sample is counted from a summary that was made before
   `bill` existed, and neither late files, repeats nor folding end that. A restored daily line that
   repeats or clashes with its month isn't counted, so it changes no bill, however old it is.

@@ -8,12 +8,6 @@ const minutes_per_day = 24 * 60
 pub type Interval = Int
   where it > 0 and minutes_per_day % it == 0, "has to divide a day evenly, as 5 or 15 does"
 
-pub fn slots_in_longest_month(interval: Interval) -> Size {
-  claim every period: Period { period.span(interval).size() <= result }
-
-  31 * (minutes_per_day / interval)
-}
-
 pub type Period = day(Date) | month(YearMonth)
 
 pub Period is Shown, FromText {
@@ -51,6 +45,21 @@ pub fn Period.days(self) -> Days {
 }
 
 pub fn Period.span(self, interval: Interval) -> Span { @days().span(interval) }
+
+pub fn Period.year_month(self) -> YearMonth {
+  match self {
+    :day(day) => day.year_month()
+    :month(month) => month
+  }
+}
+
+pub fn Period.slots_in_month(self, interval: Interval) -> Size {
+  claim every other: Period {
+    if other.year_month() == @year_month() { other.span(interval).size() <= result }
+  }
+
+  Period.month(@year_month()).span(interval).size()
+}
 
 pub fn Days.span(self, interval: Interval) -> Span {
   // It has just the slots that start on those days.

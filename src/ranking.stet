@@ -1,4 +1,4 @@
-// The highest of a port's samples in one direction, which are all that a 95th percentile needs.
+// The highest of a port's samples in one direction, which are all that a bill needs.
 import ./tally { Slot }
 
 part proofs/ranking
@@ -15,25 +15,30 @@ fn Reading.outranks(self, other: Reading) -> Bool {
 const one_in = 20
 
 // `count` readings were added, and `highest` has the first of them, in order. Late ones move the
-// percentile down, so it keeps as many as would be needed if the count rose to `capacity`.
+// percentile down, so it keeps as many as the 90th would need if the count rose to `capacity`. One
+// that was saved when bills only had the 95th may have just enough for that.
 pub type Ranking {
   pub readonly capacity: Size,
   pub readonly count: Size = 0,
   pub readonly highest: List<Reading> = [],
 }
-  claim @highest.size == min(@count, most_kept(@capacity))
+  claim min(@count, fewest_kept(@capacity)) <= @highest.size <= min(@count, most_kept(@capacity))
 
-fn most_kept(capacity: Size) -> Int { capacity / one_in + 1 }
+fn most_kept(capacity: Size) -> Int { capacity / 10 + 1 }
+fn fewest_kept(capacity: Size) -> Int { capacity / one_in + 1 }
+
+fn Ranking.has_all(self) -> Bool { @highest.size == @count }
 
 pub fn Ranking.new(capacity: Size) -> Ranking {
-  claim result.capacity == capacity and result.ranks([])
+  claim result.capacity == capacity and result.ranks([]) and result.has_full_depth()
 
   Ranking { capacity }
 }
 
 // Rebuilds a ranking that was saved. Returns none if no readings could have given these parts.
 pub fn Ranking.restore(capacity: Size, count: Size, take highest: List<Reading>) -> Ranking? {
-  if highest.size != min(count, most_kept(capacity)) { return none }
+  if highest.size < min(count, fewest_kept(capacity)) { return none }
+  if highest.size > min(count, most_kept(capacity)) { return none }
   for at in 1..highest.size {
     if not highest[at - 1].outranks(highest[at]) { return none }
   }
@@ -46,7 +51,11 @@ pub fn Ranking.add(edit self, reading: Reading) {
     if (old self).ranks(readings) and not readings.has(reading) { @ranks(readings + [reading]) }
   }
 
-  @highest.insert(@highest.partition_point(kept => kept.outranks(reading)), reading)
+  claim if (old self).has_full_depth() { @has_full_depth() }
+
+  // Below the last reading that was kept, those that weren't may come first.
+  at = @highest.partition_point(kept => kept.outranks(reading))
+  if at < @highest.size or @has_all() { @highest.insert(at, reading) }
   @highest.truncate(most_kept(@capacity))
   @count += 1
 }
@@ -63,8 +72,18 @@ pub fn Ranking.absorb(edit self, part: Ranking) {
     }
   }
 
-  @highest = merge(@highest, part.highest, most_kept(@capacity))
+  claim if (old self).has_full_depth() and part.has_full_depth() { @has_full_depth() }
+
+  known = min(@known_places(part), part.known_places(self))
+  @highest = merge(@highest, part.highest, min(known, most_kept(@capacity)))
   @count += part.count
+}
+
+// Returns how many of two rankings' readings are sure to come before any that this one left out.
+fn Ranking.known_places(self, other: Ranking) -> Int {
+  if @has_all() { return @highest.size + other.highest.size }
+  last = @highest[@highest.size - 1]
+  @highest.size + other.highest.count(reading => reading.outranks(last))
 }
 
 // Returns the first `limit` readings of two lists that are each in order.
@@ -129,9 +148,14 @@ pub spec fn is_percentile(reading: Reading, readings: [Reading]) -> Bool {
   readings.has(reading) and count_before(reading, readings) == readings.size / 20
 }
 
+// Whether it has as many readings as any percentile could need.
+pub spec fn Ranking.has_full_depth(self) -> Bool {
+  @highest.size == min(@count, most_kept(@capacity))
+}
+
 // Whether this is the ranking of just these readings, each counted once.
 pub spec fn Ranking.ranks(self, readings: [Reading]) -> Bool {
   opaque
 
-  @count == readings.size and is_top_of(@highest, readings, most_kept(@capacity))
+  @count == readings.size and is_top_of(@highest, readings, @highest.size)
 }

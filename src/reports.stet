@@ -30,15 +30,10 @@ fn read_period(
 ) -> Month {
   claim if succeeds and period is :month(_) { result.whole.period == period }
 
-  month = match period {
-    :day(day) => day.year_month()
-    :month(whole) => whole
-  }
-
   // This fails if a level's folder is gone, and names any stray, which may belong to the period.
   _ = archive.months(edit problems)
   query = Query { days: period.days(), ports, with_rankings }
-  survey.read_month(archive, month, query, edit problems)
+  survey.read_month(archive, period.year_month(), query, edit problems)
 }
 
 pub fn print_totals(archive: Tree, period: Period, only_ports: [Text], edit problems: Problems) {

@@ -21,6 +21,11 @@ pub fn Summary.new(period: Period, interval: Interval) -> Summary {
 
 pub fn Summary.span(self) -> Span { @period.span(@interval) }
 
+// Rankings for 31 days would take a shorter month's summary over its limit on size (see NOTES.md).
+pub fn empty_tally(period: Period, interval: Interval) -> Tally {
+  Tally(period.span(interval), period.slots_in_month(interval))
+}
+
 pub fn Summary.holds(self, port: Str, sample: Sample) -> Bool {
   @ports.get(port) is some(tally) and tally.holds(sample)
 }
@@ -51,8 +56,8 @@ pub fn Summary.add(edit self, port: Str, sample: Sample) -> Outcome {
     }
   }
 
-  (span, capacity) = (@span(), calendar.slots_in_longest_month(@interval))
-  edit counted = @ports.get_or_insert_by(port, () => Tally(span, capacity))
+  (period, interval) = (@period, @interval)
+  edit counted = @ports.get_or_insert_by(port, () => empty_tally(period, interval))
   spec was = counted
   outcome = counted.add(sample)
   prove every delivered: [Delivery] {
@@ -81,8 +86,8 @@ pub fn Summary.absorb(edit self, port: Str, part: Tally) -> Outcome {
     }
   }
 
-  (span, capacity) = (@span(), calendar.slots_in_longest_month(@interval))
-  edit counted = @ports.get_or_insert_by(port, () => Tally(span, capacity))
+  (period, interval) = (@period, @interval)
+  edit counted = @ports.get_or_insert_by(port, () => empty_tally(period, interval))
   spec was = counted
   outcome = counted.absorb(part)
   prove every delivered: [Delivery] {

@@ -109,7 +109,7 @@ pub fn decode(
     if line.is_empty() { continue }
     var row = json.decode_saved<Row>(line) catch _ { fail Damage.bad_row }
     if not with_rankings { row.highest = none }
-    tally = tally_of(row, summary.span(), interval) else fail Damage.bad_row
+    tally = tally_of(row, period, interval) else fail Damage.bad_row
     if summary.ports.has(row.port) { fail Damage.bad_row }
     _ = summary.absorb(row.port, tally)
   }
@@ -117,24 +117,25 @@ pub fn decode(
   summary
 }
 
-fn tally_of(row: Row, span: Span, interval: Interval) -> Tally? {
+fn tally_of(row: Row, period: Period, interval: Interval) -> Tally? {
   traffic = Traffic {
     inbound: try flow_of(row.inbound, interval),
     outbound: try flow_of(row.outbound, interval),
   }
 
+  (span, capacity) = (period.span(interval), period.slots_in_month(interval))
   marks = try marks_of(row, span, interval)
   highest = row.highest else return Tally.restore(span, marks, traffic, none)
   count = row.fingerprints.size / 4
   rankings = Rankings {
-    inbound: try unpack(highest.inbound, count, span, interval),
-    outbound: try unpack(highest.outbound, count, span, interval),
+    inbound: try unpack(highest.inbound, count, span, capacity),
+    outbound: try unpack(highest.outbound, count, span, capacity),
   }
 
   Tally.restore(span, marks, traffic, rankings)
 }
 
-fn unpack(packed: [u8], count: Size, span: Span, interval: Interval) -> Ranking? {
+fn unpack(packed: [u8], count: Size, span: Span, capacity: Size) -> Ranking? {
   var highest = List<Reading>()
   highest.reserve(packed.size / reading_size)
   for reading in packed.chunks(reading_size) {
@@ -142,7 +143,7 @@ fn unpack(packed: [u8], count: Size, span: Span, interval: Interval) -> Ranking?
     highest.push(Reading { bytes: try reading.le64(0), slot })
   }
 
-  Ranking.restore(calendar.slots_in_longest_month(interval), count, highest)
+  Ranking.restore(capacity, count, highest)
 }
 
 fn flow_of(saved: SavedFlow, interval: Interval) -> Flow? {

@@ -49,10 +49,12 @@ test "the last minute of the longest month reads back" {
 }
 
 test "rankings make a full month's line less than half as long again" {
-  var summary = Summary(:month(YearMonth { year: 2027, month: each(1, 2) }), 5)
+  (year, month) = each((2027, 1), (2027, 2), (2028, 2), (2027, 4))
+  bytes = each(0, u64.max_value())
+  var summary = Summary(:month(YearMonth { year, month }), 5)
   span = summary.span()
   for slot in span.first..span.end {
-    _ = summary.add("a", Sample { slot, inbound: u64.max_value(), outbound: u64.max_value() })
+    _ = summary.add("a", Sample { slot, inbound: bytes, outbound: bytes })
   }
 
   written = encode(summary)

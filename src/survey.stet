@@ -35,7 +35,7 @@ pub fn Month.tally_of(self, port: Str) -> Tally {
   claim result.traffic == @whole.ports.get(port)?.traffic
   claim if @whole.ports.get(port) is some(counted) { result == counted }
 
-  @whole.ports.get(port) else Tally(@whole.span(), calendar.slots_in_longest_month(@whole.interval))
+  @whole.ports.get(port) else summary.empty_tally(@whole.period, @whole.interval)
 }
 
 pub fn read_month(archive: Tree, month: YearMonth, query: Query, edit problems: Problems) -> Month {

@@ -111,7 +111,7 @@ pub type Outcome =
   | repeat    // It was counted before.
   | conflict  // Something else was counted in its place.
 
-// `capacity` is the most samples that it may be billed with, so a day's is that of a whole month.
+// `capacity` is the most samples that it may be billed with, so a day's is that of its whole month.
 pub fn Tally.new(span: Span, capacity: Size) -> Tally {
   claim result.span == span and result.summarizes([]) and result.rankings is not none
 

@@ -5,8 +5,13 @@ import ./test_tree { deliver, expect_table, files_in, set_policy, strip_rankings
 const heading =
   "port\tsamples\tmissing\tin_p95\tin_p95_at\tout_p95\tout_p95_at\tbits_per_second\tdisputes\n"
 
-fn table_of(rows: [Str]) -> Text {
-  heading + rows.map(row => "{row.replace(" ", "\t")}\n").join("")
+fn table_of(rows: [Str], percent: Int = 95) -> Text {
+  heading.replace("95", "{percent}") + rows.map(row => "{row.replace(" ", "\t")}\n").join("")
+}
+
+fn expect_bill(arguments: Str, percent: Int, rows: [Str]) {
+  expect run_command("bill t {arguments} --percentile {percent}")
+    == CommandResult { stdout: table_of(rows, percent) }
 }
 
 // `hour` is counted from the start of 2020-03.
@@ -70,9 +75,12 @@ test "a month that fills up after it's folded is billed on the last sample kept"
 
     for hour in 48..744 { deliver_hour("a", hour, 0, 0) }
     full = "a 744 0 8963 2020-03-02T13:00Z 9010 2020-03-01T10:00Z 20 -"
+    lowest = "a 744 0 0 2020-03-04T02:00Z 0 2020-03-04T02:00Z 0 -"
     expect_table("bill t 2020-03", [full])
+    expect_bill("2020-03", 90, [lowest])
     age_to_months()
     expect_table("bill t 2020-03", [full])
+    expect_bill("2020-03", 90, [lowest])
   })
 }
 
@@ -154,5 +162,67 @@ test "only a month can be billed" with scenarios {
     refused = run_command("bill t {each("2020-02-29", "2020", "2020-13", "2020-2", "May", "''")}")
     stderr = "rollup: MONTH must be a year and month, such as 2026-01 (see --help)\n"
     expect refused == CommandResult { exit_code: 2, stderr }
+  })
+}
+
+test "a bill is on the percentile that's asked for, at every level" with scenarios {
+  with_tree(() => {
+    set_policy(62, each(100_000, 12), minutes: 5)
+    for n in 0..100 {
+      day = "2020-03-0{n / 50 + 1}"
+      name = (n % 50 / 12 * 100 + n % 50 % 12 * 5).zero_pad(4)
+      deliver("{day}/xe-1/{name}", u64(3000 * (n + 1)), 280000)
+      if n < 99 { deliver("{day}/xe-2/{name}", 0, u64(1000 * (99 - n))) }
+    }
+
+    dispute = "dispute t inv-18 --from 2020-03-02 --to 2020-03-02 --port xe-2"
+    expect run_command(dispute).exit_code == 0
+    if each(false, true) { expect run_command("age t").exit_code == 0 }
+    expect_bill("2020-03", 90, [
+      "xe-1 100 8828 270000 2020-03-02T03:15Z 280000 2020-03-01T00:50Z 7466 -",
+      "xe-2 99 8829 0 2020-03-01T00:45Z 90000 2020-03-01T00:45Z 2400 inv-18",
+    ])
+    expect_bill("2020-03", 97, [
+      "xe-1 100 8828 291000 2020-03-02T03:50Z 280000 2020-03-01T00:15Z 7760 -",
+      "xe-2 99 8829 0 2020-03-01T00:10Z 97000 2020-03-01T00:10Z 2586 inv-18",
+    ])
+    expect_bill("2020-03", 95, [
+      "xe-1 100 8828 285000 2020-03-02T03:40Z 280000 2020-03-01T00:25Z 7600 -",
+      "xe-2 99 8829 0 2020-03-01T00:20Z 95000 2020-03-01T00:20Z 2533 inv-18",
+    ])
+    expect_bill("2020-03 --port xe-9 --port xe-2 --port xe-1", 99, [
+      "xe-1 100 8828 297000 2020-03-02T04:00Z 280000 2020-03-01T00:05Z 7920 -",
+      "xe-2 99 8829 0 2020-03-01T00:00Z 99000 2020-03-01T00:00Z 2640 inv-18",
+      "xe-9 0 8928 - - - - - -",
+    ])
+    expect run_command("bill t 2020-03") == run_command("bill t 2020-03 --percentile 95")
+  })
+}
+
+test "a percentile is a whole number from 90 to 99" with scenarios {
+  with_tree(() => {
+    value = each("89", "100", "99.5", "95.0", "-95", "high", "''", "18446744073709551711")
+    stderr = "rollup: --percentile must be a whole number from 90 to 99 (see --help)\n"
+    expect run_command("bill t 2020-03 --percentile {value}")
+      == CommandResult { exit_code: 2, stderr }
+  })
+}
+
+test "only bill takes a percentile, and its help says so" with scenarios {
+  with_tree(() => {
+    expect run_command("bill --help").stdout.contains("--percentile P")
+    command = each(
+      "init u",
+      "age t",
+      "dispute t x --from 2020-03-01 --to 2020-03-01",
+      "settle t x",
+      "disputes t",
+      "report t",
+      "totals t 2020-03",
+      "gaps t 2020-03",
+    )
+
+    stderr = "rollup: unknown option --percentile (see --help)\n"
+    expect run_command("{command} --percentile 95") == CommandResult { exit_code: 2, stderr }
   })
 }

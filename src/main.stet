@@ -4,6 +4,7 @@ import time { Date, YearMonth }
 import ./aging
 import ./calendar { Interval, Period }
 import ./disputes { Dispute, Disputes }
+import ./percentile { Percentile }
 import ./policy { Policy }
 import ./problems { Problems }
 import ./removal
@@ -55,7 +56,7 @@ type Command =
   | report(tree: cli.File, Range)  // print the resolution of every port's days
   | totals(tree: cli.File, period: Period, Ports)  // print a day's or a month's bytes and peaks
   | gaps(tree: cli.File, period: Period, Ports)  // list a day's or a month's missing samples
-  | bill(tree: cli.File, month: YearMonth, Ports)  // print a month's 95th percentiles
+  | bill(tree: cli.File, month: YearMonth, BillOptions)  // print a month's percentiles
 
 data InitOptions {
   minutes: Interval = 5,         // the time from one sample to the next
@@ -83,6 +84,11 @@ data Ports {
   ports: List<PortName>,  // only this port, and not all of them
 }
 
+data BillOptions {
+  percentile: Percentile = percentile.usual,  // the percentile to bill on, from 90 to 99
+  ports: List<PortName>,                      // only this port, and not all of them
+}
+
 Command is cli.Cli
 
 Disputed is cli.Cli {
@@ -94,6 +100,7 @@ Range is cli.Cli {
 }
 
 Ports is cli.Cli { ports as "--port PORT" }
+BillOptions is cli.Cli { percentile as "--percentile P", ports as "--port PORT" }
 
 fn run(command: Command, edit found: Problems) {
   // Only `age` ages a tree, and it does so as of the clock's date.
@@ -153,8 +160,8 @@ fn run(command: Command, edit found: Problems) {
     :gaps(root, period, Ports { ports }) => {
       reports.print_gaps(Tree.open_to_read(root.path()), period, ports, edit found)
     }
-    :bill(root, month, Ports { ports }) => {
-      reports.print_bills(Tree.open_to_read(root.path()), month, ports, edit found)
+    :bill(root, month, BillOptions { percentile, ports }) => {
+      reports.print_bills(Tree.open_to_read(root.path()), month, percentile, ports, edit found)
     }
   }
 }

@@ -1,4 +1,5 @@
 // The highest of a port's samples in one direction, which are all that a bill needs.
+import ./percentile { Percentile }
 import ./tally { Slot }
 
 part proofs/ranking
@@ -11,9 +12,6 @@ fn Reading.outranks(self, other: Reading) -> Bool {
   @bytes > other.bytes or (@bytes == other.bytes and @slot < other.slot)
 }
 
-// The 95th percentile comes after one in this many readings.
-const one_in = 20
-
 // `count` readings were added, and `highest` has the first of them, in order. Late ones move the
 // percentile down, so it keeps as many as the 90th would need if the count rose to `capacity`. One
 // that was saved when bills only had the 95th may have just enough for that.
@@ -25,7 +23,7 @@ pub type Ranking {
   claim min(@count, fewest_kept(@capacity)) <= @highest.size <= min(@count, most_kept(@capacity))
 
 fn most_kept(capacity: Size) -> Int { capacity / 10 + 1 }
-fn fewest_kept(capacity: Size) -> Int { capacity / one_in + 1 }
+fn fewest_kept(capacity: Size) -> Int { capacity / 20 + 1 }
 
 fn Ranking.has_all(self) -> Bool { @highest.size == @count }
 
@@ -122,18 +120,22 @@ fn merge(ours: [Reading], theirs: [Reading], limit: Size) -> List<Reading> {
   merged
 }
 
-pub fn Ranking.percentile(self) -> Reading {
+// Returns none if that reading wasn't kept.
+pub fn Ranking.reading_at(self, percentile: Percentile) -> Reading? {
   require 0 < @count <= @capacity
 
   claim every readings: [Reading] {
-    if @ranks(readings) { is_percentile(result, readings) }
+    if @ranks(readings) and result is some(found) { is_percentile(found, readings, percentile) }
   }
 
-  prove if is_in_order(@highest) {
-    count_before(@highest[@count / one_in], @highest) == @count / one_in
-  }
+  claim (result is not none) == @reaches(percentile)
+  claim if percentile.percent >= 95 or @has_full_depth() { result is not none }
 
-  @highest[@count / one_in]
+  passed_over = @count * (100 - percentile.percent) / 100
+  found = try @highest.get(passed_over)
+  prove if is_in_order(@highest) { count_before(found, @highest) == passed_over }
+
+  found
 }
 
 // How many of the readings have more bytes than this one, or as many and are earlier.
@@ -143,9 +145,15 @@ spec fn count_before(reading: Reading, readings: [Reading]) -> Int {
   })
 }
 
-// Whether this is the reading that comes next once a twentieth of them have been passed over.
-pub spec fn is_percentile(reading: Reading, readings: [Reading]) -> Bool {
-  readings.has(reading) and count_before(reading, readings) == readings.size / 20
+// Whether this is the reading that comes next once the share above the percentile is passed over.
+pub spec fn is_percentile(reading: Reading, readings: [Reading], percentile: Percentile) -> Bool {
+  readings.has(reading)
+    and count_before(reading, readings) == readings.size * (100 - percentile.percent) / 100
+}
+
+// Whether it kept more than the share of its readings that's above the percentile.
+pub spec fn Ranking.reaches(self, percentile: Percentile) -> Bool {
+  @highest.size * 100 > @count * (100 - percentile.percent)
 }
 
 // Whether it has as many readings as any percentile could need.

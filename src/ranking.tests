@@ -1,3 +1,5 @@
+import ./percentile { usual }
+
 fn ranking_of(capacity: Size, readings: [Reading]) -> Ranking {
   var ranking = Ranking(capacity)
   for reading in readings { ranking.add(reading) }
@@ -13,23 +15,24 @@ fn rising(count: Size) -> List<Reading> {
   List.filled_by(count, slot => Reading { bytes: u64(slot + 1), slot })
 }
 
-expect ranking_of(40, rising(1)).percentile().bytes == 1
-expect ranking_of(40, rising(19)).percentile().bytes == 19
-expect ranking_of(40, rising(20)).percentile().bytes == 19
-expect ranking_of(40, rising(40)).percentile().bytes == 38
-expect ranking_of(8928, rising(8928)).percentile().bytes == 8928 - 446
+expect ranking_of(40, rising(1)).reading_at(usual)?.bytes == 1
+expect ranking_of(40, rising(19)).reading_at(usual)?.bytes == 19
+expect ranking_of(40, rising(20)).reading_at(usual)?.bytes == 19
+expect ranking_of(40, rising(40)).reading_at(usual)?.bytes == 38
+expect ranking_of(8928, rising(8928)).reading_at(usual)?.bytes == 8928 - 446
 expect ranking_of(8928, rising(8928)).highest.size == 893
+expect ranking_of(8928, rising(8928)).reading_at(Percentile { percent: 90 })?.bytes == 8928 - 892
 
 test "the earlier of equal readings comes first, whichever was added first" {
   zeros = List.filled_by(20, slot => Reading { bytes: 0, slot })
-  expect ranking_of(40, each(zeros, zeros.reversed())).percentile() == zeros[1]
+  expect ranking_of(40, each(zeros, zeros.reversed())).reading_at(usual) == zeros[1]
 }
 
 test "low readings that come late move the percentile down" {
   var ranking = ranking_of(60, rising(4))
   for slot in 4..60 {
     ranking.add(Reading { bytes: 0, slot })
-    expect ranking.percentile().bytes == 4 - (slot + 1) / 20
+    expect ranking.reading_at(usual)?.bytes == 4 - (slot + 1) / 20
   }
 }
 
@@ -51,7 +54,11 @@ test "any mix of parts gives what sorting all the readings does" (
   for part in parts { whole.absorb(part) }
 
   sorted = in_order(readings)
-  expect whole.percentile() == sorted[count / 20]
+  expect whole.reading_at(usual) == sorted[count / 20]
+  for percent in 90..=99 {
+    expect whole.reading_at(Percentile { percent }) == sorted[count * (100 - percent) / 100]
+  }
+
   expect whole == ranking_of(100, readings)
   expect Ranking.restore(100, count, whole.highest) == whole
 }

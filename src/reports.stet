@@ -4,6 +4,7 @@ import time { Date, YearMonth }
 import ./bill { Figure }
 import ./calendar { Days, Interval, Period }
 import ./disputes { Disputes, Name }
+import ./percentile { Percentile }
 import ./problems { Problems }
 import ./ranking { Reading }
 import ./survey { Month, PortDay, Query }
@@ -131,7 +132,13 @@ fn print_gaps_of(port: Str, gaps: [Span], interval: Interval) {
   }
 }
 
-pub fn print_bills(archive: Tree, month: YearMonth, only_ports: [Text], edit problems: Problems) {
+pub fn print_bills(
+  archive: Tree,
+  month: YearMonth,
+  percentile: Percentile,
+  only_ports: [Text],
+  edit problems: Problems,
+) {
   // It counts as `print_totals` does, and each figure is that of the survey's samples.
   claim before print_bill(port, count, missing, figure, _, interval) {
     span = Period.month(month).span(interval)
@@ -141,7 +148,7 @@ pub fn print_bills(archive: Tree, month: YearMonth, only_ports: [Text], edit pro
         and count == samples_in(found, port, span)
         and missing == span.size() - count
         and match found.whole.ports.get(port) {
-          some(counted) => figure.is_that_of(counted, interval)
+          some(counted) => figure.is_that_of(counted, interval, percentile)
           none => figure is :no_samples
         }
     }
@@ -152,15 +159,15 @@ pub fn print_bills(archive: Tree, month: YearMonth, only_ports: [Text], edit pro
   open = archive.disputes()
   interval = archive.policy.minutes
   span = period.span(interval)
-  Console.print(
-    "port\tsamples\tmissing\tin_p95\tin_p95_at\tout_p95\tout_p95_at\tbits_per_second\tdisputes"
-  )
+  figure_names = "in_p{percentile}\tin_p{percentile}_at\tout_p{percentile}\tout_p{percentile}_at"
+  Console.print("port\tsamples\tmissing\t{figure_names}\tbits_per_second\tdisputes")
 
   for port in found.ports.keys().sorted() {
     tally = found.tally_of(port)
     count = tally.count(span)
     names = open.names_during(port, period.days())
-    print_bill(port, count, span.size() - count, bill.figure_of(tally, interval), names, interval)
+    figure = bill.figure_of(tally, interval, percentile)
+    print_bill(port, count, span.size() - count, figure, names, interval)
   }
 }
 

@@ -18,8 +18,15 @@ pub spec fn are_apart(ours: [Reading], theirs: [Reading]) -> Bool {
   every reading in ours { not theirs.has(reading) }
 }
 
-pub proof fn percentile_is_unique(a: Reading, b: Reading, readings: [Reading], others: [Reading]) {
-  require is_percentile(a, readings), is_percentile(b, others), is_permutation(readings, others)
+pub proof fn percentile_is_unique(
+  a: Reading,
+  b: Reading,
+  readings: [Reading],
+  others: [Reading],
+  percentile: Percentile,
+) {
+  require is_percentile(a, readings, percentile), is_percentile(b, others, percentile)
+  require is_permutation(readings, others)
 
   claim a == b
 }

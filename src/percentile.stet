@@ -1,0 +1,16 @@
+// The percentile that a contract is billed on.
+
+type Percent = Int where 90 <= it <= 99
+
+pub data Percentile { percent: Percent }
+
+pub const usual = Percentile { percent: 95 }
+
+// It reads its own text so that a fraction or a word is told the range too.
+pub Percentile is Shown, FromText {
+  misfit = "must be a whole number from 90 to 99"
+
+  fn text(self) -> Text { "{@percent}" }
+
+  fn read(text: Str) -> Percentile? { Percentile { percent: try Percent.of(try text.to_int()) } }
+}

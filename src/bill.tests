@@ -226,3 +226,63 @@ test "only bill takes a percentile, and its help says so" with scenarios {
     expect run_command("{command} --percentile 95") == CommandResult { exit_code: 2, stderr }
   })
 }
+
+test "low files that come after a fold move the 90th down to the last sample kept" with scenarios {
+  with_tree(() => {
+    for hour in 0..96 { deliver_hour("a", hour, 9000 - hour, 9000 + hour) }
+    age_to_days()
+    age_to_months()
+    expect_bill("2020-03", 90, ["a 96 648 8991 2020-03-01T09:00Z 9086 2020-03-04T14:00Z 20 -"])
+    for hour in 96..744 { deliver_hour("a", hour, 0, 0) }
+    expect_bill("2020-03", 90, ["a 744 0 8926 2020-03-04T02:00Z 9021 2020-03-01T21:00Z 20 -"])
+  })
+}
+
+// The program from before --percentile wrote this. It kept 7 of the month's first 10 samples in
+// each direction. Sample n, from 0, had 27,000 × (n + 1) bytes in and 2,700 × (10 − n) out.
+const summary_for_95th = `{"period":"2021-02","minutes":360,"crc32":4084500662}`
+  + "\n"
+  + `{"port":"a","inbound":{"total":"1485000","peak":270000,"peak_at":"2021-02-03T06:00:00.000Z"},`
+  + `"outbound":{"total":"148500","peak":27000,"peak_at":"2021-02-01T00:00:00.000Z"},`
+  + `"missing":[{"from":"2021-02-03T12:00:00.000Z","samples":102}],`
+  + `"fingerprints":"nLYZFWQSLaDB3cW1svIJsq0XREbq/tGNK9eHGlKtx0k0ws45uCQHUQ==","highest":{"inbound":"`
+  + `sB4EAAAAAAAJADi1AwAAAAAACADASwMAAAAAAAcA`
+  + `SOICAAAAAAAGANB4AgAAAAAABQBYDwIAAAAAAAQA4KUBAAAAAAADAA==","outbound":"`
+  + `eGkAAAAAAAAAAOxeAAAAAAAAAQBgVAAAAAAAAAIA`
+  + `1EkAAAAAAAADAEg/AAAAAAAABAC8NAAAAAAAAAUAMCoAAAAAAAAGAA=="}}`
+  + "\n"
+
+// `slot` is counted from the start of 2021-02, at four a day.
+fn deliver_slot(slot: Int, inbound: u64, outbound: u64) {
+  at = "2021-02-{(slot / 4 + 1).zero_pad(2)}/a/{(slot % 4 * 6).zero_pad(2)}00"
+  deliver(at, inbound, outbound)
+}
+
+test "a month that was folded for the 95th has ? just below what it kept" with scenarios {
+  with_tree(() => {
+    is_aged = each(false, true)
+    write_file("t/monthly/2021-02.jsonl", summary_for_95th)
+    last_kept = "108000 2021-02-01T18:00Z 10800 2021-02-02T12:00Z 40 -"
+    for slot in 10..69 { deliver_slot(slot, 0, 0) }
+    if is_aged { expect run_command("age t").exit_code == 0 }
+    expect_bill("2021-02", 90, ["a 69 43 {last_kept}"])
+
+    // The eighth in each direction comes again, but nothing shows that it's the eighth.
+    deliver_slot(69, 0, 0)
+    deliver_slot(2, 81000, 21600)
+    deliver_slot(7, 216000, 8100)
+    if is_aged { expect run_command("age t").exit_code == 0 }
+    expect_bill("2021-02", 90, ["a 70 42 ? ? ? ? ? -"])
+    expect_bill("2021-02", 91, ["a 70 42 {last_kept}"])
+    expect_bill("2021-02", 95, ["a 70 42 189000 2021-02-02T12:00Z 18900 2021-02-01T18:00Z 70 -"])
+
+    // High ones push the last that was kept down to the eighth place, a direction at a time.
+    high: u64 = each(0, 999999)
+    deliver_slot(70, high, 999999 - high)
+    if is_aged { expect run_command("age t").exit_code == 0 }
+    expect_bill("2021-02", 90, ["a 71 41 ? ? ? ? ? -"])
+    deliver_slot(71, 999999 - high, high)
+    if is_aged { expect run_command("age t").exit_code == 0 }
+    expect_bill("2021-02", 90, ["a 72 40 {last_kept}"])
+  })
+}

@@ -61,13 +61,18 @@ def daily_row(port, day):
     return row
 
 
-def expected_bill(port):
+def expected_bill(port, percent):
     samples = [sample for day in DAYS for sample in samples_of(port, day)]
     cells = [port, 8928, 0]
     for direction in (0, 1):
-        billed, slot = ranked(samples, direction)[8928 // 20]
+        billed, slot = ranked(samples, direction)[8928 * (100 - percent) // 100]
         cells += [billed, f"{DAYS[slot // 288]}T{clock(slot % 288)}Z"]
     return "\t".join(map(str, cells + [max(cells[3], cells[5]) * 8 // 300, "-"]))
+
+
+def read_bills():
+    options = {95: [], 90: ["--percentile", "90"], 99: ["--percentile", "99"]}
+    return {percent: rollup("bill", "tree", "2020-01", *options[percent]) for percent in options}
 
 
 def write_daily(day):
@@ -95,13 +100,14 @@ write_samples("2020-01-31", PORTS)
 totals = rollup("totals", "tree", "2020-01")
 inbound = sum(sample[0] for day in DAYS for sample in samples_of(PORTS[0], day))
 assert totals.splitlines()[1].split("\t")[1:4] == ["8928", "0", str(inbound)]
-bills = rollup("bill", "tree", "2020-01")
-assert bills.splitlines()[1::50] == [expected_bill(port) for port in PORTS[::50]]
+bills = read_bills()
+for percent, table in bills.items():
+    assert table.splitlines()[1::50] == [expected_bill(port, percent) for port in PORTS[::50]]
 rollup("report", "tree")
 print("Samples to a daily summary")
 rollup("age", "tree")
 assert rollup("totals", "tree", "2020-01") == totals
-assert rollup("bill", "tree", "2020-01") == bills
+assert read_bills() == bills
 print(f"A daily summary has {os.path.getsize('tree/daily/2020-01-31.jsonl'):,} bytes")
 
 with open("tree/policy.json", "w") as policy:
@@ -112,7 +118,7 @@ print("Repeats in a monthly summary")
 write_samples("2020-01-15", PORTS[:1])
 assert rollup("age", "tree").endswith(": 0 new, 288 repeated\n")
 assert rollup("totals", "tree", "2020-01") == totals
-assert rollup("bill", "tree", "2020-01") == bills
+assert read_bills() == bills
 rollup("gaps", "tree", "2020-01")
 rollup("report", "tree")
 assert os.listdir("tree/samples") == os.listdir("tree/daily") == []

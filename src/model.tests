@@ -50,6 +50,7 @@ table KeptDays | count: Int {
 }
 
 type KeptMonths = Int where 0 <= it <= 2
+type Percent = Int where 90 <= it <= 99
 type Port = a | b
 
 data Reading { inbound: Amount, outbound: Amount }
@@ -101,6 +102,7 @@ data Round {
   days: KeptDays,
   months: KeptMonths,
   query: Query,
+  percent: Percent?,
   is_before_bills: Bool,  // whether the run is of the program that kept no rankings
 } where deliveries.size <= 8 and changes.size <= 2
 
@@ -277,15 +279,17 @@ fn Model.expect_period(self, period: Str, named: Named, first_day: Int, end_day:
   expect run_command("gaps t {period}{named.options}") == @table(missing, ports, first_day, end_day)
 }
 
-// Returns the bytes and the slot of the 95th percentile.
-fn percentile(amounts: [(u64, Int)]) -> (u64, Int) {
-  amounts.sorted_by(((bytes, slot)) => (u64.max_value() - bytes, slot))[amounts.size / 20]
+// Returns the bytes and the slot of a percentile.
+fn percentile(amounts: [(u64, Int)], percent: Percent) -> (u64, Int) {
+  passed_over = amounts.size * (100 - percent) / 100
+  amounts.sorted_by(((bytes, slot)) => (u64.max_value() - bytes, slot))[passed_over]
 }
 
-fn Model.bill(self, month: Month, named: Named) -> CommandResult {
+fn Model.bill(self, month: Month, named: Named, percent: Percent) -> CommandResult {
   ports = @listed(named, month.first, month.first)
   var lines: List<Text> = [
-    "port samples missing in_p95 in_p95_at out_p95 out_p95_at bits_per_second disputes",
+    "port samples missing in_p{percent} in_p{percent}_at out_p{percent} out_p{percent}_at "
+      + "bits_per_second disputes",
   ]
   for port in ports {
     within = places(port, month.first, month.end)
@@ -295,8 +299,9 @@ fn Model.bill(self, month: Month, named: Named) -> CommandResult {
     } else if within.any(place => @unranked.has(place)) {
       "? ? ? ? ?"
     } else {
-      inbound = percentile(samples.map(((slot, reading)) => (reading.inbound.bytes, slot)))
-      outbound = percentile(samples.map(((slot, reading)) => (reading.outbound.bytes, slot)))
+      inbound = percentile(samples.map(((slot, reading)) => (reading.inbound.bytes, slot)), percent)
+      outbound =
+        percentile(samples.map(((slot, reading)) => (reading.outbound.bytes, slot)), percent)
       rate = max(inbound.0, outbound.0) / (6 * 3600 / 8)
       "{inbound.0} {minute(inbound.1)}Z {outbound.0} {minute(outbound.1)}Z {rate}"
     }
@@ -407,12 +412,13 @@ fn range_options(from: Edge?, to: Edge?) -> Text {
     + (to.map(edge => " --to {date(edge.day)}") else "")
 }
 
-fn Model.expect_same(self, query: Query) {
+fn Model.expect_same(self, query: Query, percent: Percent? = none) {
   @expect_same_files()
   Query { from, to, named } = query
   for month in [Month.january, :february] {
     @expect_period(month.text, named, month.first, month.end)
-    expect run_command("bill t {month.text}{named.options}") == @bill(month, named)
+    options = named.options + (percent.map(given => " --percentile {given}") else "")
+    expect run_command("bill t {month.text}{options}") == @bill(month, named, percent else 95)
   }
 
   for day in Day.all {
@@ -451,7 +457,7 @@ test "the tree agrees with a model that keeps every sample" (rounds: Rounds) wit
       for delivery in round.deliveries { model.receive(delivery) }
       for change in round.changes { model.make(change) }
       model.expect_same(everything)
-      model.expect_same(round.query)
+      model.expect_same(round.query, round.percent)
       set_policy(round.days.count, round.months)
       expect run_command("age t") == model.age(round)
       if round.is_before_bills {

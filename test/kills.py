@@ -40,14 +40,14 @@ def expected_totals():
     return rows
 
 
-def expected_bills():
+def expected_bills(percent):
     rows = []
     for port in PORTS:
         keys = sorted(key for key in samples if key[0] == port)
         cells = [port, len(keys), SLOTS_IN_MONTH - len(keys)]
         for direction in (0, 1):
             ranked = sorted(keys, key=lambda key: -samples[key][direction])
-            _, day, minute = billed = ranked[len(keys) // 20]
+            _, day, minute = billed = ranked[len(keys) * (100 - percent) // 100]
             cells += [samples[billed][direction], f"{day}T{minute // 60:02}:{minute % 60:02}Z"]
         cells += [max(cells[3], cells[5]) * 8 // 300, "-"]
         rows.append("\t".join(map(str, cells)))
@@ -56,7 +56,10 @@ def expected_bills():
 
 def check_tables():
     assert rollup("totals", "tree", "2020-02").splitlines()[1:] == expected_totals()
-    assert rollup("bill", "tree", "2020-02").splitlines()[1:] == expected_bills()
+    assert rollup("bill", "tree", "2020-02").splitlines()[1:] == expected_bills(95)
+    for percent in (90, 98):
+        bills = rollup("bill", "tree", "2020-02", "--percentile", str(percent))
+        assert bills.splitlines()[1:] == expected_bills(percent)
 
 
 def kill_once_gone(path):

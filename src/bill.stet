@@ -11,6 +11,7 @@ pub type Figure =
 
 pub fn figure_of(month: Tally, interval: Interval, percentile: Percentile) -> Figure {
   claim result.is_that_of(month, interval, percentile)
+  claim if percentile.percent >= 95 and month.rankings is not none { result is not :unknown }
 
   if month.traffic is none { return :no_samples }
   rankings = month.rankings else return :unknown
@@ -82,5 +83,21 @@ pub proof fn same_samples_give_same_figure(
       tally.outbound_of(others),
       percentile,
     )
+  }
+}
+
+pub proof fn higher_percentile_is_never_lower(
+  a: Figure,
+  b: Figure,
+  samples: [Sample],
+  interval: Interval,
+  lower: Percentile,
+  higher: Percentile,
+) {
+  require a.is_right_for(samples, interval, lower), b.is_right_for(samples, interval, higher)
+  require lower.percent <= higher.percent
+
+  claim if a is :exact(a_in, a_out, a_rate) and b is :exact(b_in, b_out, b_rate) {
+    a_in.bytes <= b_in.bytes and a_out.bytes <= b_out.bytes and a_rate <= b_rate
   }
 }

@@ -79,6 +79,12 @@ pub fn Ranking.absorb(edit self, part: Ranking) {
 
 // Returns how many of two rankings' readings are sure to come before any that this one left out.
 fn Ranking.known_places(self, other: Ranking) -> Int {
+  claim every left_out: Reading {
+    if not @has_all() and count_before(left_out, @highest) == @highest.size {
+      result <= @highest.size + count_before(left_out, other.highest)
+    }
+  }
+
   if @has_all() { return @highest.size + other.highest.size }
   last = @highest[@highest.size - 1]
   @highest.size + other.highest.count(reading => reading.outranks(last))

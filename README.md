@@ -1,7 +1,7 @@
 # rollup
 
 Ages a tree of traffic samples into daily and monthly summaries that keep each port's byte totals,
-peaks, missing samples and monthly 95th percentiles. A file is only removed once a summary on the
+peaks, missing samples and monthly percentiles. A file is only removed once a summary on the
 disk holds it. Late files are folded in, disputed periods keep their detail, and a run can be killed
 at any point.
 
@@ -19,6 +19,7 @@ Build it with `stet release`, and install out/main as `rollup`. Then run `rollup
     rollup totals tree 2020-03
     rollup gaps tree 2020-03-02
     rollup bill tree 2020-03
+    rollup bill tree 2020-03 --percentile 98 --port xe-1
     rollup settle tree invoice-17
 
 The report is:
@@ -38,7 +39,7 @@ The report is:
 | `report TREE` | Prints each port's resolution on every day: `samples`, `daily`, `monthly` or `missing`. It takes `--from` and `--to`. |
 | `totals TREE PERIOD` | Prints a day's or a month's bytes and peaks. `-` means that there's no sample, and `?` that the day is only known as part of its month. |
 | `gaps TREE PERIOD` | Lists a day's or a month's missing samples. |
-| `bill TREE MONTH` | Prints a month's 95th percentiles, however far it has aged, and each port's open disputes. `-` means that there's no sample, and `?` that some were summarized before `bill` existed (see Limits). |
+| `bill TREE MONTH` | Prints a month's percentiles, however far it has aged, and each port's open disputes. `--percentile P` (95) is a whole number from 90 to 99. `-` means that there's no sample, and `?` that an earlier version's summary didn't keep the figure (see Limits). |
 
 `dispute`, `report`, `totals`, `gaps` and `bill` take `--port`, any number of times. Cells are
 separated by tabs, and all times are UTC. The exit code is 1 if something was left or wasn't
@@ -46,8 +47,10 @@ counted, which is named on standard error, and 2 if the command couldn't be carr
 output was lost.
 
 For each direction, `bill` orders a port's n samples from most bytes to fewest, the earlier first
-among equals, and passes over n / 20, rounded down. The next is the `p95`. Missing samples aren't
-among the n, and zeros are. `bits_per_second` is the larger `p95` as a rate, rounded down.
+among equals, and passes over n × (100 − P) / 100, rounded down. The next is the figure. Missing
+samples aren't among the n, and zeros are. `bits_per_second` is the larger figure as a rate, rounded
+down. P applies to every port of that run, and isn't remembered. Four columns are named for it, as
+in `in_p98`, `in_p98_at`, `out_p98` and `out_p98_at`.
 
 ## The tree
 
@@ -66,19 +69,20 @@ Each other has a `port`, the `total`, `peak` and `peak_at` of its `inbound` and 
 `missing` runs, and its `fingerprints`. Those are, in base64, the CRC-32 of each sample's two 64-bit
 numbers, all little-endian.
 
-A line's `highest` has its first `inbound` and `outbound` samples in a bill's order, as many as a
-full 31-day month could need. At 5 minutes that's 447, so a day keeps them all. They're in base64
-too, each as its bytes in 64 bits and then, in 16, how many intervals into the period it starts.
+A line's `highest` has its first `inbound` and `outbound` samples in a bill's order, as many as the
+90th percentile would need if its month were full. For 31 days at 5 minutes that's 893, so a day
+keeps them all. They're in base64 too, each as its bytes in 64 bits and then, in 16, how many
+intervals into the period it starts.
 
 These were measured with 1,000 ports and every 5-minute sample of 31 days (slow/full_size.py).
 Bills add no entry to the tree.
 
 | | Daily summaries | The monthly summary |
 |-|-|-|
-| Size | 9.5 MB each | 59.8 MB |
+| Size | 9.5 MB each | 71.7 MB |
 | Size before there were bills | 1.8 MB each | 47.9 MB |
-| `age`, to make it | 4 s and 58 MB, from a day's 288,000 files | 8 s and 184 MB, from 31 daily ones |
-| `bill` | 0.8 s and 100 MB | 0.1 s and 115 MB |
+| `age`, to make it | 5 s and 58 MB, from a day's 288,000 files | 10 s and 240 MB, from 31 daily ones |
+| `bill` | 1 s and 120 MB | 0.2 s and 140 MB |
 
 `bill`, like `totals`, takes about 1.5 s more for each day that's still in files.
 
@@ -94,7 +98,9 @@ has fingerprints for, each counted once, and all of those were delivered for tha
   summaries that `age` reads are exact, so is every one that it stores.
 - **Bills.** If the summaries that `bill` reads are exact, any percentile, time or rate that it has
   is just what the counted samples give by the rule above. The same samples give the same figures,
-  whatever order they came in and whichever summaries they went through.
+  whatever order they came in and whichever summaries they went through. For the same samples, a
+  higher P never gives a lower figure or rate. From 95 up, a port whose month was counted with its
+  `highest` always has its figures.
 - **Nothing is lost.** A summary only replaces one that has just been read, or a file that's
   missing. It has all of that one's ports and samples, and no lower total or peak, apart from daily
   lines that are in a stored monthly summary.
@@ -125,8 +131,9 @@ has fingerprints for, each counted once, and all of those were delivered for tha
 - They're about the files that were read. That the tables read every file, leave out no row, and
   give the finest resolution that's true is only tested. So are the report's counts and dispute
   names.
-- They allow `?` for any bill. That it's only there for summaries from before `bill`, and then
-  lasts, is only tested. So are a bill's dispute names.
+- They allow `?` wherever a port's `highest` is missing or too short for P. That this only comes of
+  earlier versions' summaries, and that aging neither brings nor ends it, is only tested. So are
+  reading `--percentile`, its default, and a bill's column names and dispute names.
 - They end at the values that a row is printed from. Turning those into text is only tested, but for
   the rows of `totals` that have `-` or `?`.
 
@@ -152,6 +159,13 @@ the first delivery and its removal. The locks only keep out runs on the same mac
 If any of a port's samples of a month was summarized before `bill` existed, that port's five figures
 are `?` for that month. Late files, folding and sending the samples again don't change that. The
 program from before `bill` takes a summary that has `highest` for a damaged one, and leaves it.
+
+A month that was folded before `--percentile` existed kept only what the 95th needs, which is 447
+samples in each direction at 5 minutes. It gives every P from 95 to 99. For 90 to 94, a port's five
+figures are `?` if either direction's lies below the last sample kept, as it does in any month that
+was folded full. Sending the samples again doesn't change that. Daily summaries of that time kept
+every sample, so they give every P, even once this version has folded them. The program from before
+`--percentile` takes a monthly summary that keeps more for a damaged one, and leaves it.
 
 A port that has only empty folders in a month has a row of `-` in `bill` and `totals` until `age`
 removes them, and then only if it's named.

@@ -88,22 +88,21 @@ Bills add no entry to the tree.
 
 ## How sure it is
 
-A summary is *exact* if each port's totals, peaks and any `highest` are those of the samples that it
-has fingerprints for, each counted once, and all of those were delivered for that port. A summary is
-*stored* once its durable save has succeeded and it has been read back.
+A summary is *exact* if each port's totals, peaks and any `highest` are right for the samples that
+it lists by fingerprint. Each of those must have been delivered for that port, and counted once. A
+summary is *stored* once it has been saved to the disk and read back.
 
 **Proved**
 - **Totals.** Adding a sample to a port, or a day's summary to a month's, gives exactly the totals
   and peaks of the samples in it, in whatever order they came, and changes no other port. If the
   summaries that `age` reads are exact, so is every one that it stores.
-- **Bills.** If the summaries that `bill` reads are exact, any percentile, time or rate that it has
-  is just what the counted samples give by the rule above. The same samples give the same figures,
-  whatever order they came in and whichever summaries they went through. For the same samples, a
-  higher P never gives a lower figure or rate. From 95 up, a port whose month was counted with its
-  `highest` always has its figures.
-- **Nothing is lost.** A summary only replaces one that has just been read, or a file that's
-  missing. It has all of that one's ports and samples, and no lower total or peak, apart from daily
-  lines that are in a stored monthly summary.
+- **Bills.** If the summaries that `bill` reads are exact, each percentile, time and rate that it
+  gives is right for the samples that it counted. It doesn't matter what order they came in, or
+  which summaries they went through. For the same samples, a higher P never gives a lower figure or
+  rate. A `highest` is never too short for a P of 95 or more.
+- **Replacing a summary.** `age` reads a summary before it replaces it. The new one has all the old
+  one's ports and samples, and no lower total or peak. The one exception is a port that has moved
+  from a daily summary to a stored monthly one.
 - **Removal.** A sample file is only removed if, when it was last read, a stored summary had its
   fingerprint for that port and interval, and peaks and totals that are no lower. If that summary is
   exact, the file's own bytes are in its totals, unless two deliveries share a fingerprint (see
@@ -118,8 +117,8 @@ has fingerprints for, each counted once, and all of those were delivered for tha
   nothing. A policy.json or disputes.json that can't be read is never taken for a default.
 - **Missing samples.** A file is only a sample if it has both numbers and a final newline. In
   `totals` and `gaps`, an interval is missing exactly if no sample was counted for it, and a row
-  with no samples has `-` for every total and peak. Any numbers that `totals` has for a month or a
-  day are exact, if the summaries that it read were.
+  with no samples has `-` for every total and peak. If the summaries that `totals` reads are exact,
+  its numbers for a month or a day are right for the samples that it counted.
 - **The report** only says `samples` if it read a file for every sample that it counted for that
   port and day, and `daily` if each was in a file or in the day's summary. That holds for each day
   of a row.
@@ -128,14 +127,16 @@ has fingerprints for, each counted once, and all of those were delivered for tha
 - They're about one run and the calls that it makes. They take it that a durable save survives, and
   that the locks keep other runs out.
 - They say what may be removed, and not that it will be. That `age` finishes a day is only tested.
-- They're about the files that were read. That the tables read every file, leave out no row, and
-  give the finest resolution that's true is only tested. So are the report's counts and dispute
-  names.
-- They allow `?` wherever a port's `highest` is missing or too short for P. That this only comes of
-  earlier versions' summaries, and that aging neither brings nor ends it, is only tested. So are
-  reading `--percentile`, its default, and a bill's column names and dispute names.
-- They end at the values that a row is printed from. Turning those into text is only tested, but for
-  the rows of `totals` that have `-` or `?`.
+- They don't show that a table counts every sample in the files and daily summaries, or that it
+  leaves out no row. So it's only tested that a bill's figures and a month's totals are the same
+  before and after aging.
+- They let a table say less than the tree knows. It's only tested that the report gives the finest
+  resolution that's true, and that `totals` has `?` just for a day that's known only as part of its
+  month. It's also only tested that `age` keeps all the `highest` samples that a bill can need, so
+  that a bill's `?` always comes from an earlier version's summary.
+- They end at the values that a row is printed from. Turning those into text is only tested, except
+  in the rows of `totals` that have `-` or `?`. So are the report's counts, the column names, the
+  disputes that a row names, and reading `--percentile` and its default.
 
 **Checked on every call:** a summary reads back as it was written before anything is removed, and a
 summary that's read has the right checksum, period and interval. One that another program wrote with

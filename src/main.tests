@@ -11,6 +11,14 @@ fn expect_output(command: Str, lines: [Str]) {
   expect run_command(command) == CommandResult { stdout: lines.map(line => "{line}\n").join("") }
 }
 
+// The command says why it's refused, prints no table and changes nothing.
+fn expect_refusal(command: Str, reason: Str) {
+  before = main_host().edit_disk(disk => disk.files)
+  refused = run_command(command)
+  expect refused.exit_code == 2 and refused.stdout == "" and refused.stderr.contains(reason)
+  expect main_host().edit_disk(disk => disk.files) == before
+}
+
 test "init sets a tree up once, and leaves its samples alone" with scenarios {
   on_empty_disk(() => {
     write_file("t/samples/2026-10-03/a/0000", "1 2\n")
@@ -313,6 +321,48 @@ test "a dispute that makes no sense is refused" with scenarios {
     expect run_command("settle t x").stderr
       == "rollup: t/disputes.json: no open dispute has that name\n"
     expect_output("disputes t", ["name\tfrom\tto\tport"])
+  })
+}
+
+test "a dispute with two ranges is refused, and not cut down to the last" with scenarios {
+  with_tree(() => {
+    ranges = "--from 2020-03-01 --to 2020-03-01 --from 2020-03-05 --to 2020-03-05"
+    expect_refusal("dispute t inv-19 {ranges}", "--from")
+    expect_table("disputes t", [])
+  })
+}
+
+// A command, an option of it that takes one value, and two values that it could have.
+const single_options: List<(Text, Text, Text, Text)> = [
+  ("init u", "--minutes", "5", "15"),
+  ("init u", "--keep-sample-days", "62", "1"),
+  ("init u", "--keep-daily-months", "12", "1"),
+  ("dispute t x --to 2020-03-05", "--from", "2020-03-01", "2020-03-05"),
+  ("dispute t x --from 2020-03-01", "--to", "2020-03-05", "2020-03-01"),
+  ("report t", "--from", "2020-03-01", "2020-03-05"),
+  ("report t", "--to", "2020-03-05", "2020-03-01"),
+  ("bill t 2020-03", "--percentile", "90", "95"),
+]
+
+test "an option that takes one value is refused the second time, even if it's the same"
+    with scenarios {
+  (command, option, first, other) = single_options[each(0..single_options.size)]
+  with_tree(() => {
+    for second in [" {first}", " {other}", "={other}"] {
+      expect_refusal("{command} {option} {first} {option}{second}", "{option} was given twice")
+    }
+
+    expect run_command("{command} {option} {first}").exit_code == 0
+  })
+}
+
+test "--port and --dry-run can be repeated" with scenarios {
+  with_tree(() => {
+    deliver("2027-02-10/a/0000", 1, 2)
+    expect_output("age t --dry-run --dry-run", [
+      "2027-02-10 -> daily/2027-02-10.jsonl: 1 new, 0 repeated",
+    ])
+    expect_table("report t --port a --port a", ["a 2027-02-10 2027-02-10 samples 1 3 -"])
   })
 }
 

@@ -41,8 +41,9 @@ The report is:
 | `gaps TREE PERIOD` | Lists a day's or a month's missing samples. |
 | `bill TREE MONTH` | Prints a month's percentiles, however far it has aged, and each port's open disputes. `--percentile P` (95) is a whole number from 90 to 99. `-` means that there's no sample, and `?` that an earlier version's summary didn't keep the figure (see Limits). |
 
-`dispute`, `report`, `totals`, `gaps` and `bill` take `--port`, any number of times. Cells are
-separated by tabs, and all times are UTC. The exit code is 1 if something was left or wasn't
+`dispute`, `report`, `totals`, `gaps` and `bill` take `--port`, any number of times. Any other option
+that takes a value is refused if it's given twice, so two ranges of days need two disputes. Cells
+are separated by tabs, and all times are UTC. The exit code is 1 if something was left or wasn't
 counted, which is named on standard error, and 2 if the command couldn't be carried out or its
 output was lost.
 

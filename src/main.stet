@@ -167,7 +167,7 @@ fn run(command: Command, edit found: Problems) {
 }
 
 pub fn main() -> u8 {
-  command = cli.read<Command>("rollup") catch e { return cli.report(e) }
+  command = cli.read<Command>("rollup", reject_repeats: true) catch e { return cli.report(e) }
   var found = Problems()
   run(command, edit found) catch e {
     problems.print("{e}")

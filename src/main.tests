@@ -1,4 +1,5 @@
 // These tests run the real main on a simulated machine.
+import json
 import shlex
 import server/scenarios {
   CommandResult, main_host, read_file, remove_file, run_command, write_file,
@@ -370,6 +371,23 @@ test "the * that stands for all ports in a list isn't taken for a port's name" w
   with_tree(() => {
     expect run_command("dispute t x --from 2027-02-10 --to 2027-02-10 --port '*'").exit_code == 2
     expect_table("disputes t", [])
+  })
+}
+
+fn write_dispute(ports: List<Text>) {
+  dispute = `"name": "x", "from": "2027-02-10", "to": "2027-02-10", "ports": ` + json.encode(ports)
+  write_file("t/disputes.json", "\{\"open\": [\{{dispute}}]}")
+}
+
+test "a * that's written in disputes.json stops aging until it's put right" with scenarios {
+  with_tree(() => {
+    deliver("2027-02-10/a/0000", 1, 2)
+    write_dispute(["*"])
+    aged = run_command("age t")
+    expect aged.exit_code == 1 and aged.stdout == "" and aged.stderr.contains("t/disputes.json")
+    write_dispute([])
+    expect_output("age t", [])
+    expect_table("report t", ["a 2027-02-10 2027-02-10 samples 1 3 x"])
   })
 }
 

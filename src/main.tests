@@ -413,6 +413,38 @@ test "--port takes just the names that samples can have, and keeps their files" 
   })
 }
 
+// What each command exits with while the disputes are damaged.
+const readers_of_disputes: List<(Text, Int)> = [
+  ("age t", 1),
+  ("age t --dry-run", 1),
+  ("dispute t y --from 2027-02-11 --to 2027-02-11", 2),
+  ("settle t x", 2),
+  ("disputes t", 2),
+  ("report t", 2),
+  ("totals t 2027-02", 2),
+  ("gaps t 2027-02", 2),
+  ("bill t 2027-02", 2),
+]
+
+test "a port in disputes.json keeps its files, or else every command finds damage" with scenarios {
+  port = name_parts[each(0..name_parts.size)] + name_parts[each(0..name_parts.size)]
+  with_tree(() => {
+    is_port = run_command(shlex.join(["report", "t", "--port", port])).exit_code == 0
+    sample = if is_port { "2027-02-10/{port}/0000" } else { "2027-02-10/c/0000" }
+    deliver(sample, 1, 2)
+    write_dispute(["b", port])
+    for (command, exit_code) in readers_of_disputes {
+      ran = run_command(command)
+      expect ran.exit_code == if is_port { 0 } else { exit_code }
+      if not is_port {
+        expect ran.stdout == "" and ran.stderr.contains("t/disputes.json")
+      }
+    }
+
+    expect files_in("samples") == [sample]
+  })
+}
+
 test "a month's totals, peaks and gaps are the same at every level" with scenarios {
   with_tree(() => {
     deliver("2027-02-01/a/0000", 10, 7)

@@ -41,7 +41,7 @@
   commands that read its month print no table.
 - A port's line in a daily summary that's only partly in the monthly one, as after a restore, is
   named, kept and left out of the totals.
-- Nothing is aged while disputes.json is missing or damaged.
+- Nothing is aged while disputes.json is missing or damaged. `age` names it for each due day.
 - A dispute can't bring detail back. Late files for its days stay as files until it's settled.
 - A dispute takes effect once a running `age` has finished the day that it's on or waiting for.
 - An open dispute's name can't be used for other days or ports. The same command again succeeds.

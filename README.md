@@ -65,6 +65,11 @@ A collector that sends a late file should make its folder again and retry if the
 Runs take turns by locking the tree's folders, so don't run one under `flock TREE`: it would wait
 forever.
 
+disputes.json is damaged if it has a port that `--port` would refuse, such as `*`, even one that an
+earlier version saved. Nothing is then aged, and the commands that read the file, including `settle`,
+refuse it and name the dispute. Put it right with an editor: give each port the name of its folder,
+or write `"ports": []` for all ports. Then check it with `rollup disputes TREE`.
+
 A summary is lines of JSON. The first has its `period`, its `minutes` and the `crc32` of the rest.
 Each other has a `port`, the `total`, `peak` and `peak_at` of its `inbound` and `outbound` bytes, its
 `missing` runs, and its `fingerprints`. Those are, in base64, the CRC-32 of each sample's two 64-bit

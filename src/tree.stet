@@ -115,7 +115,16 @@ pub fn Tree.disputes(self) -> Disputes {
       and saved.open == result.open
   }
 
-  read_json<Disputes>(@folder, disputes_file)
+  listed = read_json<Disputes>(@folder, disputes_file)
+
+  // Such a port keeps nothing. It was written by hand, or saved before `--port` refused it.
+  for dispute in listed.open {
+    port = dispute.ports.first_where(named => not is_port_name(named)) else continue
+    reason = "\"{port}\", in the dispute {dispute.name}, can't be the name of a port's folder"
+    fail Unusable { path: @folder.name_of(disputes_file), reason }
+  }
+
+  listed
 }
 
 pub fn Tree.change_disputes(self, change: fn(edit Disputes) fails disputes.Refusal) {

@@ -170,6 +170,35 @@ test "a new day isn't summarized at another interval than the days before it" wi
   })
 }
 
+test "a month that's still in files isn't billed at a changed interval" with scenarios {
+  with_tree(() => {
+    set_policy(62, 12, minutes: 5)
+    deliver("2020-03-01/xe-1/0000", 3000, 0)
+    expect run_command("age t").exit_code == 0
+    deliver("2020-04-01/xe-1/0000", 3000, 0)
+    set_policy(62, 12, minutes: 1)
+    expect_refusal("bill t 2020-04", "`minutes`")
+
+    days = "--from 2020-04-01 --to 2020-04-01"
+    expect run_command("dispute t inv-20 {days} --port xe-1 --port xe-2") == CommandResult {
+      exit_code: 1,
+      stderr: "rollup: the dispute is recorded, but its days can't be shown: "
+        + "t/policy.json: `minutes` isn't what the summaries were made with\n",
+    }
+
+    expect run_command("dispute t other {days}").exit_code == 1
+    expect_output("settle t other", [])
+    expect_table("disputes t", [
+      "inv-20 2020-04-01 2020-04-01 xe-1",
+      "inv-20 2020-04-01 2020-04-01 xe-2",
+    ])
+    set_policy(62, 12, minutes: 5)
+    expect_table("bill t 2020-04", [
+      "xe-1 1 8639 3000 2020-04-01T00:00Z 0 2020-04-01T00:00Z 80 inv-20",
+    ])
+  })
+}
+
 table DueDay | text: Text {
   jan_31     | "2027-01-31"
   feb_1      | "2027-02-01"

@@ -10,6 +10,7 @@ import ./problems { Problems }
 import ./removal
 import ./reports
 import ./spares
+import ./survey
 import ./tree { PortName, Tree }
 
 // These are the only ways in which the program changes a tree.
@@ -109,6 +110,16 @@ fn run(command: Command, edit found: Problems) {
       and options.dry_run == is_dry_run
       and last Clock.now returned now
       and today == time.date(now)
+  }
+
+  // Only the list of disputes is printed without a check of `minutes`. A table's check comes after
+  // all of its reading, since `age` may make the first summary while the table waits for a turn.
+  claim before Console.print(_) {
+    command is :disputes(_) or (Tree.check_interval returned _ and Tree.check_interval never failed)
+  }
+
+  claim before Console.print(_) {
+    after survey.read_month(_, _, _, _) returned _ { Tree.check_interval returned _ }
   }
 
   // A dispute only leaves the file when it's settled by its name.

@@ -18,6 +18,8 @@
 9. `bill` prints the same with `--percentile 95` as without it, and every summary that has `highest`
    gives that figure, whichever version made it.
 10. For the same port and month, a higher percentile never gives a lower figure.
+11. A dispute that's accepted keeps the remaining detail of every day and port that it was given.
+12. No table is worked out with an interval that `age` would refuse.
 
 ## Other rules
 - A sample holds the bytes of its own interval, and isn't a running counter.
@@ -25,8 +27,8 @@
   bill too.
 - A day that isn't due is never touched, even if it has a summary from a shorter policy.
 - Once a month has a summary, its due days and late files go there, even if the policy is lengthened.
-- `minutes` can't be changed once there are summaries: `age` does nothing until it's put back,
-  unless none of them can be read. A stray summary of another interval is treated as damaged.
+- A changed `minutes` isn't refused if none of the summaries can be read. A stray summary of another
+  interval is treated as damaged.
 - A peak is the most bytes in one sample, for a port and a direction. Of equals, the earliest is kept.
 - A file or a daily line whose totals or peaks are above its summary's is never a repeat, whatever
   its fingerprints are. It's named and kept.

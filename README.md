@@ -163,6 +163,10 @@ the same, a chance of 1 in 4 billion, and neither number is above the summary's 
 month's once that's been folded. It's also lost if it lands in the instant between the last read of
 the first delivery and its removal. The locks only keep out runs on the same machine.
 
+Without summaries, nothing checks `minutes`, so it must match the collector before the first `age`.
+If it's changed after that, `age`, `report`, `totals`, `gaps` and `bill` exit with 2 until it's put
+back. `dispute` still records the dispute, but prints no table and exits with 1.
+
 If any of a port's samples of a month was summarized before `bill` existed, that port's five figures
 are `?` for that month. Late files, folding and sending the samples again don't change that. The
 program from before `bill` takes a summary that has `highest` for a damaged one, and leaves it.

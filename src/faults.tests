@@ -125,6 +125,21 @@ test "a dispute that's recorded during a run keeps the detail that it was shown"
   })
 }
 
+test "a table refuses `minutes` if the first summary is made while it waits" with scenarios {
+  with_tree(() => {
+    for day in ["01-10", "02-28"] { deliver("2027-{day}/a/0000", 1, 2) }
+    expect main_host().edit_disk(disk => disk.stall("t/samples/2027-01-10/a/0000"))
+    aging = start_command("age t")
+    wait(1s)
+    set_policy(2, 1, minutes: 60)
+    reading = start_command(each("bill t 2027-02", "report t --from 2027-02-01"))
+    wait(1s)
+    _ = main_host().edit_disk(disk => disk.stall(none))
+    expect aging.wait_for_exit(1m) == 0 and reading.wait_for_exit(1m) == 2
+    expect reading.stdout() == "" and reading.stderr().contains("`minutes`")
+  })
+}
+
 // Holds a run up on its first day while other commands start, and then disputes its later days.
 fn expect_dispute_comes_next(others: [Text], held_for: Duration) {
   with_tree(() => {

@@ -199,6 +199,34 @@ test "a month that's still in files isn't billed at a changed interval" with sce
   })
 }
 
+test "every table refuses `minutes` just when age does, whatever its period" with scenarios {
+  with_tree(() => {
+    day = each("01-10", "02-10", "02-28")  // It ends up in a month, in a day or in its file.
+    deliver("2027-{day}/a/0000", 1, 2)
+    expect run_command("age t").exit_code == 0
+    if each(false, true) { write_file("t/daily/2026-01-01.jsonl", "") }
+    if each(false, true) { write_file("t/disputes.json", "") }
+    minutes = each(360, 60)
+    set_policy(2, 1, minutes)
+    commands = [
+      "age t --dry-run",
+      "bill t 2027-01",
+      "bill t 2030-01",
+      "totals t 2027-02-28",
+      "gaps t 2026-01",
+      "report t",
+      "report t --from 2030-01-01",
+    ]
+    for command in commands {
+      if minutes == 60 and day != "02-28" {
+        expect_refusal(command, "`minutes`")
+      } else {
+        expect not run_command(command).stderr.contains("`minutes`")
+      }
+    }
+  })
+}
+
 table DueDay | text: Text {
   jan_31     | "2027-01-31"
   feb_1      | "2027-02-01"

@@ -31,10 +31,14 @@ fn read_period(
 ) -> Month {
   claim if succeeds and period is :month(_) { result.whole.period == period }
 
+  archive.check_interval()
+
   // This fails if a level's folder is gone, and names any stray, which may belong to the period.
   _ = archive.months(edit problems)
   query = Query { days: period.days(), ports, with_rankings }
-  survey.read_month(archive, period.year_month(), query, edit problems)
+  found = survey.read_month(archive, period.year_month(), query, edit problems)
+  archive.check_interval()  // The first summary may have been made meanwhile.
+  found
 }
 
 pub fn print_totals(archive: Tree, period: Period, only_ports: [Text], edit problems: Problems) {
@@ -230,6 +234,7 @@ pub fn print_resolutions(
     ports: only_ports,
   }
 
+  archive.check_interval()
   var timeline = Timeline(archive.disputes()), ports = Set.of(only_ports)
   for month in archive.months(edit problems) {
     invariant every added in timeline.added { was_surveyed(added) }
@@ -240,6 +245,7 @@ pub fn print_resolutions(
     for port_day in found.port_days { timeline.add(port_day) }
   }
 
+  archive.check_interval()  // The first summary may have been made meanwhile.
   Console.print("port\tfrom\tto\tresolution\tsamples\tmissing\tdisputes")
   extent = timeline.extent()
   first = from else extent?.first else to else return

@@ -89,6 +89,12 @@ fn saved_flow(flow: Flow, interval: Interval) -> SavedFlow {
   SavedFlow { total: flow.total, peak: flow.peak, peak_at }
 }
 
+// Reads the header at the start of a file, and checks nothing else.
+pub fn interval_of(start: [u8]) -> Interval? {
+  header = json.decode_saved<Header>(start.cut('\n').0) catch _ { return none }
+  header.minutes
+}
+
 // Rankings are most of a daily summary, so it's much quicker to read one without them.
 pub fn decode(
   contents: [u8],

@@ -311,10 +311,11 @@ pub fn Tree.load_or_start(self, period: Period, with_rankings: Bool = true) -> S
 // Fails if `minutes` has been changed since the summaries were made. A month that had summaries of
 // two intervals could never be added up.
 pub fn Tree.check_interval(self) {
-  var is_changed = false
-  for name in @folder.list_names(daily_folder) + @folder.list_names(monthly_folder) {
-    period = Period.read(name.trim_suffix(suffix)) else continue
+  // The headers usually settle it, and one whole summary can take as long to read as a table does.
+  if @summarized_periods().all(period => @header_interval(period) == @policy.minutes) { return }
 
+  var is_changed = false
+  for period in @summarized_periods() {
     // One that's unreadable or damaged only stops the days that need it, and is named then.
     contents = @folder.read(summary_path(period)) catch _ { continue }
     _ = summary_file.decode(contents, period, @policy.minutes) catch damage {
@@ -329,6 +330,18 @@ pub fn Tree.check_interval(self) {
     path = @folder.name_of(policy_file)
     fail Unusable { path, reason: "`minutes` isn't what the summaries were made with" }
   }
+}
+
+fn Tree.summarized_periods(self) -> List<Period> {
+  names = @folder.list_names(daily_folder) + @folder.list_names(monthly_folder)
+  names.filter_map(name => Period.read(name.trim_suffix(suffix)))
+}
+
+// Returns none if the start of the summary's file doesn't say.
+fn Tree.header_interval(self, period: Period) -> Interval? {
+  var start: [u8; 256] = [0; 256]
+  size = @folder.open(summary_path(period)).read_at(0, edit start) catch _ { return none }
+  summary_file.interval_of(start[..size])
 }
 
 pub fn Tree.has_summary(self, period: Period) -> Bool {

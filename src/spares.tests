@@ -1,6 +1,9 @@
 // These tests run the real main on a disk that has a limit on its entries.
+import file_details
 import system { At, FileAccess, OpenFile, OpenMode, Overwrite }
-import server/scenarios { CommandResult, main_host, remove_file, run_command, write_file }
+import server/scenarios {
+  CommandResult, main_host, read_file, remove_file, run_command, write_file,
+}
 import ./main
 import ./test_tree { deliver, expect_table, files_in, has_folder, set_policy }
 
@@ -111,5 +114,91 @@ test "with no entries left, a day is aged after four disputed months" with scena
     expect not has_folder("samples/2020-10-01")
     expect_disputes_can_change()
     expect run_command("age t").exit_code == 0 and files_in("monthly").size == 5
+  })
+}
+
+// The port `held` is always disputed.
+table Ports  | names: [Str] {
+  no_ports   | []
+  just_held  | ["held"]
+  just_other | ["other"]
+  both       | ["held", "other"]
+}
+
+type MonthNumber = Int where 1 <= it <= 6
+type DayNumber = Int where 1 <= it <= 2
+
+data Day { month: MonthNumber, day: DayNumber, in_daily: Ports, in_files: Ports }
+
+type Days = List<Day> where it.size <= 10
+type LostSpares = Int where 0 <= it <= 4
+type FreeEntries = Int where 0 <= it <= 3
+
+// With no spare and no free entry, nothing at all can be saved.
+data Room { lost_spares: LostSpares, free: FreeEntries } where lost_spares < 4 or free > 0
+
+fn Day.deliver_to(self, ports: Ports, name: Str) {
+  for port in ports.names { deliver("2020-0{@month}-0{@day}/{port}/{name}", 1, 2) }
+}
+
+fn dailies_with(port: Str) -> List<Text> {
+  files_in("daily").filter(name => read_file("t/daily/{name}")?.contains(port) == true)
+}
+
+fn expect_all_is_freed(days: [Day], room: Room) {
+  with_limited_tree(() => {
+    for day in days { day.deliver_to(day.in_daily, "0000") }
+    expect run_command("age t").exit_code == 0
+    expect run_command("dispute t x --from 2020-01-01 --to 2020-12-31 --port held").exit_code == 0
+    for day in days { day.deliver_to(day.in_files, "0600") }
+    held = (files_in("samples").filter(path => path.contains("held")), dailies_with("held"))
+    set_policy(62, 12)
+    for name in names[..room.lost_spares] { remove_file("t/{name}") }
+    leave_free_entries(room.free)
+
+    aged = run_command("age t")
+    expect (files_in("samples"), files_in("daily")) == held
+    waiting = dailies_with("other").map(name => "rollup: {name.trim_suffix(".jsonl")}")
+    expect aged.stderr.lines().map(line => Text(line.cut_text(" wasn't finished").0)) == waiting
+    expect aged.exit_code == if waiting.is_empty() { 0 } else { 1 }
+    expect_disputes_can_change()
+
+    remove_file("limit")
+    expect run_command("age t").exit_code == 0 and dailies_with("other") == []
+  })
+}
+
+test "one entry is enough to free all that can be, and the rest is named" (days: Days, room: Room)
+    with scenarios {
+  expect_all_is_freed(days, room)
+}
+
+test "no number of disputed months takes the entry that a later day needs" with scenarios {
+  disputed = Day { month: 1, day: 1, in_daily: :both, in_files: each(Ports.no_ports, :both) }
+  months = List.filled_by(each(1, 6), i => Day { ..disputed, month: i + 1 })
+  later = Day { month: 6, day: 2, in_daily: :no_ports, in_files: :just_other }
+  (lost_spares, free) = each((0, 0), (0, 2), (3, 0), (4, 1))
+  expect_all_is_freed(if each(true, false) { months + [later] } else { months }, Room {
+    lost_spares,
+    free,
+  })
+}
+
+test "files that can't be removed never cost the disputes their last spare" with scenarios {
+  with_limited_tree(() => {
+    stuck = each(1, 2, 6)
+    for day in 1..=stuck {
+      deliver("2020-01-0{day}/a/0000", 1, 2)
+      main_host().run_function(() => file_details.chmod("t/samples/2020-01-0{day}/a", 0o555))
+    }
+
+    deliver("2020-10-01/a/0000", 1, 2)
+    leave_free_entries(0)
+    for _ in 0..2 {
+      expect run_command("age t").exit_code == 1
+      expect_disputes_can_change()
+    }
+
+    expect has_folder("samples/2020-10-01") == (stuck == 6)
   })
 }

@@ -44,6 +44,9 @@
 - A port's line in a daily summary that's only partly in the monthly one, as after a restore, is
   named, kept and left out of the totals.
 - Nothing is aged while disputes.json is missing or damaged. `age` names it for each due day.
+- A day that had no room waits for the next run, even if this one goes on to free entries.
+- Once a run has failed to remove something that it counted, it doesn't give up the last spare for a
+  new summary. That one is kept for `dispute` and `settle`.
 - A dispute can't bring detail back. Late files for its days stay as files until it's settled.
 - A dispute takes effect once a running `age` has finished the day that it's on or waiting for.
 - An open dispute's name can't be used for other days or ports. The same command again succeeds.

@@ -65,6 +65,11 @@ A collector that sends a late file should make its folder again and retry if the
 Runs take turns by locking the tree's folders, so don't run one under `flock TREE`: it would wait
 forever.
 
+On a disk that's out of entries, `age` only gives up a spare for work that frees an entry again.
+Starting a month's summary frees none if the day's summary has to stay for a disputed port, so that
+day is named and waits for a later run. If a tree has no spare left, as an earlier version could
+leave it, free one entry by hand and run `age`.
+
 disputes.json is damaged if it has a port that `--port` would refuse, such as `*`, even one that an
 earlier version saved. Nothing is then aged, and the commands that read the file, including `settle`,
 refuse it and name the dispute. Put it right with an editor: give each port the name of its folder,

@@ -67,13 +67,14 @@ pub fn run(archive: Tree, today: Date, is_dry_run: Bool, edit problems: Problems
   }
 
   found = archive.days(edit problems)
+  var has_removal_failed = false
   for at, day in found {
     invariant every done in found[..at] {
       archive.policy.keeps_day(done, today) or age_day(_, done) called
     }
 
     if not archive.policy.samples_are_due(day, today) { continue }
-    age_day(archive, day, today, is_dry_run, edit problems) catch e {
+    age_day(archive, day, today, is_dry_run, edit has_removal_failed, edit problems) catch e {
       problems.report("{day} wasn't finished: {e}")
     }
 
@@ -95,7 +96,14 @@ fn target_of(archive: Tree, day: Date, today: Date) -> Period {
   if is_monthly { month } else { :day(day) }
 }
 
-fn age_day(archive: Tree, day: Date, today: Date, is_dry_run: Bool, edit problems: Problems) {
+fn age_day(
+  archive: Tree,
+  day: Date,
+  today: Date,
+  is_dry_run: Bool,
+  edit has_removal_failed: Bool,
+  edit problems: Problems,
+) {
   // If the summaries that it read were exact, so is each one that it stores.
   claim before removal.store(_, saved) {
     every delivered: [Delivery] {
@@ -138,16 +146,26 @@ fn age_day(archive: Tree, day: Date, today: Date, is_dry_run: Bool, edit problem
   ports = sampled.filter(port => not turn.disputes.cover(port, day))
   if gather(archive, turn, day, target, ports, edit problems) is some(batch) {
     if not is_dry_run {
-      stored = removal.store(archive, batch.summary)
-      if batch.daily is some(daily) {
-        prove every Tree.load(_, period) returned found {
-          if period == daily.period { identical(found, some(daily)) }
-        }
+      spares_to_keep = batch.spares_to_keep(archive, turn, has_removal_failed)
+      stored = removal.store(archive, batch.summary, spares_to_keep)
 
-        stored.remove_daily(archive, turn, daily)
+      // The samples go first, since it takes an entry to replace the daily summary.
+      earlier_problems = problems.count
+      {
+        batch.remove_samples(archive, turn, stored, edit problems)
+        if batch.daily is some(daily) {
+          prove every Tree.load(_, period) returned found {
+            if period == daily.period { identical(found, some(daily)) }
+          }
+
+          stored.remove_daily(archive, turn, daily)
+        }
+      } catch e {
+        has_removal_failed = true
+        fail e
       }
 
-      batch.remove_samples(archive, turn, stored, edit problems)
+      if problems.count > earlier_problems { has_removal_failed = true }
     }
 
     Console.print(batch.describe())
@@ -270,6 +288,17 @@ fn Batch.count_samples(edit self, archive: Tree, port: Str, edit problems: Probl
   }
 
   if not names.is_empty() { @files.push(Covered { port, names }) }
+}
+
+// A new summary only gives a spare back if something is then removed. A daily summary that has a
+// disputed port stays. And once a removal has failed, the next may too, so the last spare is kept
+// for `dispute` and `settle`.
+fn Batch.spares_to_keep(self, archive: Tree, turn: Turn, has_removal_failed: Bool) -> Size {
+  if archive.has_summary(@summary.period) { return 0 }
+  daily_stays =
+    @daily is some(daily) and daily.ports.any((port, _) => turn.disputes.cover(port, @day))
+  if daily_stays and @files.is_empty() { return spares.count }
+  if has_removal_failed { 1 } else { 0 }
 }
 
 fn Batch.remove_samples(self, archive: Tree, turn: Turn, stored: Stored, edit problems: Problems) {

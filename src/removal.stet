@@ -13,7 +13,7 @@ pub type Stored { pub readonly summary: Summary }
 
 // Call this even if the summary hasn't changed. The run that wrote its file may have been killed
 // before the sync, and then a power cut could still take it away.
-pub fn store(archive: Tree, summary: Summary) -> Stored {
+pub fn store(archive: Tree, summary: Summary, spares_to_keep: Size = 0) -> Stored {
   claim if succeeds { result.summary == summary }
   claim if succeeds { io.Folder.save(durable: true) returned _ }
   claim before io.Folder.save(_, path, contents, _, _) {
@@ -27,7 +27,7 @@ pub fn store(archive: Tree, summary: Summary) -> Stored {
   }
 
   path = tree.summary_path(summary.period)
-  spares.save(archive.folder, path, summary_file.encode(summary))
+  spares.save(archive.folder, path, summary_file.encode(summary), spares_to_keep)
   if archive.load(summary.period) is some(saved) and saved == summary {
     return Stored { summary: saved }
   }

@@ -4,6 +4,7 @@ import io
 
 // A day can need two, and the collector may take one that's been given up.
 const names: List<Text> = [".spare-1", ".spare-2", ".spare-3", ".spare-4"]
+pub const count: Size = names.size
 
 pub fn is_spare(path: Str) -> Bool {
   claim if result { path.starts_with(".spare-") }
@@ -20,14 +21,21 @@ pub fn restore(folder: io.Folder) {
 
 // Saves a file durably, and gives up spares while the disk is full. It takes back at once any entry
 // that's then free, such as that of the file that was replaced, before the collector can.
-pub fn save(folder: io.Folder, path: Str, contents: [u8]) {
+// It fails rather than leave fewer than `to_keep` spares.
+pub fn save(folder: io.Folder, path: Str, contents: [u8], to_keep: Size = 0) {
   claim if succeeds { io.Folder.save(_, path, contents, _, true) returned _ }
   claim before io.Folder.save(_, saved, _, _, _) { saved == path }
   claim before io.Folder.remove(_, removed, _) { is_spare(removed) }
   claim after io.Folder.remove(_, _, _) returned _ { restore called }
 
+  // A spare that's missing has first call on a free entry. If this fails, `age` says so after the
+  // day, when it tries again.
+  if to_keep > 0 {
+    restore(folder) catch _ {}
+  }
+
   folder.save(path, contents) catch io.Error { reason: :full, .. } {
-    make_room_and_save(folder, path, contents) catch e {
+    make_room_and_save(folder, path, contents, to_keep) catch e {
       restore(folder)
       fail e
     }
@@ -36,8 +44,10 @@ pub fn save(folder: io.Folder, path: Str, contents: [u8]) {
   }
 }
 
-fn make_room_and_save(folder: io.Folder, path: Str, contents: [u8]) {
-  for name in names {
+fn make_room_and_save(folder: io.Folder, path: Str, contents: [u8], to_keep: Size) {
+  present = names.filter(name => folder.exists(name))
+  for at, name in present {
+    if present.size - at <= to_keep { break }
     folder.remove(name)
     folder.save(path, contents) catch io.Error { reason: :full, .. } { continue }
     return

@@ -104,6 +104,9 @@ fn age_day(
   edit has_removal_failed: Bool,
   edit problems: Problems,
 ) {
+  claim never uses Stdout
+  claim never uses Log except [io.Folder.lock]
+
   // If the summaries that it read were exact, so is each one that it stores.
   claim before removal.store(_, saved) {
     every delivered: [Delivery] {

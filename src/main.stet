@@ -47,6 +47,18 @@ claim never uses io.Folder.remove_folder_if_empty except [removal.remove_empty_f
 claim never uses removal.remove_empty_folders except [aging.age_day]
 claim never uses aging.age_day except [aging.run]
 
+// A print waits for its reader, so one that's made under a lock would hold up other runs. These are
+// the only functions that hold a lock, and each claims that it prints nothing.
+claim never uses io.Folder.lock except [
+  tree.create,
+  Tree.change_disputes,
+  aging.age_day,
+  survey.read_month,
+]
+
+// Nor is a line left in the buffer, which the next read of a file would write out.
+claim before io.Folder.lock(_, _, _) { after Console.print(_) returned _ { Stdout.flush called } }
+
 // Ages a tree of traffic samples into daily and monthly summaries.
 type Command =
   | init(tree: cli.File, InitOptions)  // set up a folder, which may already have samples

@@ -1,5 +1,6 @@
 // Reads what a tree holds, at whichever levels it's in. It counts as aging would, so a sample
 // that's at two levels after a killed run is counted once.
+import io
 import time { Date, YearMonth }
 import ./calendar { Days, Period }
 import ./problems { Problems }
@@ -39,6 +40,9 @@ pub fn Month.tally_of(self, port: Str) -> Tally {
 }
 
 pub fn read_month(archive: Tree, month: YearMonth, query: Query, edit problems: Problems) -> Month {
+  claim never uses Stdout
+  claim never uses Log except [io.Folder.lock]
+
   // No day is given a finer resolution than the files that were read can back.
   claim if succeeds {
     every found in result.port_days { query.days.has(found.day) and is_backed(found, result.whole) }

@@ -36,6 +36,9 @@ pub type Tree { pub readonly folder: io.Folder, pub readonly policy: Policy }
 // Sets up a folder, which may already have samples. The policy is saved last, so that a tree that
 // has one is complete.
 pub fn create(path: Path, policy: Policy) {
+  claim never uses Stdout
+  claim never uses Log except [io.Folder.lock]
+
   folder = io.Folder.open_or_create(path)
   _lock = folder.lock()
   if folder.exists(policy_file) {
@@ -128,6 +131,9 @@ pub fn Tree.disputes(self) -> Disputes {
 }
 
 pub fn Tree.change_disputes(self, change: fn(edit Disputes) fails disputes.Refusal) {
+  claim never uses Stdout
+  claim never uses Log except [io.Folder.lock]
+
   _waiting = wait_for_lock(@folder.subfolder(daily_folder), shared: true)
   turn = @take_turn()
   var changed = turn.disputes

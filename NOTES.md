@@ -20,6 +20,8 @@
 10. For the same port and month, a higher percentile never gives a lower figure.
 11. A dispute that's accepted keeps the remaining detail of every day and port that it was given.
 12. No table is worked out with an interval that `age` would refuse.
+13. Neither a long dispute nor another run's unread output keeps `age` from freeing a due,
+    undisputed day.
 
 ## Other rules
 - A sample holds the bytes of its own interval, and isn't a running counter.

@@ -63,7 +63,8 @@ in `in_p98`, `in_p98_at`, `out_p98` and `out_p98_at`.
 
 A collector that sends a late file should make its folder again and retry if the folder has gone.
 Runs take turns by locking the tree's folders, so don't run one under `flock TREE`: it would wait
-forever.
+forever. A run only prints between its turns, so one whose output isn't being read holds up no other.
+`age` prints after each day, and a table's messages come after each month that it reads.
 
 On a disk that's out of entries, `age` only gives up a spare for work that frees an entry again.
 Starting a month's summary frees none if the day's summary has to stay for a disputed port, so that

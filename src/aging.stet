@@ -78,8 +78,11 @@ pub fn run(archive: Tree, today: Date, is_dry_run: Bool, edit problems: Problems
       problems.report("{day} wasn't finished: {e}")
     }
 
-    if is_dry_run { continue }
-    spares.restore(archive.folder) catch e { problems.report("a spare entry wasn't kept: {e}") }
+    if not is_dry_run {
+      spares.restore(archive.folder) catch e { problems.report("a spare entry wasn't kept: {e}") }
+    }
+
+    problems.print_held()
   }
 }
 
@@ -171,7 +174,7 @@ fn age_day(
       if problems.count > earlier_problems { has_removal_failed = true }
     }
 
-    Console.print(batch.describe())
+    problems.note_progress(batch.describe())
   }
 
   if not is_dry_run {

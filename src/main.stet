@@ -57,7 +57,9 @@ claim never uses io.Folder.lock except [
 ]
 
 // Nor is a line left in the buffer, which the next read of a file would write out.
-claim before io.Folder.lock(_, _, _) { after Console.print(_) returned _ { Stdout.flush called } }
+claim before io.Folder.lock(_, _, _) {
+  after Console.print(_) returned _ { Stdout.flush called }
+}
 
 // Ages a tree of traffic samples into daily and monthly summaries.
 type Command =
@@ -128,11 +130,11 @@ fn run(command: Command, edit found: Problems) {
   // all of its reading, since `age` may make the first summary while the table waits for a turn.
   claim before Console.print(_) {
     command is :disputes(_) or (Tree.check_interval returned _ and Tree.check_interval never failed)
-  }
+  } except [Problems.print_held]
 
   claim before Console.print(_) {
     after survey.read_month(_, _, _, _) returned _ { Tree.check_interval returned _ }
-  }
+  } except [Problems.print_held]
 
   // A dispute only leaves the file when it's settled by its name.
   claim before tree.save_json<Disputes>(_, _, saved) {
@@ -193,10 +195,12 @@ pub fn main() -> u8 {
   command = cli.read<Command>("rollup", reject_repeats: true) catch e { return cli.report(e) }
   var found = Problems()
   run(command, edit found) catch e {
+    found.print_held()
     problems.print("{e}")
     return 2
   }
 
+  found.print_held()
   if Stdout.flush() is :failed(reason) {
     problems.print("the output is incomplete: {reason}")
     return 2

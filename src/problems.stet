@@ -9,14 +9,33 @@ pub Unusable is Shown {
   fn text(self) -> Text { "{@path}: {@reason}" }
 }
 
-// The problems that a run went on past. Each is printed as it's found.
-pub type Problems { pub readonly count: Int = 0 }
+type Line = message(Text) | progress(Text)
+
+// The problems that a run went on past. They're found during its turns, when it mustn't wait for a
+// reader, so they're held to be printed later.
+pub type Problems { pub readonly count: Int = 0, held: List<Line> = [] }
 
 pub fn Problems.new() -> Problems { Problems {} }
 
 pub fn Problems.report(edit self, message: Str) {
-  print(message)
+  @held.push(:message(message))
   @count += 1
+}
+
+// Holds a line of standard output, so that it keeps its place among the messages.
+pub fn Problems.note_progress(edit self, line: Str) { @held.push(:progress(line)) }
+
+// Call this between turns.
+pub fn Problems.print_held(edit self) {
+  for line in replace(edit @held, []) {
+    match line {
+      :message(message) => print(message)
+      :progress(text) => {
+        Console.print(text)
+        _ = Stdout.flush()  // If this fails, so does main's.
+      }
+    }
+  }
 }
 
 pub fn print(message: Str) {

@@ -37,6 +37,7 @@ fn read_period(
   _ = archive.months(edit problems)
   query = Query { days: period.days(), ports, with_rankings }
   found = survey.read_month(archive, period.year_month(), query, edit problems)
+  problems.print_held()
   archive.check_interval()  // The first summary may have been made meanwhile.
   found
 }
@@ -236,11 +237,14 @@ pub fn print_resolutions(
 
   archive.check_interval()
   var timeline = Timeline(archive.disputes()), ports = Set.of(only_ports)
-  for month in archive.months(edit problems) {
+  months = archive.months(edit problems)
+  problems.print_held()
+  for month in months {
     invariant every added in timeline.added { was_surveyed(added) }
 
     if month.last_day() < query.days.first or query.days.last < month.first_day() { continue }
     found = survey.read_month(archive, month, query, edit problems)
+    problems.print_held()
     ports.add_all(found.ports)
     for port_day in found.port_days { timeline.add(port_day) }
   }

@@ -154,6 +154,9 @@ fn age_day(
     if not is_dry_run {
       spares_to_keep = batch.spares_to_keep(archive, turn, has_removal_failed)
       stored = removal.store(archive, batch.summary, spares_to_keep)
+      prove every Tree.load(_, period) returned found {
+        period == target or identical(found, batch.daily)
+      }
 
       // The samples go first, since it takes an entry to replace the daily summary.
       earlier_problems = problems.count
@@ -309,6 +312,8 @@ fn Batch.spares_to_keep(self, archive: Tree, turn: Turn, has_removal_failed: Boo
 
 fn Batch.remove_samples(self, archive: Tree, turn: Turn, stored: Stored, edit problems: Problems) {
   proved require every covered in @files { not turn.disputes.cover(covered.port, @day) }
+
+  claim Tree.load never called
 
   for covered in @files {
     samples = archive.sample_folder(@day, covered.port)

@@ -57,9 +57,8 @@ claim never uses io.Folder.lock except [
 ]
 
 // Nor is a line left in the buffer, which the next read of a file would write out.
-claim before io.Folder.lock(_, _, _) {
-  after Console.print(_) returned _ { Stdout.flush called }
-}
+claim before io.Folder.lock(_, _, _) { Console.print never called }
+claim never uses Stdout.write except [Problems.print_held, Console.print, cli.read, cli.report]
 
 // Ages a tree of traffic samples into daily and monthly summaries.
 type Command =
@@ -126,15 +125,15 @@ fn run(command: Command, edit found: Problems) {
       and today == time.date(now)
   }
 
-  // Only the list of disputes is printed without a check of `minutes`. A table's check comes after
-  // all of its reading, since `age` may make the first summary while the table waits for a turn.
+  // No table but the list of disputes is printed without a check of `minutes`. The check comes
+  // after all the reading, since `age` may make the first summary while the table waits for a turn.
   claim before Console.print(_) {
     command is :disputes(_) or (Tree.check_interval returned _ and Tree.check_interval never failed)
-  } except [Problems.print_held]
+  }
 
   claim before Console.print(_) {
     after survey.read_month(_, _, _, _) returned _ { Tree.check_interval returned _ }
-  } except [Problems.print_held]
+  }
 
   // A dispute only leaves the file when it's settled by its name.
   claim before tree.save_json<Disputes>(_, _, saved) {

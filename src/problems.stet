@@ -27,11 +27,13 @@ pub fn Problems.note_progress(edit self, line: Str) { @held.push(:progress(line)
 
 // Call this between turns.
 pub fn Problems.print_held(edit self) {
+  claim after Stdout.write(_) returned _ { Stdout.flush called }
+
   for line in replace(edit @held, []) {
     match line {
       :message(message) => print(message)
       :progress(text) => {
-        Console.print(text)
+        Stdout.write("{text}\n")
         _ = Stdout.flush()  // If this fails, so does main's.
       }
     }

@@ -30,6 +30,11 @@ fn read_period(
   with_rankings: Bool = false,
 ) -> Month {
   claim if succeeds and period is :month(_) { result.whole.period == period }
+  claim if succeeds {
+    any survey.read_month(_, _, query, _) returned found {
+      identical(found, result) and query.with_rankings == with_rankings
+    }
+  }
 
   archive.check_interval()
 

@@ -1,9 +1,7 @@
 # Notes
 
 ## Open questions about the spec
-- Is `?` the right bill where a month was folded before `--percentile` existed, and the figure for a
-  P from 90 to 94 is below the samples that it kept? The ticket doesn't say. Those samples are gone
-  and rule 8 forbids an estimate, so the port's five cells are `?`, and the exit code is unchanged.
+None.
 
 ## Rules that must always hold
 1. No file is removed until what it holds is in a summary that's safely on the disk.
@@ -63,7 +61,7 @@
   count, even once the month is folded.
 - Where a monthly summary from before `--percentile` left samples out, a figure is given just if it's
   no further down than the last one kept, in both directions. Late files can move it across that
-  line either way, but aging and repeats can't.
+  line either way, but aging and repeats can't. A `?` doesn't change the exit code.
 - A port's bill has `?` for a month if any sample is counted from a summary that was made before
   `bill` existed, and neither late files, repeats nor folding end that. A restored daily line that
   repeats or clashes with its month isn't counted, so it changes no bill, however old it is.

@@ -134,6 +134,11 @@ summary is *stored* once it has been saved to the disk and read back.
 - **The report** only says `samples` if it read a file for every sample that it counted for that
   port and day, and `daily` if each was in a file or in the day's summary. That holds for each day
   of a row.
+- **The interval.** `report`, `totals`, `gaps`, `bill` and `dispute` only print a table if the check
+  of `minutes` that `age` makes has passed since they last read a month. What that check decides is
+  only tested.
+- **Unread output.** The code that holds a lock prints nothing, and no line is left in a buffer when
+  a lock is taken.
 
 **Where the proofs stop**
 - They're about one run and the calls that it makes. They take it that a durable save survives, and
@@ -155,14 +160,15 @@ summary that's read has the right checksum, period and interval. One that anothe
 wrong totals and the right checksum is believed, unless they don't fit its own peaks and counts.
 
 **Only tested:** the formats of the summaries, the policy and the disputes, the time that a file's
-name stands for, listing the tree, ports' names, the refusal of a changed `minutes`, the locks, and
-the messages and exit codes. The whole program is compared with a plain model, over late, repeated,
-corrected and unreadable files, overlapping disputes and changes of policy. That covers all that
-`age`, `dispute`, `settle`, `report`, `totals`, `gaps` and `bill` print, their exit codes, and the
-sample files and summaries that are left. The model's months have under 20 samples, so bills of
-fuller ones are checked apart. The program is also run through simulated kills, power cuts,
-failing disks and overlapping commands, and real kills. A disk that's out of entries is only
-imitated, by one that's out of bytes.
+name stands for, listing the tree, ports' names, the refusal of a repeated option, the locks, when
+a spare is given up, and the messages and exit codes.
+
+The whole program is compared with a plain model, over late, repeated, corrected and unreadable
+files, overlapping disputes and changes of policy. That covers all that `age`, `dispute`, `settle`,
+`report`, `totals`, `gaps` and `bill` print, their exit codes, and the sample files and summaries
+that are left. The model's months have under 20 samples, so bills of fuller ones are checked apart.
+The program is also run through simulated kills, power cuts, failing disks and overlapping commands,
+and real kills. A disk that's out of entries is only simulated.
 
 **Limits:** a sample that comes again with other numbers is taken for a repeat if its fingerprint is
 the same, a chance of 1 in 4 billion, and neither number is above the summary's peak, which is the
@@ -172,6 +178,9 @@ the first delivery and its removal. The locks only keep out runs on the same mac
 Without summaries, nothing checks `minutes`, so it must match the collector before the first `age`.
 If it's changed after that, `age`, `report`, `totals`, `gaps` and `bill` exit with 2 until it's put
 back. `dispute` still records the dispute, but prints no table and exits with 1.
+
+A turn's messages are kept in memory until it ends. That takes about 30 MB for each day on which all
+288,000 files of 1,000 ports are named.
 
 If any of a port's samples of a month was summarized before `bill` existed, that port's five figures
 are `?` for that month. Late files, folding and sending the samples again don't change that. The

@@ -1,17 +1,17 @@
 // These tests run the real main on a simulated machine.
-import server/scenarios { CommandResult, main_host, run_command, write_file }
-import ./test_tree { deliver, expect_table, files_in, set_policy, strip_rankings, with_tree }
+import server/scenarios { CommandResult, run_command, write_file }
+import ./test_tree {
+  age_tree, deliver, expect_table, files_in, output_of, set_policy, snapshot, strip_rankings,
+  table_of, with_tree,
+}
 
-const heading =
-  "port\tsamples\tmissing\tin_p95\tin_p95_at\tout_p95\tout_p95_at\tbits_per_second\tdisputes\n"
-
-fn table_of(rows: [Str], percent: Int = 95) -> Text {
-  heading.replace("95", "{percent}") + rows.map(row => "{row.replace(" ", "\t")}\n").join("")
+fn bill_of(rows: [Str], percent: Int = 95) -> Text {
+  figures = "in_p{percent} in_p{percent}_at out_p{percent} out_p{percent}_at"
+  table_of(["port samples missing {figures} bits_per_second disputes"]) + table_of(rows)
 }
 
 fn expect_bill(arguments: Str, percent: Int, rows: [Str]) {
-  expect run_command("bill t {arguments} --percentile {percent}")
-    == CommandResult { stdout: table_of(rows, percent) }
+  expect output_of("bill t {arguments} --percentile {percent}") == bill_of(rows, percent)
 }
 
 // `hour` is counted from the start of 2020-03.
@@ -22,12 +22,12 @@ fn deliver_hour(port: Str, hour: Int, inbound: Int, outbound: Int) {
 
 fn age_to_days() {
   set_policy(62, 100_000, minutes: 60)
-  expect run_command("age t").exit_code == 0
+  age_tree()
 }
 
 fn age_to_months() {
   set_policy(62, 12, minutes: 60)
-  expect run_command("age t").exit_code == 0
+  age_tree()
 }
 
 test "a bill is the same at every level, and late files move it down" with scenarios {
@@ -42,7 +42,7 @@ test "a bill is the same at every level, and late files move it down" with scena
     expect run_command(dispute).exit_code == 0
     disputed = "xe-2 19 725 0 2020-03-02T00:00Z 19300 2020-03-02T18:00Z 42 inv-17"
     first = "xe-1 20 724 171000 2020-03-02T08:00Z 45000 2020-03-01T01:00Z 380 -"
-    billed = CommandResult { stdout: table_of([first, disputed]) }
+    billed = CommandResult { stdout: bill_of([first, disputed]) }
     expect run_command("bill t 2020-03") == billed
     age_to_days()
     expect run_command("bill t 2020-03") == billed
@@ -55,14 +55,14 @@ test "a bill is the same at every level, and late files move it down" with scena
     deliver("2020-03-01/xe-1/0000", 999999, 999999)
     write_file("t/samples/2020-03-03/xe-2/0000", "")
     lower = "xe-1 40 704 162000 2020-03-02T07:00Z 45000 2020-03-01T02:00Z 360 -"
-    before = main_host().edit_disk(disk => disk.files)
+    before = snapshot()
     expect run_command("bill t 2020-03") == CommandResult {
       exit_code: 1,
-      stdout: table_of([lower, disputed]),
+      stdout: bill_of([lower, disputed]),
       stderr: run_command("totals t 2020-03").stderr,
     }
 
-    expect main_host().edit_disk(disk => disk.files) == before
+    expect snapshot() == before
   })
 }
 
@@ -149,7 +149,7 @@ test "the largest sample in the shortest interval has an exact rate" with scenar
     set_policy(62, 12, minutes: 1)
     deliver("2020-02-29/xe-1/2359", 1, u64.max_value())
     deliver("2020-03-01/xe-1/0000", 7, 7)
-    if each(false, true) { expect run_command("age t").exit_code == 0 }
+    if each(false, true) { age_tree() }
     expect_table("bill t 2020-02", [
       "xe-1 1 41759 1 2020-02-29T23:59Z 18446744073709551615 2020-02-29T23:59Z "
         + "2459565876494606882 -",
@@ -177,7 +177,7 @@ test "a bill is on the percentile that's asked for, at every level" with scenari
 
     dispute = "dispute t inv-18 --from 2020-03-02 --to 2020-03-02 --port xe-2"
     expect run_command(dispute).exit_code == 0
-    if each(false, true) { expect run_command("age t").exit_code == 0 }
+    if each(false, true) { age_tree() }
     expect_bill("2020-03", 90, [
       "xe-1 100 8828 270000 2020-03-02T03:15Z 280000 2020-03-01T00:50Z 7466 -",
       "xe-2 99 8829 0 2020-03-01T00:45Z 90000 2020-03-01T00:45Z 2400 inv-18",
@@ -264,14 +264,14 @@ test "a month that was folded for the 95th has ? just below what it kept" with s
     write_file("t/monthly/2021-02.jsonl", summary_for_95th)
     last_kept = "108000 2021-02-01T18:00Z 10800 2021-02-02T12:00Z 40 -"
     for slot in 10..69 { deliver_slot(slot, 0, 0) }
-    if is_aged { expect run_command("age t").exit_code == 0 }
+    if is_aged { age_tree() }
     expect_bill("2021-02", 90, ["a 69 43 {last_kept}"])
 
     // The eighth in each direction comes again, but nothing shows that it's the eighth.
     deliver_slot(69, 0, 0)
     deliver_slot(2, 81000, 21600)
     deliver_slot(7, 216000, 8100)
-    if is_aged { expect run_command("age t").exit_code == 0 }
+    if is_aged { age_tree() }
     expect_bill("2021-02", 90, ["a 70 42 ? ? ? ? ? -"])
     expect_bill("2021-02", 91, ["a 70 42 {last_kept}"])
     expect_bill("2021-02", 95, ["a 70 42 189000 2021-02-02T12:00Z 18900 2021-02-01T18:00Z 70 -"])
@@ -279,10 +279,10 @@ test "a month that was folded for the 95th has ? just below what it kept" with s
     // High ones push the last that was kept down to the eighth place, a direction at a time.
     high: u64 = each(0, 999999)
     deliver_slot(70, high, 999999 - high)
-    if is_aged { expect run_command("age t").exit_code == 0 }
+    if is_aged { age_tree() }
     expect_bill("2021-02", 90, ["a 71 41 ? ? ? ? ? -"])
     deliver_slot(71, 999999 - high, high)
-    if is_aged { expect run_command("age t").exit_code == 0 }
+    if is_aged { age_tree() }
     expect_bill("2021-02", 90, ["a 72 40 {last_kept}"])
   })
 }

@@ -5,7 +5,7 @@ import server/scenarios {
   CommandResult, check_all_or_nothing, check_concurrent, kill, main_host, power_loss, read_file,
   run_command, start_command, wait, write_file,
 }
-import ./test_tree { deliver, expect_table, files_in, has_folder, set_policy, with_tree }
+import ./test_tree { age_tree, deliver, expect_table, files_in, has_folder, set_policy, with_tree }
 
 // A tree in which one run does every kind of work. It folds a daily summary into a month, but for a
 // disputed port, along with a repeat and a late file, and it makes a new daily summary.
@@ -14,7 +14,7 @@ fn with_busy_tree(scene: fn()) {
     set_policy(2, 2)
     deliver("2027-01-10/a/0000", 1, 10)
     deliver("2027-01-10/held/0000", 2, 20)
-    expect run_command("age t").exit_code == 0
+    age_tree()
     expect run_command("dispute t x --from 2027-01-10 --to 2027-01-10 --port held").exit_code == 0
     set_policy(2, 1)
     deliver_more()
@@ -53,7 +53,7 @@ test "whatever fails, each sample is counted once, and the next run finishes" wi
   with_busy_tree(() => {
     _ = simulate(() => run_command("age t"))
     expect_every_sample_once()
-    expect run_command("age t").exit_code == 0
+    age_tree()
     expect_fully_aged()
     power_loss()
     expect_every_sample_once()
@@ -84,12 +84,12 @@ test "after a kill, everything can come again, along with a late file" with scen
     deliver_more()
     deliver("2027-01-10/a/1200", 32, 1)
     set_policy(2, 12)
-    expect run_command("age t").exit_code == 0
+    age_tree()
     expect_table("totals t 2027-01 --port a", [
       "a 3 121 37 32 2027-01-10T12:00Z 51 40 2027-01-10T06:00Z",
     ])
     set_policy(2, 1)
-    expect run_command("age t").exit_code == 0
+    age_tree()
     expect_table("totals t 2027-01 --port a", [
       "a 3 121 37 32 2027-01-10T12:00Z 51 40 2027-01-10T06:00Z",
     ])
@@ -99,7 +99,7 @@ test "after a kill, everything can come again, along with a late file" with scen
 test "a file that arrives during a run isn't lost" with scenarios {
   with_busy_tree(() => {
     during_aging(() => deliver("2027-02-10/a/1200", 32, 1))
-    expect run_command("age t").exit_code == 0
+    age_tree()
     expect_table("totals t 2027-02", ["a 3 109 56 32 2027-02-10T12:00Z 241 160 2027-02-10T06:00Z"])
   })
 }
@@ -197,14 +197,14 @@ test "a dispute that's recorded after a kill keeps all that was left" with scena
 test "after a kill, a disputed port stays in a daily summary that another leaves" with scenarios {
   with_tree(() => {
     for port in ["a", "b"] { deliver("2027-02-10/{port}/0000", 1, 2) }
-    expect run_command("age t").exit_code == 0
+    age_tree()
     daily = read_file("t/daily/2027-02-10.jsonl") else panic("the day was aged")
     set_policy(2, 0)
-    expect run_command("age t").exit_code == 0
+    age_tree()
     write_file("t/daily/2027-02-10.jsonl", daily)
 
     expect run_command("dispute t y --from 2027-02-10 --to 2027-02-10 --port a").exit_code == 0
-    expect run_command("age t").exit_code == 0
+    age_tree()
     expect_table("report t", [
       "a 2027-02-10 2027-02-10 daily 1 3 y",
       "b 2027-02-10 2027-02-10 monthly 1 3 -",
@@ -216,7 +216,7 @@ test "two runs and a reader can work at once" with scenarios {
   with_busy_tree(() => {
     simulate(only: [], () => {
       _ = tasks.map_index(3, i => {
-        if i < 2 { expect run_command("age t").exit_code == 0 } else { expect_every_sample_once() }
+        if i < 2 { age_tree() } else { expect_every_sample_once() }
       })
     })
 

@@ -5,19 +5,8 @@ import server/scenarios {
   CommandResult, main_host, read_file, remove_file, run_command, write_file,
 }
 import ./test_tree {
-  deliver, expect_table, files_in, has_folder, move_aside, on_empty_disk, set_policy, with_tree,
-}
-
-fn expect_output(command: Str, lines: [Str]) {
-  expect run_command(command) == CommandResult { stdout: lines.map(line => "{line}\n").join("") }
-}
-
-// The command says why it's refused, prints no table and changes nothing.
-fn expect_refusal(command: Str, reason: Str) {
-  before = main_host().edit_disk(disk => disk.files)
-  refused = run_command(command)
-  expect refused.exit_code == 2 and refused.stdout == "" and refused.stderr.contains(reason)
-  expect main_host().edit_disk(disk => disk.files) == before
+  age_tree, deliver, expect_output, expect_refusal, expect_table, files_in, has_folder, move_aside,
+  on_empty_disk, set_policy, snapshot, with_tree,
 }
 
 test "init sets a tree up once, and leaves its samples alone" with scenarios {
@@ -56,7 +45,7 @@ test "an old day becomes one file, and its folders go" with scenarios {
 test "a late file is folded in, a repeat is removed, and a correction is kept" with scenarios {
   with_tree(() => {
     for name in ["0000", "0600"] { deliver("2027-02-10/a/{name}", 1, 2) }
-    expect run_command("age t").exit_code == 0
+    age_tree()
     deliver("2027-02-10/a/0000", 1, 2)
     deliver("2027-02-10/a/0600", 1, 3)
     deliver("2027-02-10/a/1200", 5, 6)
@@ -76,7 +65,7 @@ test "a file is kept if the summary has its fingerprint and not its bytes" with 
     // A busy day beside it raises the month's peak, but not that of the day's summary.
     if each(false, true) { deliver("2027-02-09/a/0000", 9_000_000_000, 2) }
     deliver("2027-02-10/a/0000", 1, 2)
-    expect run_command("age t").exit_code == 0
+    age_tree()
     deliver("2027-02-10/a/0000", 7_976_584_768, 2)
     complaint =
       "rollup: t/samples/2027-02-10/a/0000: other numbers were counted for this interval\n"
@@ -122,42 +111,42 @@ test "a damaged summary isn't replaced, and its day's files stay" with scenarios
 test "a file that may not be read is named and kept, and nothing takes its place" with scenarios {
   with_tree(() => {
     deliver("2027-02-10/a/0000", 1, 2)
-    expect run_command("age t").exit_code == 0
+    age_tree()
     deliver("2027-02-10/a/0600", 4, 8)
     denied = each("t/samples/2027-02-10/a/0600", "t/daily/2027-02-10.jsonl", "t/disputes.json")
-    before = main_host().edit_disk(disk => disk.files)
+    before = snapshot()
     main_host().edit_disk(disk => disk.denied = [denied])
     aged = run_command("age t")
     expect aged.exit_code == 1 and aged.stdout == "" and aged.stderr.contains(denied)
-    expect main_host().edit_disk(disk => disk.files) == before
+    expect snapshot() == before
   })
 }
 
 test "a restored summary of another interval is neither used nor replaced" with scenarios {
   with_tree(() => {
     deliver("2027-02-10/a/0000", 1, 2)
-    expect run_command("age t").exit_code == 0
+    age_tree()
     backup = read_file("t/daily/2027-02-10.jsonl") else panic("the day was aged")
     remove_file("t/daily/2027-02-10.jsonl")
     set_policy(2, 0, minutes: 720)
     deliver("2027-01-10/a/0000", 1, 2)
-    expect run_command("age t").exit_code == 0
+    age_tree()
 
     write_file("t/daily/2027-02-10.jsonl", backup)
     deliver("2027-02-10/a/1200", 4, 8)
-    before = main_host().edit_disk(disk => disk.files)
+    before = snapshot()
     reason = "t/daily/2027-02-10.jsonl: it was made for another interval between samples\n"
     expect run_command("age t")
       == CommandResult { exit_code: 1, stderr: "rollup: 2027-02-10 wasn't finished: {reason}" }
     expect run_command("report t") == CommandResult { exit_code: 2, stderr: "rollup: {reason}" }
-    expect main_host().edit_disk(disk => disk.files) == before
+    expect snapshot() == before
   })
 }
 
 test "a new day isn't summarized at another interval than the days before it" with scenarios {
   with_tree(() => {
     deliver("2027-02-10/a/0000", 1, 2)
-    expect run_command("age t").exit_code == 0
+    age_tree()
     set_policy(2, 1, minutes: 180)
     deliver("2027-02-11/a/0000", 4, 8)
     expect run_command("age t") == CommandResult {
@@ -174,7 +163,7 @@ test "a month that's still in files isn't billed at a changed interval" with sce
   with_tree(() => {
     set_policy(62, 12, minutes: 5)
     deliver("2020-03-01/xe-1/0000", 3000, 0)
-    expect run_command("age t").exit_code == 0
+    age_tree()
     deliver("2020-04-01/xe-1/0000", 3000, 0)
     set_policy(62, 12, minutes: 1)
     expect_refusal("bill t 2020-04", "`minutes`")
@@ -203,7 +192,7 @@ test "every table refuses `minutes` just when age does, whatever its period" wit
   with_tree(() => {
     day = each("01-10", "02-10", "02-28")  // It ends up in a month, in a day or in its file.
     deliver("2027-{day}/a/0000", 1, 2)
-    expect run_command("age t").exit_code == 0
+    age_tree()
     if each(false, true) { write_file("t/daily/2026-01-01.jsonl", "") }
     if each(false, true) { write_file("t/disputes.json", "") }
     minutes = each(360, 60)
@@ -266,7 +255,7 @@ test "an old month takes in its daily summaries and its late files" with scenari
   with_tree(() => {
     for day in ["01-31", "02-01", "02-02"] { deliver("2027-{day}/a/0000", 1, 2) }
     set_policy(2, 2)
-    expect run_command("age t").exit_code == 0
+    age_tree()
     expect files_in("daily").size == 3
 
     for name in ["0000", "0600"] { deliver("2027-02-01/a/{name}", 1, 2) }
@@ -288,12 +277,12 @@ test "an old month takes in its daily summaries and its late files" with scenari
 test "of a restored daily summary, only a port that clashes with the month is kept" with scenarios {
   with_tree(() => {
     for at in ["a/0000", "a/0600", "b/0000"] { deliver("2027-02-10/{at}", 1, 2) }
-    expect run_command("age t").exit_code == 0
+    age_tree()
     backup = read_file("t/daily/2027-02-10.jsonl") else panic("the day was aged")
     remove_file("t/daily/2027-02-10.jsonl")
     deliver("2027-02-10/a/0000", 1, 2)
     set_policy(2, 0)
-    expect run_command("age t").exit_code == 0
+    age_tree()
 
     write_file("t/daily/2027-02-10.jsonl", backup)
     expect run_command("age t") == CommandResult {
@@ -317,11 +306,11 @@ test "a disputed port keeps its samples until the dispute is settled" with scena
     for at in ["09/a", "10/a", "10/b", "11/a", "12/a"] { deliver("2027-01-{at}/0000", 1, 2) }
     expect run_command("dispute t inv-7 --from 2027-01-10 --to 2027-01-11 --port a").exit_code == 0
     expect_output("disputes t", ["name\tfrom\tto\tport", "inv-7\t2027-01-10\t2027-01-11\ta"])
-    expect run_command("age t").exit_code == 0
+    age_tree()
     expect files_in("samples") == ["2027-01-10/a/0000", "2027-01-11/a/0000"]
 
     expect_output("settle t inv-7", [])
-    expect run_command("age t").exit_code == 0
+    age_tree()
     expect files_in("samples") == []
   })
 }
@@ -329,12 +318,12 @@ test "a disputed port keeps its samples until the dispute is settled" with scena
 test "a dispute keeps a daily summary and its late files out of the month" with scenarios {
   with_tree(() => {
     for at in ["10/a", "10/b", "11/a"] { deliver("2027-02-{at}/0000", 1, 2) }
-    expect run_command("age t").exit_code == 0
+    age_tree()
     before = read_file("t/daily/2027-02-10.jsonl") else panic("the day was aged")
     expect run_command("dispute t x --from 2027-02-10 --to 2027-02-10 --port a").exit_code == 0
     deliver("2027-02-10/a/0600", 1, 2)
     set_policy(2, 0)
-    expect run_command("age t").exit_code == 0
+    age_tree()
     expect files_in("samples") == ["2027-02-10/a/0600"]
     expect files_in("daily") == ["2027-02-10.jsonl"]
     expect (read_file("t/daily/2027-02-10.jsonl") else "").lines()[1..] == before.lines()[1..2]
@@ -510,7 +499,7 @@ test "a month's totals, peaks and gaps are the same at every level" with scenari
     deliver("2027-02-02/idle/0600", 0, 0)
     for (days, months) in [(99, 99), (27, 99), (0, 99), (0, 0)] {
       set_policy(days, months)
-      expect run_command("age t").exit_code == 0
+      age_tree()
       expect_table("totals t 2027-02", [
         "a 3 109 70 30 2027-02-01T18:00Z 8 7 2027-02-01T00:00Z",
         "idle 1 111 0 0 2027-02-02T06:00Z 0 0 2027-02-02T06:00Z",
@@ -531,12 +520,12 @@ test "a silent port has no numbers, and nor has a day that's only in its month" 
     deliver("2027-02-02/b/0000", 1, 1)
     first_day: [Str] = ["a 1 3 10 10 2027-02-01T00:00Z 7 7 2027-02-01T00:00Z", "b 0 4 - - - - - -"]
     expect_table("totals t 2027-02-01", first_day)
-    expect run_command("age t").exit_code == 0
+    age_tree()
     expect_table("totals t 2027-02-01", first_day)
     expect_table("totals t 2027-02 --port c", ["c 0 112 - - - - - -"])
 
     set_policy(2, 0)
-    expect run_command("age t").exit_code == 0
+    age_tree()
     deliver("2027-02-01/a/0600", 1, 1)
     expect_table("totals t 2027-02-01", ["a 2 2 ? ? ? ? ? ?", "b 0 4 - - - - - -"])
     expect_table("gaps t 2027-02-01", [
@@ -561,7 +550,7 @@ test "an empty file is a missing sample, and a damaged summary gives no totals" 
 test "a month gets no totals while the folder of its summary is gone" with scenarios {
   with_tree(() => {
     deliver("2027-01-10/a/0000", 1, 2)
-    expect run_command("age t").exit_code == 0
+    age_tree()
     deliver("2027-01-11/a/0000", 4, 8)
     move_aside("monthly")
     expect run_command("totals t 2027-01")
@@ -572,7 +561,7 @@ test "a month gets no totals while the folder of its summary is gone" with scena
 test "every table names a folder or a summary that's been moved aside" with scenarios {
   with_tree(() => {
     for day in ["01-10", "02-10", "02-28"] { deliver("2027-{day}/a/0000", 1, 2) }
-    expect run_command("age t").exit_code == 0
+    age_tree()
     path = each(
       "samples",
       "daily",
@@ -607,7 +596,7 @@ test "the report has every port's resolution on every day" with scenarios {
 
     deliver("2027-02-02/b/0000", 1, 2)
     expect run_command("dispute t x --from 2027-02-03 --to 2027-02-04 --port a").exit_code == 0
-    expect run_command("age t").exit_code == 0
+    age_tree()
     deliver("2027-02-01/a/0600", 1, 2)
     expect_table("report t", [
       "a 2027-01-30 2027-01-31 monthly 2 6 -",
@@ -631,7 +620,7 @@ test "the report has every port's resolution on every day" with scenarios {
 test "a new dispute shows what detail is left for it" with scenarios {
   with_tree(() => {
     deliver("2027-01-10/a/0000", 1, 2)
-    expect run_command("age t").exit_code == 0
+    age_tree()
     expect_table("dispute t x --from 2027-01-10 --to 2027-01-10 --port a --port typo", [
       "a 2027-01-10 2027-01-10 monthly 1 3 x",
       "typo 2027-01-10 2027-01-10 missing 0 4 x",
@@ -642,7 +631,7 @@ test "a new dispute shows what detail is left for it" with scenarios {
 test "the first and last possible days are aged and reported like any others" with scenarios {
   with_tree(() => {
     for at in ["0000-01-01/a/0000", "9999-12-31/a/1800"] { deliver(at, 1, 2) }
-    expect run_command("age t").exit_code == 0
+    age_tree()
     expect_table("report t", [
       "a 0000-01-01 0000-01-01 monthly 1 3 -",
       "a 0000-01-02 9999-12-30 missing 0 14609692 -",
@@ -655,12 +644,12 @@ test "the first and last possible days are aged and reported like any others" wi
 test "a dry run says what a real one does, and changes nothing" with scenarios {
   with_tree(() => {
     deliver("2027-02-10/a/0000", 1, 2)
-    expect run_command("age t").exit_code == 0
+    age_tree()
     for at in ["10/a/0000", "10/a/0600", "11/a/0000"] { deliver("2027-02-{at}", 1, 2) }
     set_policy(2, 0)
-    before = main_host().edit_disk(disk => disk.files)
+    before = snapshot()
     planned = run_command("age t --dry-run")
-    expect main_host().edit_disk(disk => disk.files) == before
+    expect snapshot() == before
     expect planned.stdout.lines().size == 2 and run_command("age t") == planned
   })
 }

@@ -5,7 +5,7 @@ import server/scenarios {
   CommandResult, main_host, read_file, remove_file, run_command, write_file,
 }
 import ./main
-import ./test_tree { deliver, expect_table, files_in, has_folder, set_policy }
+import ./test_tree { age_tree, deliver, files_in, has_folder, set_policy }
 
 // The simulated disk has no such limit, so this refuses a new file once the tree has reached it.
 type LimitedDisk { limit: Int, used: Int }
@@ -96,7 +96,7 @@ test "with no entries left, a day is aged after four disputed months" with scena
       for port in ["a", "b"] { deliver("2020-0{month}-01/{port}/0000", 1, 2) }
     }
 
-    expect run_command("age t").exit_code == 0
+    age_tree()
     expect run_command("dispute t x --from 2020-01-01 --to 2020-04-30 --port a").exit_code == 0
     for port in 0..5 { deliver("2020-10-01/{port}/0000", 1, 2) }
     set_policy(62, 12)
@@ -113,7 +113,8 @@ test "with no entries left, a day is aged after four disputed months" with scena
 
     expect not has_folder("samples/2020-10-01")
     expect_disputes_can_change()
-    expect run_command("age t").exit_code == 0 and files_in("monthly").size == 5
+    age_tree()
+    expect files_in("monthly").size == 5
   })
 }
 
@@ -148,7 +149,7 @@ fn dailies_with(port: Str) -> List<Text> {
 fn expect_all_is_freed(days: [Day], room: Room) {
   with_limited_tree(() => {
     for day in days { day.deliver_to(day.in_daily, "0000") }
-    expect run_command("age t").exit_code == 0
+    age_tree()
     expect run_command("dispute t x --from 2020-01-01 --to 2020-12-31 --port held").exit_code == 0
     for day in days { day.deliver_to(day.in_files, "0600") }
     held = (files_in("samples").filter(path => path.contains("held")), dailies_with("held"))
@@ -164,7 +165,8 @@ fn expect_all_is_freed(days: [Day], room: Room) {
     expect_disputes_can_change()
 
     remove_file("limit")
-    expect run_command("age t").exit_code == 0 and dailies_with("other") == []
+    age_tree()
+    expect dailies_with("other") == []
   })
 }
 

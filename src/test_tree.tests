@@ -23,12 +23,38 @@ pub fn set_policy(keep_sample_days: Int, keep_daily_months: Int, minutes: Int = 
   )
 }
 
-// Each row is written with spaces where the program prints tabs. The heading is left out.
-pub fn expect_table(command: Str, rows: [Str]) {
-  printed = run_command(command)
-  expect printed.exit_code == 0 and printed.stderr == ""
-  expect printed.stdout.lines()[1..].join("\n") == rows.join("\n").replace(" ", "\t")
+// Runs `age`, which has to finish all that's due.
+pub fn age_tree() { expect run_command("age t").exit_code == 0 }
+
+// Returns what a command prints. It has to succeed without a message.
+pub fn output_of(command: Str) -> Text {
+  ran = run_command(command)
+  expect ran.exit_code == 0 and ran.stderr == ""
+  ran.stdout
 }
+
+pub fn text_of(lines: [Str]) -> Text { lines.map(line => "{line}\n").join("") }
+
+// Each row is written with spaces where the program prints tabs.
+pub fn table_of(rows: [Str]) -> Text { text_of(rows).replace(" ", "\t") }
+
+pub fn expect_output(command: Str, lines: [Str]) { expect output_of(command) == text_of(lines) }
+
+// `rows` leaves out the heading.
+pub fn expect_table(command: Str, rows: [Str]) {
+  expect output_of(command).cut('\n').1 == table_of(rows)
+}
+
+// The command says why it's refused, prints no table and changes nothing.
+pub fn expect_refusal(command: Str, reason: Str) {
+  before = snapshot()
+  refused = run_command(command)
+  expect refused.exit_code == 2 and refused.stdout == "" and refused.stderr.contains(reason)
+  expect snapshot() == before
+}
+
+// Returns the contents of every file on the disk, by its path.
+pub fn snapshot() -> Map<Text, List<u8>> { main_host().edit_disk(disk => disk.files) }
 
 // `at` is a sample's path, as in 2027-02-10/a/0600.
 pub fn deliver(at: Str, inbound: u64, outbound: u64) {

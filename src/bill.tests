@@ -14,9 +14,16 @@ fn expect_bill(arguments: Str, percent: Int, rows: [Str]) {
   expect output_of("bill t {arguments} --percentile {percent}") == bill_of(rows, percent)
 }
 
-// `hour` is counted from the start of 2020-03.
-fn deliver_hour(port: Str, hour: Int, inbound: Int, outbound: Int) {
-  at = "2020-03-{(hour / 24 + 1).zero_pad(2)}/{port}/{(hour % 24).zero_pad(2)}00"
+// Writes one month's samples, which are `minutes` apart.
+data Collector { month: Text, minutes: Int }
+
+const hourly = Collector { month: "2020-03", minutes: 60 }
+
+// `slot` is counted from the start of the month.
+fn Collector.send(self, port: Str, slot: Int, inbound: Int, outbound: Int) {
+  start = slot * @minutes
+  (day, hour, minute) = (start / (24 * 60) + 1, start / 60 % 24, start % 60)
+  at = "{@month}-{day.zero_pad(2)}/{port}/{hour.zero_pad(2)}{minute.zero_pad(2)}"
   deliver(at, u64(inbound), u64(outbound))
 }
 
@@ -34,10 +41,10 @@ test "a bill is the same at every level, and late files move it down" with scena
   with_tree(() => {
     set_policy(62, 100_000, minutes: 60)
     for n in 0..20 {
-      deliver_hour("xe-1", n / 10 * 24 + n % 10, 9000 * (n + 1), 45000)
+      hourly.send("xe-1", n / 10 * 24 + n % 10, 9000 * (n + 1), 45000)
     }
 
-    for n in 0..19 { deliver_hour("xe-2", 24 + n, 0, 1300 + 1000 * n) }
+    for n in 0..19 { hourly.send("xe-2", 24 + n, 0, 1300 + 1000 * n) }
     dispute = "dispute t inv-17 --from 2020-03-02 --to 2020-03-02 --port xe-2"
     expect run_command(dispute).exit_code == 0
     disputed = "xe-2 19 725 0 2020-03-02T00:00Z 19300 2020-03-02T18:00Z 42 inv-17"
@@ -51,7 +58,7 @@ test "a bill is the same at every level, and late files move it down" with scena
     deliver("2020-03-02/xe-1/0900", 180000, 45000)
     expect run_command("bill t 2020-03") == billed
 
-    for n in 0..20 { deliver_hour("xe-1", 48 + n, 5, 5) }
+    for n in 0..20 { hourly.send("xe-1", 48 + n, 5, 5) }
     deliver("2020-03-01/xe-1/0000", 999999, 999999)
     write_file("t/samples/2020-03-03/xe-2/0000", "")
     lower = "xe-1 40 704 162000 2020-03-02T07:00Z 45000 2020-03-01T02:00Z 360 -"
@@ -68,12 +75,12 @@ test "a bill is the same at every level, and late files move it down" with scena
 
 test "a month that fills up after it's folded is billed on the last sample kept" with scenarios {
   with_tree(() => {
-    for hour in 0..48 { deliver_hour("a", hour, 9000 - hour, 9000 + hour) }
+    for hour in 0..48 { hourly.send("a", hour, 9000 - hour, 9000 + hour) }
     age_to_days()
     age_to_months()
     expect_table("bill t 2020-03", ["a 48 696 8998 2020-03-01T02:00Z 9045 2020-03-02T21:00Z 20 -"])
 
-    for hour in 48..744 { deliver_hour("a", hour, 0, 0) }
+    for hour in 48..744 { hourly.send("a", hour, 0, 0) }
     full = "a 744 0 8963 2020-03-02T13:00Z 9010 2020-03-01T10:00Z 20 -"
     lowest = "a 744 0 0 2020-03-04T02:00Z 0 2020-03-04T02:00Z 0 -"
     expect_table("bill t 2020-03", [full])
@@ -86,9 +93,9 @@ test "a month that fills up after it's folded is billed on the last sample kept"
 
 test "whatever fails during a fold, a figure below the peak stays as it was" with scenarios {
   with_tree(() => {
-    for hour in 14..33 { deliver_hour("a", hour, 1000 + hour, 1000 - hour) }
+    for hour in 14..33 { hourly.send("a", hour, 1000 + hour, 1000 - hour) }
     age_to_days()
-    for hour in 32..34 { deliver_hour("a", hour, 1000 + hour, 1000 - hour) }
+    for hour in 32..34 { hourly.send("a", hour, 1000 + hour, 1000 - hour) }
     set_policy(62, 12, minutes: 60)
     row = "a 20 724 1032 2020-03-02T08:00Z 985 2020-03-01T15:00Z 2 -"
     _ = simulate(() => run_command("age t"))
@@ -168,11 +175,11 @@ test "only a month can be billed" with scenarios {
 test "a bill is on the percentile that's asked for, at every level" with scenarios {
   with_tree(() => {
     set_policy(62, each(100_000, 12), minutes: 5)
+    collector = Collector { month: "2020-03", minutes: 5 }
     for n in 0..100 {
-      day = "2020-03-0{n / 50 + 1}"
-      name = (n % 50 / 12 * 100 + n % 50 % 12 * 5).zero_pad(4)
-      deliver("{day}/xe-1/{name}", u64(3000 * (n + 1)), 280000)
-      if n < 99 { deliver("{day}/xe-2/{name}", 0, u64(1000 * (99 - n))) }
+      slot = n / 50 * 288 + n % 50  // Each of two days has 50 samples.
+      collector.send("xe-1", slot, 3000 * (n + 1), 280000)
+      if n < 99 { collector.send("xe-2", slot, 0, 1000 * (99 - n)) }
     }
 
     dispute = "dispute t inv-18 --from 2020-03-02 --to 2020-03-02 --port xe-2"
@@ -229,11 +236,11 @@ test "only bill takes a percentile, and its help says so" with scenarios {
 
 test "low files that come after a fold move the 90th down to the last sample kept" with scenarios {
   with_tree(() => {
-    for hour in 0..96 { deliver_hour("a", hour, 9000 - hour, 9000 + hour) }
+    for hour in 0..96 { hourly.send("a", hour, 9000 - hour, 9000 + hour) }
     age_to_days()
     age_to_months()
     expect_bill("2020-03", 90, ["a 96 648 8991 2020-03-01T09:00Z 9086 2020-03-04T14:00Z 20 -"])
-    for hour in 96..744 { deliver_hour("a", hour, 0, 0) }
+    for hour in 96..744 { hourly.send("a", hour, 0, 0) }
     expect_bill("2020-03", 90, ["a 744 0 8926 2020-03-04T02:00Z 9021 2020-03-01T21:00Z 20 -"])
   })
 }
@@ -252,36 +259,31 @@ const summary_for_95th = `{"period":"2021-02","minutes":360,"crc32":4084500662}`
   + `1EkAAAAAAAADAEg/AAAAAAAABAC8NAAAAAAAAAUAMCoAAAAAAAAGAA=="}}`
   + "\n"
 
-// `slot` is counted from the start of 2021-02, at four a day.
-fn deliver_slot(slot: Int, inbound: u64, outbound: u64) {
-  at = "2021-02-{(slot / 4 + 1).zero_pad(2)}/a/{(slot % 4 * 6).zero_pad(2)}00"
-  deliver(at, inbound, outbound)
-}
-
 test "a month that was folded for the 95th has ? just below what it kept" with scenarios {
   with_tree(() => {
+    collector = Collector { month: "2021-02", minutes: 360 }
     is_aged = each(false, true)
     write_file("t/monthly/2021-02.jsonl", summary_for_95th)
     last_kept = "108000 2021-02-01T18:00Z 10800 2021-02-02T12:00Z 40 -"
-    for slot in 10..69 { deliver_slot(slot, 0, 0) }
+    for slot in 10..69 { collector.send("a", slot, 0, 0) }
     if is_aged { age_tree() }
     expect_bill("2021-02", 90, ["a 69 43 {last_kept}"])
 
     // The eighth in each direction comes again, but nothing shows that it's the eighth.
-    deliver_slot(69, 0, 0)
-    deliver_slot(2, 81000, 21600)
-    deliver_slot(7, 216000, 8100)
+    collector.send("a", 69, 0, 0)
+    collector.send("a", 2, 81000, 21600)
+    collector.send("a", 7, 216000, 8100)
     if is_aged { age_tree() }
     expect_bill("2021-02", 90, ["a 70 42 ? ? ? ? ? -"])
     expect_bill("2021-02", 91, ["a 70 42 {last_kept}"])
     expect_bill("2021-02", 95, ["a 70 42 189000 2021-02-02T12:00Z 18900 2021-02-01T18:00Z 70 -"])
 
     // High ones push the last that was kept down to the eighth place, a direction at a time.
-    high: u64 = each(0, 999999)
-    deliver_slot(70, high, 999999 - high)
+    high = each(0, 999999)
+    collector.send("a", 70, high, 999999 - high)
     if is_aged { age_tree() }
     expect_bill("2021-02", 90, ["a 71 41 ? ? ? ? ? -"])
-    deliver_slot(71, 999999 - high, high)
+    collector.send("a", 71, 999999 - high, high)
     if is_aged { age_tree() }
     expect_bill("2021-02", 90, ["a 72 40 {last_kept}"])
   })

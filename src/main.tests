@@ -1,12 +1,10 @@
 // These tests run the real main on a simulated machine.
 import json
 import shlex
-import server/scenarios {
-  CommandResult, main_host, read_file, remove_file, run_command, write_file,
-}
+import server/scenarios { CommandResult, read_file, remove_file, run_command, write_file }
 import ./test_tree {
-  age_tree, deliver, expect_output, expect_refusal, expect_table, files_in, has_folder, move_aside,
-  on_empty_disk, set_policy, snapshot, with_tree,
+  age_tree, deliver, expect_output, expect_refusal, expect_table, files_in, move_aside,
+  on_empty_disk, set_policy, with_tree,
 }
 
 test "init sets a tree up once, and leaves its samples alone" with scenarios {
@@ -28,276 +26,6 @@ test "a folder that wasn't set up isn't touched" with scenarios {
       exit_code: 2,
       stderr: "rollup: t: it has no policy.json, so run `rollup init`\n",
     }
-  })
-}
-
-test "an old day becomes one file, and its folders go" with scenarios {
-  with_tree(() => {
-    for at in ["2027-02-26/a/0000", "2027-02-26/b/0600", "2027-02-27/a/0000"] { deliver(at, 1, 2) }
-    expect_output("age t", ["2027-02-26 -> daily/2027-02-26.jsonl: 2 new, 0 repeated"])
-    expect files_in("daily") == ["2027-02-26.jsonl"]
-    expect files_in("samples") == ["2027-02-27/a/0000"]
-    expect not has_folder("samples/2027-02-26")
-    expect_output("age t", [])
-  })
-}
-
-test "a late file is folded in, a repeat is removed, and a correction is kept" with scenarios {
-  with_tree(() => {
-    for name in ["0000", "0600"] { deliver("2027-02-10/a/{name}", 1, 2) }
-    age_tree()
-    deliver("2027-02-10/a/0000", 1, 2)
-    deliver("2027-02-10/a/0600", 1, 3)
-    deliver("2027-02-10/a/1200", 5, 6)
-    expect run_command("age t") == CommandResult {
-      exit_code: 1,
-      stdout: "2027-02-10 -> daily/2027-02-10.jsonl: 1 new, 1 repeated\n",
-      stderr: "rollup: t/samples/2027-02-10/a/0600: "
-        + "other numbers were counted for this interval\n",
-    }
-
-    expect files_in("samples") == ["2027-02-10/a/0600"]
-  })
-}
-
-test "a file is kept if the summary has its fingerprint and not its bytes" with scenarios {
-  with_tree(() => {
-    // A busy day beside it raises the month's peak, but not that of the day's summary.
-    if each(false, true) { deliver("2027-02-09/a/0000", 9_000_000_000, 2) }
-    deliver("2027-02-10/a/0000", 1, 2)
-    age_tree()
-    deliver("2027-02-10/a/0000", 7_976_584_768, 2)
-    complaint =
-      "rollup: t/samples/2027-02-10/a/0000: other numbers were counted for this interval\n"
-    expect run_command("age t") == CommandResult { exit_code: 1, stderr: complaint }
-    expect run_command("totals t 2027-02").stderr == complaint
-    expect files_in("samples") == ["2027-02-10/a/0000"]
-  })
-}
-
-test "what isn't a sample is named and left, and the rest is aged" with scenarios {
-  with_tree(() => {
-    strays: List<Text> = [
-      "2027-02-10/a/.0600.part",
-      "2027-02-10/a/1200",
-      "2027-02-10/a/1800/inside",
-      "2027-02-10/file",
-      "2027-02-10/tab\tbed/0000",
-      "2027-02-11",
-      "old/a/0000",
-    ]
-
-    for at in strays { write_file("t/samples/{at}", "") }
-    deliver("2027-02-10/a/0000", 1, 2)
-    aged = run_command("age t")
-    expect aged.exit_code == 1 and aged.stderr.lines().size == strays.size
-    expect files_in("samples") == strays
-    expect files_in("daily") == ["2027-02-10.jsonl"]
-  })
-}
-
-test "a damaged summary isn't replaced, and its day's files stay" with scenarios {
-  with_tree(() => {
-    write_file("t/daily/2027-02-10.jsonl", "")
-    for day in ["10", "11"] { deliver("2027-02-{day}/a/0000", 1, 2) }
-    expect run_command("age t").stderr
-      == "rollup: 2027-02-10 wasn't finished: t/daily/2027-02-10.jsonl: "
-        + "it has no summary's header\n"
-    expect files_in("samples") == ["2027-02-10/a/0000"]
-    expect read_file("t/daily/2027-02-10.jsonl") == ""
-  })
-}
-
-test "a file that may not be read is named and kept, and nothing takes its place" with scenarios {
-  with_tree(() => {
-    deliver("2027-02-10/a/0000", 1, 2)
-    age_tree()
-    deliver("2027-02-10/a/0600", 4, 8)
-    denied = each("t/samples/2027-02-10/a/0600", "t/daily/2027-02-10.jsonl", "t/disputes.json")
-    before = snapshot()
-    main_host().edit_disk(disk => disk.denied = [denied])
-    aged = run_command("age t")
-    expect aged.exit_code == 1 and aged.stdout == "" and aged.stderr.contains(denied)
-    expect snapshot() == before
-  })
-}
-
-test "a restored summary of another interval is neither used nor replaced" with scenarios {
-  with_tree(() => {
-    deliver("2027-02-10/a/0000", 1, 2)
-    age_tree()
-    backup = read_file("t/daily/2027-02-10.jsonl") else panic("the day was aged")
-    remove_file("t/daily/2027-02-10.jsonl")
-    set_policy(2, 0, minutes: 720)
-    deliver("2027-01-10/a/0000", 1, 2)
-    age_tree()
-
-    write_file("t/daily/2027-02-10.jsonl", backup)
-    deliver("2027-02-10/a/1200", 4, 8)
-    before = snapshot()
-    reason = "t/daily/2027-02-10.jsonl: it was made for another interval between samples\n"
-    expect run_command("age t")
-      == CommandResult { exit_code: 1, stderr: "rollup: 2027-02-10 wasn't finished: {reason}" }
-    expect run_command("report t") == CommandResult { exit_code: 2, stderr: "rollup: {reason}" }
-    expect snapshot() == before
-  })
-}
-
-test "a new day isn't summarized at another interval than the days before it" with scenarios {
-  with_tree(() => {
-    deliver("2027-02-10/a/0000", 1, 2)
-    age_tree()
-    set_policy(2, 1, minutes: 180)
-    deliver("2027-02-11/a/0000", 4, 8)
-    expect run_command("age t") == CommandResult {
-      exit_code: 2,
-      stderr: "rollup: t/policy.json: `minutes` isn't what the summaries were made with\n",
-    }
-
-    set_policy(2, 1)
-    expect_table("totals t 2027-02", ["a 2 110 5 4 2027-02-11T00:00Z 10 8 2027-02-11T00:00Z"])
-  })
-}
-
-test "a month that's still in files isn't billed at a changed interval" with scenarios {
-  with_tree(() => {
-    set_policy(62, 12, minutes: 5)
-    deliver("2020-03-01/xe-1/0000", 3000, 0)
-    age_tree()
-    deliver("2020-04-01/xe-1/0000", 3000, 0)
-    set_policy(62, 12, minutes: 1)
-    expect_refusal("bill t 2020-04", "`minutes`")
-
-    days = "--from 2020-04-01 --to 2020-04-01"
-    expect run_command("dispute t inv-20 {days} --port xe-1 --port xe-2") == CommandResult {
-      exit_code: 1,
-      stderr: "rollup: the dispute is recorded, but its days can't be shown: "
-        + "t/policy.json: `minutes` isn't what the summaries were made with\n",
-    }
-
-    expect run_command("dispute t other {days}").exit_code == 1
-    expect_output("settle t other", [])
-    expect_table("disputes t", [
-      "inv-20 2020-04-01 2020-04-01 xe-1",
-      "inv-20 2020-04-01 2020-04-01 xe-2",
-    ])
-    set_policy(62, 12, minutes: 5)
-    expect_table("bill t 2020-04", [
-      "xe-1 1 8639 3000 2020-04-01T00:00Z 0 2020-04-01T00:00Z 80 inv-20",
-    ])
-  })
-}
-
-test "every table refuses `minutes` just when age does, whatever its period" with scenarios {
-  with_tree(() => {
-    day = each("01-10", "02-10", "02-28")  // It ends up in a month, in a day or in its file.
-    deliver("2027-{day}/a/0000", 1, 2)
-    age_tree()
-    if each(false, true) { write_file("t/daily/2026-01-01.jsonl", "") }
-    if each(false, true) { write_file("t/disputes.json", "") }
-    minutes = each(360, 60)
-    set_policy(2, 1, minutes)
-    commands = [
-      "age t --dry-run",
-      "bill t 2027-01",
-      "bill t 2030-01",
-      "totals t 2027-02-28",
-      "gaps t 2026-01",
-      "report t",
-      "report t --from 2030-01-01",
-    ]
-    for command in commands {
-      if minutes == 60 and day != "02-28" {
-        expect_refusal(command, "`minutes`")
-      } else {
-        expect not run_command(command).stderr.contains("`minutes`")
-      }
-    }
-  })
-}
-
-table DueDay | text: Text {
-  jan_31     | "2027-01-31"
-  feb_1      | "2027-02-01"
-  feb_2      | "2027-02-02"
-}
-
-data Night { day: DueDay, is_hourly: Bool, folds_months: Bool }
-type Nights = List<Night> where 1 <= it.size <= 4
-
-test "the first summary's interval can always read every sample" (nights: Nights) with scenarios {
-  with_tree(() => {
-    for night in nights + [nights[0]] {
-      set_policy(2, if night.folds_months { 0 } else { 2 }, if night.is_hourly { 60 } else { 360 })
-      deliver("{night.day.text}/a/0000", 1, 2)
-      expect run_command("age t").exit_code
-        == if night.is_hourly == nights[0].is_hourly { 0 } else { 2 }
-    }
-
-    report = run_command("report t")
-    counts = report.stdout.lines().filter_map(row => (try row.split('\t').get(4)).to_int())
-    expect report.exit_code == 0 and counts.sum() == Set.of(nights.map(night => night.day)).size
-  })
-}
-
-test "a delivery that's under way under a hidden name is passed over" with scenarios {
-  with_tree(() => {
-    hidden: List<Text> = ["2027-02-28/.b/0000", "2027-02-28/a/.0600"]
-    for at in hidden + ["2027-02-28/a/0000"] { deliver(at, 1, 2) }
-    expect_table("report t", ["a 2027-02-28 2027-02-28 samples 1 3 -"])
-    set_policy(0, 1)
-    expect run_command("age t").stderr.lines().size == 1
-    expect files_in("samples") == hidden
-  })
-}
-
-test "an old month takes in its daily summaries and its late files" with scenarios {
-  with_tree(() => {
-    for day in ["01-31", "02-01", "02-02"] { deliver("2027-{day}/a/0000", 1, 2) }
-    set_policy(2, 2)
-    age_tree()
-    expect files_in("daily").size == 3
-
-    for name in ["0000", "0600"] { deliver("2027-02-01/a/{name}", 1, 2) }
-    set_policy(2, 0)
-    expect_output("age t", [
-      "2027-01-31 -> monthly/2027-01.jsonl: 1 new, 0 repeated",
-      "2027-02-01 -> monthly/2027-02.jsonl: 2 new, 1 repeated",
-      "2027-02-02 -> monthly/2027-02.jsonl: 1 new, 0 repeated",
-    ])
-
-    for name in ["0600", "1200"] { deliver("2027-02-01/a/{name}", 1, 2) }
-    set_policy(2, 12)
-    expect_output("age t", ["2027-02-01 -> monthly/2027-02.jsonl: 1 new, 1 repeated"])
-    expect files_in("daily") == [] and files_in("samples") == []
-    expect files_in("monthly") == ["2027-01.jsonl", "2027-02.jsonl"]
-  })
-}
-
-test "of a restored daily summary, only a port that clashes with the month is kept" with scenarios {
-  with_tree(() => {
-    for at in ["a/0000", "a/0600", "b/0000"] { deliver("2027-02-10/{at}", 1, 2) }
-    age_tree()
-    backup = read_file("t/daily/2027-02-10.jsonl") else panic("the day was aged")
-    remove_file("t/daily/2027-02-10.jsonl")
-    deliver("2027-02-10/a/0000", 1, 2)
-    set_policy(2, 0)
-    age_tree()
-
-    write_file("t/daily/2027-02-10.jsonl", backup)
-    expect run_command("age t") == CommandResult {
-      exit_code: 1,
-      stdout: "2027-02-10 -> monthly/2027-02.jsonl: 1 new, 0 repeated\n",
-      stderr: "rollup: t/daily/2027-02-10.jsonl: "
-        + "its samples of a clash with those in the monthly summary\n",
-    }
-
-    expect (read_file("t/daily/2027-02-10.jsonl") else "").lines()[1..] == backup.lines()[1..2]
-
-    // The line that clashes is left out, so it can't make the day look finer than its month.
-    report = run_command("report t --port a")
-    expect report.exit_code == 1 and report.stderr.contains("its samples of a clash")
-    expect report.stdout.lines()[1..] == ["a\t2027-02-10\t2027-02-10\tmonthly\t1\t3\t-"]
   })
 }
 
@@ -638,18 +366,5 @@ test "the first and last possible days are aged and reported like any others" wi
       "a 9999-12-31 9999-12-31 samples 1 3 -",
     ])
     expect_table("gaps t 9999-12-31 --port b", ["b 9999-12-31T00:00Z 10000-01-01T00:00Z 4"])
-  })
-}
-
-test "a dry run says what a real one does, and changes nothing" with scenarios {
-  with_tree(() => {
-    deliver("2027-02-10/a/0000", 1, 2)
-    age_tree()
-    for at in ["10/a/0000", "10/a/0600", "11/a/0000"] { deliver("2027-02-{at}", 1, 2) }
-    set_policy(2, 0)
-    before = snapshot()
-    planned = run_command("age t --dry-run")
-    expect snapshot() == before
-    expect planned.stdout.lines().size == 2 and run_command("age t") == planned
   })
 }

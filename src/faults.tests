@@ -251,25 +251,3 @@ test "an emptied folder that can't be removed doesn't keep the others" with scen
     }
   })
 }
-
-// The simulated disk has no limit on entries, so a spare that's been filled stands in for one.
-test "on a full disk, a spare makes room, and without one nothing is removed" with scenarios {
-  with_tree(() => {
-    deliver("2027-02-10/a/0000", 1, 2)
-    has_room = each(true, false)
-    if has_room { write_file("t/.spare-2", " ".repeat(10_000)) }
-    main_host().edit_disk(disk => disk.free_bytes = 0)
-    expect run_command("age t").exit_code == if has_room { 0 } else { 1 }
-    expect files_in("samples").is_empty() == has_room
-    expect read_file("t/.spare-2") == ""
-  })
-}
-
-test "a dispute on a full disk takes back the spare that it gave up" with scenarios {
-  with_tree(() => {
-    write_file("t/.spare-1", " ".repeat(10_000))
-    main_host().edit_disk(disk => disk.free_bytes = 0)
-    expect run_command("dispute t x --from 2027-02-10 --to 2027-02-10").exit_code == 0
-    expect read_file("t/.spare-1") == ""
-  })
-}

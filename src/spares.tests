@@ -1,11 +1,11 @@
-// These tests run the real main on a disk that has a limit on its entries.
+// These tests run the real main on a disk that's out of entries or of bytes.
 import file_details
 import system { At, FileAccess, OpenFile, OpenMode, Overwrite }
 import server/scenarios {
   CommandResult, main_host, read_file, remove_file, run_command, write_file,
 }
 import ./main
-import ./test_tree { age_tree, deliver, files_in, has_folder, set_policy }
+import ./test_tree { age_tree, deliver, files_in, has_folder, set_policy, with_tree }
 
 // The simulated disk has no such limit, so this refuses a new file once the tree has reached it.
 type LimitedDisk { limit: Int, used: Int }
@@ -202,5 +202,27 @@ test "files that can't be removed never cost the disputes their last spare" with
     }
 
     expect has_folder("samples/2020-10-01") == (stuck == 6)
+  })
+}
+
+// The rest are about a disk that's out of bytes, where a spare only makes room if it has some.
+test "on a full disk, a spare makes room, and without one nothing is removed" with scenarios {
+  with_tree(() => {
+    deliver("2027-02-10/a/0000", 1, 2)
+    has_room = each(true, false)
+    if has_room { write_file("t/.spare-2", " ".repeat(10_000)) }
+    main_host().edit_disk(disk => disk.free_bytes = 0)
+    expect run_command("age t").exit_code == if has_room { 0 } else { 1 }
+    expect files_in("samples").is_empty() == has_room
+    expect read_file("t/.spare-2") == ""
+  })
+}
+
+test "a dispute on a full disk takes back the spare that it gave up" with scenarios {
+  with_tree(() => {
+    write_file("t/.spare-1", " ".repeat(10_000))
+    main_host().edit_disk(disk => disk.free_bytes = 0)
+    expect run_command("dispute t x --from 2027-02-10 --to 2027-02-10").exit_code == 0
+    expect read_file("t/.spare-1") == ""
   })
 }

@@ -1,7 +1,8 @@
-// Setting a tree up, and reading the command line.
+// Setting a tree up, reading the command line, and the commands one after another.
 import server/scenarios { CommandResult, read_file, run_command, write_file }
 import ./test_tree {
-  deliver, expect_output, expect_refusal, expect_table, files_in, on_empty_disk, with_tree,
+  deliver, expect_output, expect_refusal, expect_table, files_in, on_empty_disk, output_of,
+  snapshot, table_of, text_of, with_tree,
 }
 
 test "init sets a tree up once, and leaves its samples alone" with scenarios {
@@ -82,5 +83,59 @@ test "--port and --dry-run can be repeated" with scenarios {
       "2027-02-10 -> daily/2027-02-10.jsonl: 1 new, 0 repeated",
     ])
     expect_table("report t --port a --port a", ["a 2027-02-10 2027-02-10 samples 1 3 -"])
+  })
+}
+
+test "a month goes through a dispute, a fold, a late file and a correction" with scenarios {
+  on_empty_disk(() => {
+    deliver("2020-03-01/xe-1/0000", 10, 7)
+    deliver("2020-03-01/xe-1/1800", 30, 0)
+    deliver("2020-03-02/xe-1/0000", 30, 1)
+    deliver("2020-03-02/xe-2/0600", 0, 0)
+    expect_output("init t --minutes 360", [])
+    expect output_of("dispute t inv-21 --from 2020-03-02 --to 2020-03-03 --port xe-2") == table_of([
+      "port from to resolution samples missing disputes",
+      "xe-2 2020-03-02 2020-03-02 samples 1 3 inv-21",
+      "xe-2 2020-03-03 2020-03-03 missing 0 4 inv-21",
+    ])
+    expect_output("age t", [
+      "2020-03-01 -> monthly/2020-03.jsonl: 2 new, 0 repeated",
+      "2020-03-02 -> monthly/2020-03.jsonl: 1 new, 0 repeated",
+    ])
+    expect_table("totals t 2020-03-02", [
+      "xe-1 1 3 ? ? ? ? ? ?",
+      "xe-2 1 3 0 0 2020-03-02T06:00Z 0 0 2020-03-02T06:00Z",
+    ])
+    expect_output("settle t inv-21", [])
+
+    deliver("2020-03-01/xe-1/0000", 10, 7)
+    deliver("2020-03-01/xe-1/0600", 5, 9)
+    deliver("2020-03-01/xe-1/1800", 31, 0)
+    stderr =
+      "rollup: t/samples/2020-03-01/xe-1/1800: other numbers were counted for this interval\n"
+    planned = text_of([
+      "2020-03-01 -> monthly/2020-03.jsonl: 1 new, 1 repeated",
+      "2020-03-02 -> monthly/2020-03.jsonl: 1 new, 0 repeated",
+    ])
+    before = snapshot()
+    expect run_command("age t --dry-run") == CommandResult { exit_code: 1, stdout: planned, stderr }
+    expect snapshot() == before
+
+    totals = table_of([
+      "port samples missing in_bytes in_peak in_peak_at out_bytes out_peak out_peak_at",
+      "xe-1 4 120 75 30 2020-03-01T18:00Z 17 9 2020-03-01T06:00Z",
+      "xe-9 0 124 - - - - - -",
+    ])
+    expect run_command("totals t 2020-03 --port xe-9 --port xe-1")
+      == CommandResult { exit_code: 1, stdout: totals, stderr }
+
+    gaps = table_of([
+      "port from until missing",
+      "xe-1 2020-03-01T12:00Z 2020-03-01T18:00Z 1",
+      "xe-1 2020-03-02T06:00Z 2020-04-01T00:00Z 119",
+      "xe-2 2020-03-01T00:00Z 2020-03-02T06:00Z 5",
+      "xe-2 2020-03-02T12:00Z 2020-04-01T00:00Z 118",
+    ])
+    expect run_command("gaps t 2020-03") == CommandResult { exit_code: 1, stdout: gaps, stderr }
   })
 }

@@ -1,10 +1,11 @@
 // What `age` summarizes, removes and leaves.
+import file_details
 import server/scenarios {
   CommandResult, main_host, read_file, remove_file, run_command, write_file,
 }
 import ./test_tree {
-  age_tree, deliver, expect_output, expect_table, files_in, has_folder, set_policy, snapshot,
-  with_tree,
+  age_tree, deliver, expect_output, expect_refusal, expect_table, files_in, has_folder, set_policy,
+  snapshot, with_tree,
 }
 
 test "an old day becomes one file, and its folders go" with scenarios {
@@ -106,6 +107,25 @@ test "a delivery that's under way under a hidden name is passed over" with scena
     set_policy(0, 1)
     expect run_command("age t").stderr.lines().size == 1
     expect files_in("samples") == hidden
+  })
+}
+
+test "a port's folder that can't be opened stops a table, and not the other ports' aging"
+    with scenarios {
+  with_tree(() => {
+    for port in ["a", "b"] { deliver("2027-02-10/{port}/0000", 1, 2) }
+    main_host().run_function(() => file_details.chmod("t/samples/2027-02-10/a", 0))
+    reason = "\"t/samples/2027-02-10/a\": access is denied\n"
+    expect_refusal("totals t 2027-02", reason)
+
+    // It's named when it can't be read, and again when it can't be synced.
+    expect run_command("age t") == CommandResult {
+      exit_code: 1,
+      stdout: "2027-02-10 -> daily/2027-02-10.jsonl: 1 new, 0 repeated\n",
+      stderr: "rollup: {reason}rollup: 2027-02-10 wasn't finished: {reason}",
+    }
+
+    expect files_in("samples") == ["2027-02-10/a/0000"]
   })
 }
 

@@ -98,6 +98,21 @@ test "every table refuses `minutes` just when age does, whatever its period" wit
   })
 }
 
+test "a misnamed summary has no say in `minutes`, and is named once" with scenarios {
+  with_tree(() => {
+    deliver("2027-02-10/a/0000", 1, 2)
+    age_tree()
+    stray = each("t/daily/2027-02-10", "t/monthly/2027-02-10.jsonl", "t/daily/2027-02.jsonl")
+    write_file(stray, read_file("t/daily/2027-02-10.jsonl") else panic("the day was aged"))
+    named = "rollup: {stray}: nothing with such a name belongs here\n"
+    expect run_command("report t").stderr == named
+    set_policy(2, 1, minutes: 60)
+    expect_refusal("age t", "`minutes`")
+    remove_file("t/daily/2027-02-10.jsonl")
+    expect run_command("report t").stderr == named
+  })
+}
+
 table DueDay | text: Text {
   jan_31     | "2027-01-31"
   feb_1      | "2027-02-01"

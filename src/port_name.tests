@@ -1,7 +1,7 @@
 // A port's name has the same rules as a folder, after --port and in disputes.json.
 import json
 import shlex
-import server/scenarios { run_command, write_file }
+import server/scenarios { CommandResult, run_command, write_file }
 import ./test_tree { deliver, expect_output, expect_table, files_in, with_tree }
 
 test "the * that stands for all ports in a list isn't taken for a port's name" with scenarios {
@@ -25,6 +25,17 @@ test "a * that's written in disputes.json stops aging until it's put right" with
     write_dispute([])
     expect_output("age t", [])
     expect_table("report t", ["a 2027-02-10 2027-02-10 samples 1 3 x"])
+  })
+}
+
+test "the first impossible port in disputes.json is named, along with its dispute" with scenarios {
+  with_tree(() => {
+    write_dispute(["a", "b/c", "*"])
+    expect run_command("disputes t") == CommandResult {
+      exit_code: 2,
+      stderr: "rollup: t/disputes.json: "
+        + "\"b/c\", in the dispute x, can't be the name of a port's folder\n",
+    }
   })
 }
 

@@ -205,6 +205,18 @@ test "files that can't be removed never cost the disputes their last spare" with
   })
 }
 
+test "daily summaries that can't be removed leave the last spare too" with scenarios {
+  with_limited_tree(() => {
+    for month in 1..=6 { deliver("2020-0{month}-01/a/0000", 1, 2) }
+    age_tree()
+    main_host().run_function(() => file_details.chmod("t/daily", 0o555))
+    set_policy(62, 12)
+    leave_free_entries(0)
+    expect run_command("age t").exit_code == 1 and files_in("monthly").size == 3
+    expect_disputes_can_change()
+  })
+}
+
 // The rest are about a disk that's out of bytes, where a spare only makes room if it has some.
 test "on a full disk, a spare makes room, and without one nothing is removed" with scenarios {
   with_tree(() => {

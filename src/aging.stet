@@ -3,7 +3,7 @@
 import io
 import time { Date, YearMonth }
 import ./calendar { Period }
-import ./problems { Problems }
+import ./outbox { Outbox }
 import ./removal { Stored }
 import ./spares
 import ./summary { Delivery, Summary }
@@ -22,7 +22,7 @@ type Batch {
   repeats: Int = 0,
 }
 
-pub fn run(archive: Tree, today: Date, is_dry_run: Bool, edit problems: Problems) {
+pub fn run(archive: Tree, today: Date, is_dry_run: Bool, edit outbox: Outbox) {
   claim if is_dry_run {
     io.Folder.save never called
       and io.Folder.remove never called
@@ -66,7 +66,7 @@ pub fn run(archive: Tree, today: Date, is_dry_run: Bool, edit problems: Problems
     }
   }
 
-  found = archive.days(edit problems)
+  found = archive.days(edit outbox)
   var has_removal_failed = false
   for at, day in found {
     invariant every done in found[..at] {
@@ -74,15 +74,17 @@ pub fn run(archive: Tree, today: Date, is_dry_run: Bool, edit problems: Problems
     }
 
     if not archive.policy.samples_are_due(day, today) { continue }
-    age_day(archive, day, today, is_dry_run, edit has_removal_failed, edit problems) catch e {
-      problems.report("{day} wasn't finished: {e}")
+    age_day(archive, day, today, is_dry_run, edit has_removal_failed, edit outbox) catch e {
+      outbox.add_problem("{day} wasn't finished: {e}")
     }
 
     if not is_dry_run {
-      spares.restore(archive.folder) catch e { problems.report("a spare entry wasn't kept: {e}") }
+      spares.restore(archive.folder) catch e {
+        outbox.add_problem("a spare entry wasn't kept: {e}")
+      }
     }
 
-    problems.print_held()
+    outbox.print_held()
   }
 }
 
@@ -105,7 +107,7 @@ fn age_day(
   today: Date,
   is_dry_run: Bool,
   edit has_removal_failed: Bool,
-  edit problems: Problems,
+  edit outbox: Outbox,
 ) {
   claim never uses Stdout
   claim never uses Log except [io.Folder.lock]
@@ -148,9 +150,9 @@ fn age_day(
   archive.let_disputes_go_first()
   turn = archive.take_turn(shared: is_dry_run)
   target = target_of(archive, day, today)
-  sampled = archive.sample_ports(day, edit problems)
+  sampled = archive.sample_ports(day, edit outbox)
   ports = sampled.filter(port => not turn.disputes.cover(port, day))
-  if gather(archive, turn, day, target, ports, edit problems) is some(batch) {
+  if gather(archive, turn, day, target, ports, edit outbox) is some(batch) {
     if not is_dry_run {
       spares_to_keep = batch.spares_to_keep(archive, turn, has_removal_failed)
       stored = removal.store(archive, batch.summary, spares_to_keep)
@@ -159,9 +161,9 @@ fn age_day(
       }
 
       // The samples go first, since it takes an entry to replace the daily summary.
-      earlier_problems = problems.count
+      earlier_problems = outbox.problem_count
       {
-        batch.remove_samples(archive, turn, stored, edit problems)
+        batch.remove_samples(archive, turn, stored, edit outbox)
         if batch.daily is some(daily) {
           prove every Tree.load(_, period) returned found {
             if period == daily.period { identical(found, some(daily)) }
@@ -174,14 +176,14 @@ fn age_day(
         fail e
       }
 
-      if problems.count > earlier_problems { has_removal_failed = true }
+      if outbox.problem_count > earlier_problems { has_removal_failed = true }
     }
 
-    problems.note_progress(batch.describe())
+    outbox.add_progress(batch.describe())
   }
 
   if not is_dry_run {
-    removal.remove_empty_folders(archive, day, ports, edit problems)
+    removal.remove_empty_folders(archive, day, ports, edit outbox)
   }
 }
 
@@ -203,7 +205,7 @@ fn gather(
   day: Date,
   target: Period,
   ports: [Text],
-  edit problems: Problems,
+  edit outbox: Outbox,
 ) -> Batch? {
   claim if succeeds and result is some(batch) {
     batch.day == day and batch.summary.period == target and Tree.load(_, target) returned _
@@ -242,15 +244,15 @@ fn gather(
 
   // The daily summary goes first, so that its samples are repeats if they've come again.
   var batch = Batch { day, daily, summary: archive.load_or_start(target) }
-  if undisputed is some(part) { batch.count_daily(archive, part, edit problems) }
+  if undisputed is some(part) { batch.count_daily(archive, part, edit outbox) }
   for port in ports {
-    batch.count_samples(archive, port, edit problems) catch e { problems.report("{e}") }
+    batch.count_samples(archive, port, edit outbox) catch e { outbox.add_problem("{e}") }
   }
 
   if batch.new + batch.repeats > 0 { batch } else { none }
 }
 
-fn Batch.count_daily(edit self, archive: Tree, daily: Summary, edit problems: Problems) {
+fn Batch.count_daily(edit self, archive: Tree, daily: Summary, edit outbox: Outbox) {
   claim @summary.keeps(old @summary)
   claim every delivered: [Delivery] {
     if (old @summary).is_exact(delivered) and daily.is_exact(delivered) {
@@ -262,12 +264,12 @@ fn Batch.count_daily(edit self, archive: Tree, daily: Summary, edit problems: Pr
     match @summary.absorb(port, tally) {
       :counted => @new += tally.count(tally.span)
       :repeat => @repeats += tally.count(tally.span)
-      :conflict => problems.report("{archive.daily_conflict(@day, port)}")
+      :conflict => outbox.add_problem("{archive.daily_conflict(@day, port)}")
     }
   }
 }
 
-fn Batch.count_samples(edit self, archive: Tree, port: Str, edit problems: Problems) {
+fn Batch.count_samples(edit self, archive: Tree, port: Str, edit outbox: Outbox) {
   claim every covered in @files { covered.port == port or (old @files).has(covered) }
   claim @summary.keeps(old @summary)
   claim every delivered: [Delivery] {
@@ -280,7 +282,7 @@ fn Batch.count_samples(edit self, archive: Tree, port: Str, edit problems: Probl
   var names = List<Text>()
   for name in samples.names() {
     sample = samples.read(name) catch e {
-      problems.report("{e}")
+      outbox.add_problem("{e}")
       continue
     }
 
@@ -288,7 +290,7 @@ fn Batch.count_samples(edit self, archive: Tree, port: Str, edit problems: Probl
       :counted => @new += 1
       :repeat => @repeats += 1
       :conflict => {
-        problems.report("{samples.conflict(name)}")
+        outbox.add_problem("{samples.conflict(name)}")
         continue
       }
     }
@@ -310,7 +312,7 @@ fn Batch.spares_to_keep(self, archive: Tree, turn: Turn, has_removal_failed: Boo
   if has_removal_failed { 1 } else { 0 }
 }
 
-fn Batch.remove_samples(self, archive: Tree, turn: Turn, stored: Stored, edit problems: Problems) {
+fn Batch.remove_samples(self, archive: Tree, turn: Turn, stored: Stored, edit outbox: Outbox) {
   proved require every covered in @files { not turn.disputes.cover(covered.port, @day) }
 
   claim Tree.load never called
@@ -318,7 +320,7 @@ fn Batch.remove_samples(self, archive: Tree, turn: Turn, stored: Stored, edit pr
   for covered in @files {
     samples = archive.sample_folder(@day, covered.port)
     for name in covered.names {
-      stored.remove_sample(turn, samples, name) catch e { problems.report("{e}") }
+      stored.remove_sample(turn, samples, name) catch e { outbox.add_problem("{e}") }
     }
   }
 }

@@ -6,7 +6,7 @@ import ./calendar { Interval, Period }
 import ./disputes { Dispute, Disputes }
 import ./percentile { Percentile }
 import ./policy { Policy }
-import ./problems { Problems }
+import ./outbox { Outbox, print_problem }
 import ./removal
 import ./reports
 import ./spares
@@ -58,7 +58,7 @@ claim never uses io.Folder.lock except [
 
 // Nor is a line left in the buffer, which the next read of a file would write out.
 claim before io.Folder.lock(_, _, _) { Console.print never called }
-claim never uses Stdout.write except [Problems.print_held, Console.print, cli.read, cli.report]
+claim never uses Stdout.write except [Outbox.print_held, Console.print, cli.read, cli.report]
 
 // Ages a tree of traffic samples into daily and monthly summaries.
 type Command =
@@ -116,7 +116,7 @@ Range is cli.Cli {
 Ports is cli.Cli { ports as "--port PORT" }
 BillOptions is cli.Cli { percentile as "--percentile P", ports as "--port PORT" }
 
-fn run(command: Command, edit found: Problems) {
+fn run(command: Command, edit outbox: Outbox) {
   // Only `age` ages a tree, and it does so as of the clock's date.
   claim before aging.run(_, today, is_dry_run, _) {
     command is :age(_, options)
@@ -162,48 +162,48 @@ fn run(command: Command, edit found: Problems) {
     :age(root, AgeOptions { dry_run }) => {
       archive = Tree.open_to_edit(root.path())
       archive.check_interval()
-      aging.run(archive, time.date(Clock.now()), dry_run, edit found)
+      aging.run(archive, time.date(Clock.now()), dry_run, edit outbox)
     }
     :dispute(root, name, Disputed { from, to, ports }) => {
       archive = Tree.open_to_edit(root.path())
       archive.change_disputes(open => open.record(Dispute { name, from, to, ports }))
 
       // This shows a misspelled port, or detail that was gone before the dispute came.
-      reports.print_resolutions(archive, from, to, ports, edit found) catch e {
-        found.report("the dispute is recorded, but its days can't be shown: {e}")
+      reports.print_resolutions(archive, from, to, ports, edit outbox) catch e {
+        outbox.add_problem("the dispute is recorded, but its days can't be shown: {e}")
       }
     }
     :settle(root, name) => Tree.open_to_edit(root.path()).change_disputes(open => open.settle(name))
     :disputes(root) => reports.print_disputes(Tree.open_to_read(root.path()).disputes())
     :report(root, Range { from, to, ports }) => {
-      reports.print_resolutions(Tree.open_to_read(root.path()), from, to, ports, edit found)
+      reports.print_resolutions(Tree.open_to_read(root.path()), from, to, ports, edit outbox)
     }
     :totals(root, period, Ports { ports }) => {
-      reports.print_totals(Tree.open_to_read(root.path()), period, ports, edit found)
+      reports.print_totals(Tree.open_to_read(root.path()), period, ports, edit outbox)
     }
     :gaps(root, period, Ports { ports }) => {
-      reports.print_gaps(Tree.open_to_read(root.path()), period, ports, edit found)
+      reports.print_gaps(Tree.open_to_read(root.path()), period, ports, edit outbox)
     }
     :bill(root, month, BillOptions { percentile, ports }) => {
-      reports.print_bills(Tree.open_to_read(root.path()), month, percentile, ports, edit found)
+      reports.print_bills(Tree.open_to_read(root.path()), month, percentile, ports, edit outbox)
     }
   }
 }
 
 pub fn main() -> u8 {
   command = cli.read<Command>("rollup", reject_repeats: true) catch e { return cli.report(e) }
-  var found = Problems()
-  run(command, edit found) catch e {
-    found.print_held()
-    problems.print("{e}")
+  var outbox = Outbox()
+  run(command, edit outbox) catch e {
+    outbox.print_held()
+    print_problem("{e}")
     return 2
   }
 
-  found.print_held()
+  outbox.print_held()
   if Stdout.flush() is :failed(reason) {
-    problems.print("the output is incomplete: {reason}")
+    print_problem("the output is incomplete: {reason}")
     return 2
   }
 
-  if found.count == 0 { 0 } else { 1 }
+  if outbox.problem_count == 0 { 0 } else { 1 }
 }

@@ -2,11 +2,12 @@
 // one.
 import io
 import time { Date }
-import ./problems { Problems, Unusable }
+import ./outbox { Outbox }
 import ./spares
 import ./summary { Summary }
 import ./summary_file
 import ./tree { SampleFolder, Tree, Turn }
+import ./unusable
 
 // A summary as it was read back from its file, once that had been synced.
 pub type Stored { pub readonly summary: Summary }
@@ -32,7 +33,10 @@ pub fn store(archive: Tree, summary: Summary, spares_to_keep: Size = 0) -> Store
     return Stored { summary: saved }
   }
 
-  fail Unusable { path: archive.folder.name_of(path), reason: "it doesn't read back as written" }
+  fail unusable.Unusable {
+    path: archive.folder.name_of(path),
+    reason: "it doesn't read back as written",
+  }
 }
 
 // Reads the file again, since it may have been delivered anew after it was counted.
@@ -97,7 +101,7 @@ spec fn Stored.can_replace(self, turn: Turn, daily: Summary, port: Text) -> Bool
 // Removes those of the ports' folders that are empty, and then the day's if that is. The kernel
 // refuses to remove one that a late file has just arrived in. This also makes the removal of the
 // day's samples durable.
-pub fn remove_empty_folders(archive: Tree, day: Date, ports: [Text], edit problems: Problems) {
+pub fn remove_empty_folders(archive: Tree, day: Date, ports: [Text], edit outbox: Outbox) {
   claim every port in ports {
     io.Folder.remove_folder_if_empty(_, tree.port_path(day, port), _) called
   }
@@ -108,7 +112,7 @@ pub fn remove_empty_folders(archive: Tree, day: Date, ports: [Text], edit proble
       if archive.folder.remove_folder_if_empty(path, durable: false) { continue }
       if archive.folder.stat(path)?.kind != :folder { continue }
     } catch e {
-      problems.report("{e}")
+      outbox.add_problem("{e}")
     }
 
     remaining.push(path)

@@ -1,5 +1,6 @@
 import system { FakeDisk }
 import ./policy { Policy }
+import ./unusable
 
 test "a file that's corrected after it was counted isn't removed"
     with Fs, Disk, FileInfo, FileControl = FakeDisk.new() {
@@ -15,7 +16,7 @@ test "a file that's corrected after it was counted isn't removed"
   stored = store(archive, summary)
 
   Fs.write_file(path, "1 3\n")
-  expect stored.remove_sample(turn, samples, "0000") fails Unusable { .. }
+  expect stored.remove_sample(turn, samples, "0000") fails unusable.Unusable { .. }
   expect Fs.files.has(path)
 
   Fs.write_file(path, "1 2\n")

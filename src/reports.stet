@@ -5,7 +5,7 @@ import ./bill { Figure }
 import ./calendar { Days, Interval, Period }
 import ./disputes { Disputes, Name }
 import ./percentile { Percentile }
-import ./problems { Problems }
+import ./outbox { Outbox }
 import ./ranking { Reading }
 import ./survey { Month, PortDay, Query }
 import ./tally { Flow, Slot, Span, Tally, Traffic }
@@ -26,7 +26,7 @@ fn read_period(
   archive: Tree,
   period: Period,
   ports: [Text],
-  edit problems: Problems,
+  edit outbox: Outbox,
   with_rankings: Bool = false,
 ) -> Month {
   claim if succeeds and period is :month(_) { result.whole.period == period }
@@ -39,15 +39,15 @@ fn read_period(
   archive.check_interval()
 
   // This fails if a level's folder is gone, and names any stray, which may belong to the period.
-  _ = archive.months(edit problems)
+  _ = archive.months(edit outbox)
   query = Query { days: period.days(), ports, with_rankings }
-  found = survey.read_month(archive, period.year_month(), query, edit problems)
-  problems.print_held()
+  found = survey.read_month(archive, period.year_month(), query, edit outbox)
+  outbox.print_held()
   archive.check_interval()  // The first summary may have been made meanwhile.
   found
 }
 
-pub fn print_totals(archive: Tree, period: Period, only_ports: [Text], edit problems: Problems) {
+pub fn print_totals(archive: Tree, period: Period, only_ports: [Text], edit outbox: Outbox) {
   // Each slot is counted as a sample or as missing, and any numbers are the survey's.
   claim before print_total(port, count, missing, traffic, _) {
     span = period.span(archive.policy.minutes)
@@ -62,7 +62,7 @@ pub fn print_totals(archive: Tree, period: Period, only_ports: [Text], edit prob
     }
   }
 
-  found = read_period(archive, period, only_ports, edit problems)
+  found = read_period(archive, period, only_ports, edit outbox)
   prove if period is :month(_) { found.whole.period == period }
   prove if period is :day(day) {
     every known in found.port_days { known.day == day }
@@ -115,7 +115,7 @@ fn flow_cells(flow: Flow, interval: Interval) -> Text {
   "{flow.total}\t{flow.peak}\t{calendar.format(flow.peak_slot, interval)}"
 }
 
-pub fn print_gaps(archive: Tree, period: Period, only_ports: [Text], edit problems: Problems) {
+pub fn print_gaps(archive: Tree, period: Period, only_ports: [Text], edit outbox: Outbox) {
   // A port's gaps are exactly its slots that have no sample.
   claim before print_gaps_of(port, gaps, _) {
     any survey.read_month(_, _, _, _) returned month {
@@ -127,7 +127,7 @@ pub fn print_gaps(archive: Tree, period: Period, only_ports: [Text], edit proble
     }
   }
 
-  found = read_period(archive, period, only_ports, edit problems)
+  found = read_period(archive, period, only_ports, edit outbox)
   interval = archive.policy.minutes
   Console.print("port\tfrom\tuntil\tmissing")
   for port in found.ports.keys().sorted() {
@@ -147,7 +147,7 @@ pub fn print_bills(
   month: YearMonth,
   percentile: Percentile,
   only_ports: [Text],
-  edit problems: Problems,
+  edit outbox: Outbox,
 ) {
   // It counts as `print_totals` does, and each figure is that of the survey's samples.
   claim before print_bill(port, count, missing, figure, _, interval) {
@@ -165,7 +165,7 @@ pub fn print_bills(
   }
 
   period = Period.month(month)
-  found = read_period(archive, period, only_ports, edit problems, with_rankings: true)
+  found = read_period(archive, period, only_ports, edit outbox, with_rankings: true)
   open = archive.disputes()
   interval = archive.policy.minutes
   span = period.span(interval)
@@ -220,7 +220,7 @@ pub fn print_resolutions(
   from: Date?,
   to: Date?,
   only_ports: [Text],
-  edit problems: Problems,
+  edit outbox: Outbox,
 ) {
   // A row only gives a day the resolution that the files were seen to back.
   claim before print_run(port, run, _) {
@@ -242,14 +242,14 @@ pub fn print_resolutions(
 
   archive.check_interval()
   var timeline = Timeline(archive.disputes()), ports = Set.of(only_ports)
-  months = archive.months(edit problems)
-  problems.print_held()
+  months = archive.months(edit outbox)
+  outbox.print_held()
   for month in months {
     invariant every added in timeline.added { was_surveyed(added) }
 
     if month.last_day() < query.days.first or query.days.last < month.first_day() { continue }
-    found = survey.read_month(archive, month, query, edit problems)
-    problems.print_held()
+    found = survey.read_month(archive, month, query, edit outbox)
+    outbox.print_held()
     ports.add_all(found.ports)
     for port_day in found.port_days { timeline.add(port_day) }
   }

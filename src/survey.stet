@@ -3,7 +3,7 @@
 import io
 import time { Date, YearMonth }
 import ./calendar { Days, Period }
-import ./problems { Problems }
+import ./outbox { Outbox }
 import ./summary { Delivery, Summary }
 import ./tally { Fingerprint, Slot, Tally, Traffic }
 import ./tree { SampleFolder, Tree }
@@ -39,7 +39,7 @@ pub fn Month.tally_of(self, port: Str) -> Tally {
   @whole.ports.get(port) else summary.empty_tally(@whole.period, @whole.interval)
 }
 
-pub fn read_month(archive: Tree, month: YearMonth, query: Query, edit problems: Problems) -> Month {
+pub fn read_month(archive: Tree, month: YearMonth, query: Query, edit outbox: Outbox) -> Month {
   claim never uses Stdout
   claim never uses Log except [io.Folder.lock]
 
@@ -83,7 +83,7 @@ pub fn read_month(archive: Tree, month: YearMonth, query: Query, edit problems: 
     }
 
     daily = archive.load_or_start(:day(day), query.with_rankings)
-    sampled = archive.sample_ports(day, edit problems)
+    sampled = archive.sample_ports(day, edit outbox)
     ports.extend(daily.ports.keys() + sampled)
     if not query.days.has(day) { continue }
 
@@ -93,7 +93,7 @@ pub fn read_month(archive: Tree, month: YearMonth, query: Query, edit problems: 
       calendar.days_do_not_overlap(found.day, day, whole.interval)
     }
 
-    port_days.append(read_day(archive, day, daily, sampled, query, edit whole, edit problems))
+    port_days.append(read_day(archive, day, daily, sampled, query, edit whole, edit outbox))
   }
 
   Month {
@@ -153,7 +153,7 @@ fn read_day(
   sampled: [Text],
   query: Query,
   edit whole: Summary,
-  edit problems: Problems,
+  edit outbox: Outbox,
 ) -> List<PortDay> {
   claim if succeeds {
     differs_only_on(day, whole, old whole) and whole.keeps(old whole)
@@ -185,7 +185,7 @@ fn read_day(
 
   empty = Summary(:day(day), whole.interval)
   var detail = Detail { day, known: empty, files: empty }
-  detail.count_daily(archive, daily.only((port, _) => query.wants(port)), edit whole, edit problems)
+  detail.count_daily(archive, daily.only((port, _) => query.wants(port)), edit whole, edit outbox)
   spec start = detail
   prove every port: Text {
     every slot: Slot {
@@ -202,7 +202,7 @@ fn read_day(
       }
     }
 
-    detail.count_samples(archive, port, edit whole, edit problems)
+    detail.count_samples(archive, port, edit whole, edit outbox)
   }
 
   prove detail.known.span() == Period.day(day).span(whole.interval)
@@ -245,7 +245,7 @@ fn Detail.count_daily(
   archive: Tree,
   daily: Summary,
   edit whole: Summary,
-  edit problems: Problems,
+  edit outbox: Outbox,
 ) {
   proved require @known.interval == whole.interval
 
@@ -264,7 +264,7 @@ fn Detail.count_daily(
     invariant only_gained_from(daily, @known, old @known)
 
     if whole.absorb(port, tally) is :conflict {
-      problems.report("{archive.daily_conflict(@day, port)}")
+      outbox.add_problem("{archive.daily_conflict(@day, port)}")
     } else {
       _ = @known.absorb(port, tally)
     }
@@ -276,7 +276,7 @@ fn Detail.count_samples(
   archive: Tree,
   port: Str,
   edit whole: Summary,
-  edit problems: Problems,
+  edit outbox: Outbox,
 ) {
   proved require @known.interval == whole.interval
 
@@ -301,12 +301,12 @@ fn Detail.count_samples(
 
     spec earlier = whole
     sample = samples.read(name) catch e {
-      problems.report("{e}")
+      outbox.add_problem("{e}")
       continue
     }
 
     if whole.add(port, sample) is :conflict or @known.add(port, sample) is :conflict {
-      problems.report("{samples.conflict(name)}")
+      outbox.add_problem("{samples.conflict(name)}")
     } else {
       _ = @files.add(port, sample)
     }

@@ -14,12 +14,13 @@ import time { Date, YearMonth }
 import ./calendar { Interval, Period }
 import ./disputes { Disputes }
 import ./policy { Policy }
-import ./problems { Problems, Unusable }
+import ./outbox { Outbox }
 import ./sample_file
 import ./spares
 import ./summary { Delivery, Summary }
 import ./summary_file
 import ./tally { Sample }
+import ./unusable
 
 const policy_file = "policy.json"
 const disputes_file = "disputes.json"
@@ -42,7 +43,7 @@ pub fn create(path: Path, policy: Policy) {
   folder = io.Folder.open_or_create(path)
   _lock = folder.lock()
   if folder.exists(policy_file) {
-    fail Unusable { path: folder.name, reason: "it's set up already" }
+    fail unusable.Unusable { path: folder.name, reason: "it's set up already" }
   }
 
   for name in [samples_folder, daily_folder, monthly_folder] { folder.make_folders(name) }
@@ -60,7 +61,7 @@ fn save_json<T: Json>(folder: io.Folder, name: Str, value: T) {
 fn read_json<T: Json + Owned>(folder: io.Folder, name: Str) -> T {
   contents = folder.read(name)
   json.decode_saved<T>(contents) catch e {
-    fail Unusable { path: folder.name_of(name), reason: "{e}" }
+    fail unusable.Unusable { path: folder.name_of(name), reason: "{e}" }
   }
 }
 
@@ -76,7 +77,10 @@ fn Tree.of(take folder: io.Folder) -> Tree {
   }
 
   policy = read_json<Policy>(folder, policy_file) catch io.Error { reason: :missing, .. } {
-    fail Unusable { path: folder.name, reason: "it has no {policy_file}, so run `rollup init`" }
+    fail unusable.Unusable {
+      path: folder.name,
+      reason: "it has no {policy_file}, so run `rollup init`",
+    }
   }
 
   Tree { folder, policy }
@@ -124,7 +128,7 @@ pub fn Tree.disputes(self) -> Disputes {
   for dispute in listed.open {
     port = dispute.ports.first_where(named => not is_port_name(named)) else continue
     reason = "\"{port}\", in the dispute {dispute.name}, can't be the name of a port's folder"
-    fail Unusable { path: @folder.name_of(disputes_file), reason }
+    fail unusable.Unusable { path: @folder.name_of(disputes_file), reason }
   }
 
   listed
@@ -138,7 +142,7 @@ pub fn Tree.change_disputes(self, change: fn(edit Disputes) fails disputes.Refus
   turn = @take_turn()
   var changed = turn.disputes
   change(edit changed) catch refusal {
-    fail Unusable { path: @folder.name_of(disputes_file), reason: refusal.message }
+    fail unusable.Unusable { path: @folder.name_of(disputes_file), reason: refusal.message }
   }
 
   save_json(@folder, disputes_file, changed)
@@ -173,9 +177,9 @@ pub fn summary_path(period: Period) -> Text {
 }
 
 // Returns the days that have a folder of samples or a daily summary, oldest first.
-pub fn Tree.days(self, edit problems: Problems) -> List<Date> {
-  var days = @list_dated(samples_folder, edit problems, name => Date.parse(name))
-    + @list_dated(daily_folder, edit problems, name => Date.parse(try name.strip_suffix(suffix)))
+pub fn Tree.days(self, edit outbox: Outbox) -> List<Date> {
+  var days = @list_dated(samples_folder, edit outbox, name => Date.parse(name))
+    + @list_dated(daily_folder, edit outbox, name => Date.parse(try name.strip_suffix(suffix)))
   days.sort()
   days.dedup()
   days
@@ -183,10 +187,10 @@ pub fn Tree.days(self, edit problems: Problems) -> List<Date> {
 
 // Returns the months that have anything at any level, oldest first. The finer levels are listed
 // first, so that a month isn't missed if it's aged meanwhile.
-pub fn Tree.months(self, edit problems: Problems) -> List<YearMonth> {
-  var months = @days(edit problems).map(day => day.year_month()) + @list_dated(
+pub fn Tree.months(self, edit outbox: Outbox) -> List<YearMonth> {
+  var months = @days(edit outbox).map(day => day.year_month()) + @list_dated(
     monthly_folder,
-    edit problems,
+    edit outbox,
     name => YearMonth.parse(try name.strip_suffix(suffix)),
   )
   months.sort()
@@ -197,7 +201,7 @@ pub fn Tree.months(self, edit problems: Problems) -> List<YearMonth> {
 fn Tree.list_dated<T: Owned>(
   self,
   path: Str,
-  edit problems: Problems,
+  edit outbox: Outbox,
   parse: fn(Str) -> T?,
 ) -> List<T> {
   var found = List<T>()
@@ -206,7 +210,7 @@ fn Tree.list_dated<T: Owned>(
     if parse(name) is some(dated) {
       found.push(dated)
     } else {
-      problems.report("{@folder.name_of(path)}/{name}: nothing with such a name belongs here")
+      outbox.add_problem("{@folder.name_of(path)}/{name}: nothing with such a name belongs here")
     }
   }
 
@@ -214,10 +218,10 @@ fn Tree.list_dated<T: Owned>(
 }
 
 // Returns the ports that have a folder of samples for this day.
-pub fn Tree.sample_ports(self, day: Date, edit problems: Problems) -> List<Text> {
+pub fn Tree.sample_ports(self, day: Date, edit outbox: Outbox) -> List<Text> {
   entries = @folder.list(day_path(day)) catch e {
     if e.reason is not :missing | :not_folder | :link { fail e }
-    if e.reason is not :missing { problems.report("{e}") }
+    if e.reason is not :missing { outbox.add_problem("{e}") }
     return []
   }
 
@@ -228,7 +232,7 @@ pub fn Tree.sample_ports(self, day: Date, edit problems: Problems) -> List<Text>
     if entry.stat.kind is :folder and is_port_name(name) {
       ports.push(name)
     } else {
-      problems.report("{@folder.name_of(port_path(day, name))}: it isn't a port's folder")
+      outbox.add_problem("{@folder.name_of(port_path(day, name))}: it isn't a port's folder")
     }
   }
 
@@ -267,12 +271,15 @@ pub fn SampleFolder.read(self, name: Str) -> Sample {
 
   contents = @folder.read(name, max_sample_bytes)
   sample_file.parse(@day, name, contents, @interval) catch flaw {
-    fail Unusable { path: @folder.name_of(name), reason: flaw.message }
+    fail unusable.Unusable { path: @folder.name_of(name), reason: flaw.message }
   }
 }
 
-pub fn SampleFolder.conflict(self, name: Str) -> Unusable {
-  Unusable { path: @folder.name_of(name), reason: "other numbers were counted for this interval" }
+pub fn SampleFolder.conflict(self, name: Str) -> unusable.Unusable {
+  unusable.Unusable {
+    path: @folder.name_of(name),
+    reason: "other numbers were counted for this interval",
+  }
 }
 
 // Whether all that's been read so far came from `delivered`: each sample was delivered for the port
@@ -306,7 +313,7 @@ pub fn Tree.load(self, period: Period, with_rankings: Bool = true) -> Summary? {
   path = summary_path(period)
   contents = @folder.read(path) catch io.Error { reason: :missing, .. } { return none }
   summary_file.decode(contents, period, @policy.minutes, with_rankings) catch damage {
-    fail Unusable { path: @folder.name_of(path), reason: damage.message }
+    fail unusable.Unusable { path: @folder.name_of(path), reason: damage.message }
   }
 }
 
@@ -334,7 +341,7 @@ pub fn Tree.check_interval(self) {
 
   if is_changed {
     path = @folder.name_of(policy_file)
-    fail Unusable { path, reason: "`minutes` isn't what the summaries were made with" }
+    fail unusable.Unusable { path, reason: "`minutes` isn't what the summaries were made with" }
   }
 }
 
@@ -356,7 +363,10 @@ pub fn Tree.has_summary(self, period: Period) -> Bool {
   @folder.exists(summary_path(period))
 }
 
-pub fn Tree.daily_conflict(self, day: Date, port: Str) -> Unusable {
+pub fn Tree.daily_conflict(self, day: Date, port: Str) -> unusable.Unusable {
   path = @folder.name_of(summary_path(:day(day)))
-  Unusable { path, reason: "its samples of {port} clash with those in the monthly summary" }
+  unusable.Unusable {
+    path,
+    reason: "its samples of {port} clash with those in the monthly summary",
+  }
 }

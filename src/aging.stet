@@ -59,17 +59,17 @@ pub fn run(archive: Tree, today: Date, is_dry_run: Bool, edit outbox: Outbox) {
 
   // It starts on each day that it finds and the policy doesn't keep.
   claim if succeeds {
-    any Tree.days(_, _) returned days {
-      every day in days {
+    any Tree.days(_, _) returned listed {
+      every day in listed {
         archive.policy.keeps_day(day, today) or age_day(_, day) called
       }
     }
   }
 
-  found = archive.days(edit outbox)
+  days = archive.days(edit outbox)
   var has_removal_failed = false
-  for at, day in found {
-    invariant every done in found[..at] {
+  for at, day in days {
+    invariant every done in days[..at] {
       archive.policy.keeps_day(done, today) or age_day(_, done) called
     }
 
@@ -126,15 +126,15 @@ fn age_day(
 
   claim before removal.store(_, saved) {
     Tree.load(_, saved.period) returned _
-      and every Tree.load(_, period) returned found {
-        if period == saved.period and found is some(was) { loses_nothing(was, saved) }
+      and every Tree.load(_, period) returned loaded {
+        if period == saved.period and loaded is some(was) { loses_nothing(was, saved) }
       }
   }
 
   // The daily summary that's judged is the one that's in the file.
   claim before Stored.remove_daily(_, _, _, daily) {
-    any Tree.load(_, period) returned found {
-      period == daily.period and identical(found, some(daily))
+    any Tree.load(_, period) returned loaded {
+      period == daily.period and identical(loaded, some(daily))
     }
   }
 
@@ -156,8 +156,8 @@ fn age_day(
     if not is_dry_run {
       spares_to_keep = batch.spares_to_keep(archive, turn, has_removal_failed)
       stored = removal.store(archive, batch.summary, spares_to_keep)
-      prove every Tree.load(_, period) returned found {
-        period == target or identical(found, batch.daily)
+      prove every Tree.load(_, period) returned loaded {
+        period == target or identical(loaded, batch.daily)
       }
 
       // The samples go first, since it takes an entry to replace the daily summary.
@@ -165,8 +165,8 @@ fn age_day(
       {
         batch.remove_samples(archive, turn, stored, edit outbox)
         if batch.daily is some(daily) {
-          prove every Tree.load(_, period) returned found {
-            if period == daily.period { identical(found, some(daily)) }
+          prove every Tree.load(_, period) returned loaded {
+            if period == daily.period { identical(loaded, some(daily)) }
           }
 
           stored.remove_daily(archive, turn, daily)
@@ -212,10 +212,10 @@ fn gather(
   }
 
   claim if succeeds and result is some(batch) {
-    every Tree.load(_, period) returned found {
+    every Tree.load(_, period) returned loaded {
       if period != target {
-        identical(found, batch.daily)
-      } else if found is some(was) {
+        identical(loaded, batch.daily)
+      } else if loaded is some(was) {
         batch.summary.keeps(was)
       }
     }

@@ -131,17 +131,17 @@ pub fn Ranking.reading_at(self, percentile: Percentile) -> Reading? {
   require 0 < @count <= @capacity
 
   claim every readings: [Reading] {
-    if @ranks(readings) and result is some(found) { is_percentile(found, readings, percentile) }
+    if @ranks(readings) and result is some(billed) { is_percentile(billed, readings, percentile) }
   }
 
   claim (result is not none) == @reaches(percentile)
   claim if percentile.percent >= 95 or @has_full_depth() { result is not none }
 
   passed_over = @count * (100 - percentile.percent) / 100
-  found = try @highest.get(passed_over)
-  prove if is_in_order(@highest) { count_before(found, @highest) == passed_over }
+  billed = try @highest.get(passed_over)
+  prove if is_in_order(@highest) { count_before(billed, @highest) == passed_over }
 
-  found
+  billed
 }
 
 // How many of the readings have more bytes than this one, or as many and are earlier.

@@ -31,8 +31,8 @@ fn read_period(
 ) -> Month {
   claim if succeeds and period is :month(_) { result.whole.period == period }
   claim if succeeds {
-    any survey.read_month(_, _, query, _) returned found {
-      identical(found, result) and query.with_rankings == with_rankings
+    any survey.read_month(_, _, query, _) returned surveyed {
+      identical(surveyed, result) and query.with_rankings == with_rankings
     }
   }
 
@@ -41,31 +41,33 @@ fn read_period(
   // This fails if a level's folder is gone, and names any stray, which may belong to the period.
   _ = archive.months(edit outbox)
   query = Query { days: period.days(), ports, with_rankings }
-  found = survey.read_month(archive, period.year_month(), query, edit outbox)
+  surveyed = survey.read_month(archive, period.year_month(), query, edit outbox)
   outbox.print_held()
   archive.check_interval()  // The first summary may have been made meanwhile.
-  found
+  surveyed
 }
 
 pub fn print_totals(archive: Tree, period: Period, only_ports: [Text], edit outbox: Outbox) {
   // Each slot is counted as a sample or as missing, and any numbers are the survey's.
   claim before print_total(port, count, missing, traffic, _) {
     span = period.span(archive.policy.minutes)
-    any survey.read_month(_, _, _, _) returned month {
-      count == samples_in(month, port, span) and missing == span.size() - count and match period {
-        :month(_) =>
-          month.whole.period == period and traffic == month.whole.ports.get(port)?.traffic
-        :day(day) => traffic is none or any known in month.port_days {
-          known.port == port and known.day == day and known.traffic == traffic
+    any survey.read_month(_, _, _, _) returned surveyed {
+      count == samples_in(surveyed, port, span)
+        and missing == span.size() - count
+        and match period {
+          :month(_) =>
+            surveyed.whole.period == period and traffic == surveyed.whole.ports.get(port)?.traffic
+          :day(day) => traffic is none or any known in surveyed.port_days {
+            known.port == port and known.day == day and known.traffic == traffic
+          }
         }
-      }
     }
   }
 
-  found = read_period(archive, period, only_ports, edit outbox)
-  prove if period is :month(_) { found.whole.period == period }
+  surveyed = read_period(archive, period, only_ports, edit outbox)
+  prove if period is :month(_) { surveyed.whole.period == period }
   prove if period is :day(day) {
-    every known in found.port_days { known.day == day }
+    every known in surveyed.port_days { known.day == day }
   }
 
   interval = archive.policy.minutes
@@ -74,21 +76,21 @@ pub fn print_totals(archive: Tree, period: Period, only_ports: [Text], edit outb
     "port\tsamples\tmissing\tin_bytes\tin_peak\tin_peak_at\tout_bytes\tout_peak\tout_peak_at"
   )
 
-  for port in found.ports.keys().sorted() {
-    tally = found.tally_of(port)
+  for port in surveyed.ports.keys().sorted() {
+    tally = surveyed.tally_of(port)
     count = tally.count(span)
     traffic = match period {
       :month(_) => tally.traffic
-      :day(_) => found.port_days.first_where(other => other.port == port)?.traffic
+      :day(_) => surveyed.port_days.first_where(other => other.port == port)?.traffic
     }
 
     print_total(port, count, span.size() - count, traffic, interval)
   }
 }
 
-spec fn samples_in(month: Month, port: Str, span: Span) -> Int {
+spec fn samples_in(surveyed: Month, port: Str, span: Span) -> Int {
   range_list(span.first, span.end)
-    .count(at => Slot.of(at) is some(slot) and month.whole.mark_at(port, slot) is not none)
+    .count(at => Slot.of(at) is some(slot) and surveyed.whole.mark_at(port, slot) is not none)
 }
 
 fn print_total(port: Str, count: Int, missing: Int, traffic: Traffic?, interval: Interval) {
@@ -118,20 +120,20 @@ fn flow_cells(flow: Flow, interval: Interval) -> Text {
 pub fn print_gaps(archive: Tree, period: Period, only_ports: [Text], edit outbox: Outbox) {
   // A port's gaps are exactly its slots that have no sample.
   claim before print_gaps_of(port, gaps, _) {
-    any survey.read_month(_, _, _, _) returned month {
+    any survey.read_month(_, _, _, _) returned surveyed {
       every slot: Slot {
         gaps.any(gap => gap.has(slot))
           == (period.span(archive.policy.minutes).has(slot)
-            and month.whole.mark_at(port, slot) is none)
+            and surveyed.whole.mark_at(port, slot) is none)
       }
     }
   }
 
-  found = read_period(archive, period, only_ports, edit outbox)
+  surveyed = read_period(archive, period, only_ports, edit outbox)
   interval = archive.policy.minutes
   Console.print("port\tfrom\tuntil\tmissing")
-  for port in found.ports.keys().sorted() {
-    print_gaps_of(port, found.tally_of(port).gaps(period.span(interval)), interval)
+  for port in surveyed.ports.keys().sorted() {
+    print_gaps_of(port, surveyed.tally_of(port).gaps(period.span(interval)), interval)
   }
 }
 
@@ -152,12 +154,12 @@ pub fn print_bills(
   // It counts as `print_totals` does, and each figure is that of the survey's samples.
   claim before print_bill(port, count, missing, figure, _, interval) {
     span = Period.month(month).span(interval)
-    interval == archive.policy.minutes and any survey.read_month(_, _, query, _) returned found {
+    interval == archive.policy.minutes and any survey.read_month(_, _, query, _) returned surveyed {
       query.with_rankings
-        and found.whole.period == :month(month)
-        and count == samples_in(found, port, span)
+        and surveyed.whole.period == :month(month)
+        and count == samples_in(surveyed, port, span)
         and missing == span.size() - count
-        and match found.whole.ports.get(port) {
+        and match surveyed.whole.ports.get(port) {
           some(counted) => figure.is_that_of(counted, interval, percentile)
           none => figure is :no_samples
         }
@@ -165,15 +167,15 @@ pub fn print_bills(
   }
 
   period = Period.month(month)
-  found = read_period(archive, period, only_ports, edit outbox, with_rankings: true)
+  surveyed = read_period(archive, period, only_ports, edit outbox, with_rankings: true)
   open = archive.disputes()
   interval = archive.policy.minutes
   span = period.span(interval)
   figure_names = "in_p{percentile}\tin_p{percentile}_at\tout_p{percentile}\tout_p{percentile}_at"
   Console.print("port\tsamples\tmissing\t{figure_names}\tbits_per_second\tdisputes")
 
-  for port in found.ports.keys().sorted() {
-    tally = found.tally_of(port)
+  for port in surveyed.ports.keys().sorted() {
+    tally = surveyed.tally_of(port)
     count = tally.count(span)
     names = open.names_during(port, period.days())
     figure = bill.figure_of(tally, interval, percentile)
@@ -226,9 +228,9 @@ pub fn print_resolutions(
   claim before print_run(port, run, _) {
     run.resolution is :missing or every day: Date {
       if run.days.first <= day <= run.days.last {
-        any survey.read_month(_, _, _, _) returned month {
-          any found in month.port_days {
-            found.port == port and found.day == day and found.resolution == run.resolution
+        any survey.read_month(_, _, _, _) returned surveyed {
+          any port_day in surveyed.port_days {
+            port_day.port == port and port_day.day == day and port_day.resolution == run.resolution
           }
         }
       }
@@ -248,10 +250,10 @@ pub fn print_resolutions(
     invariant every added in timeline.added { was_surveyed(added) }
 
     if month.last_day() < query.days.first or query.days.last < month.first_day() { continue }
-    found = survey.read_month(archive, month, query, edit outbox)
+    surveyed = survey.read_month(archive, month, query, edit outbox)
     outbox.print_held()
-    ports.add_all(found.ports)
-    for port_day in found.port_days { timeline.add(port_day) }
+    ports.add_all(surveyed.ports)
+    for port_day in surveyed.port_days { timeline.add(port_day) }
   }
 
   archive.check_interval()  // The first summary may have been made meanwhile.
@@ -271,6 +273,6 @@ fn print_run(port: Str, run: Run, interval: Interval) {
   Console.print("{port}\t{dates}\t{run.resolution.name}\t{run.count}\t{missing}\t{names}")
 }
 
-spec fn was_surveyed(found: PortDay) -> Bool {
-  any survey.read_month(_, _, _, _) returned month { month.port_days.has(found) }
+spec fn was_surveyed(port_day: PortDay) -> Bool {
+  any survey.read_month(_, _, _, _) returned surveyed { surveyed.port_days.has(port_day) }
 }

@@ -45,15 +45,18 @@ pub fn read_month(archive: Tree, month: YearMonth, query: Query, edit outbox: Ou
 
   // No day is given a finer resolution than the files that were read can back.
   claim if succeeds {
-    every found in result.port_days { query.days.has(found.day) and is_backed(found, result.whole) }
+    every port_day in result.port_days {
+      query.days.has(port_day.day) and is_backed(port_day, result.whole)
+    }
   }
 
   // If the summaries that it read were exact, so are the month's numbers and each day's.
   claim if succeeds {
     every delivered: [Delivery] {
       if tree.reads_came_from(delivered) {
-        result.whole.is_exact(delivered)
-          and every found in result.port_days { has_exact_traffic(found, result.whole, delivered) }
+        result.whole.is_exact(delivered) and every port_day in result.port_days {
+          has_exact_traffic(port_day, result.whole, delivered)
+        }
       }
     }
   }
@@ -73,13 +76,16 @@ pub fn read_month(archive: Tree, month: YearMonth, query: Query, edit outbox: Ou
     invariant every delivered: [Delivery] {
       if tree.reads_came_from(delivered) {
         whole.is_exact(delivered)
-          and every found in port_days { has_exact_traffic(found, whole, delivered) }
+          and every port_day in port_days { has_exact_traffic(port_day, whole, delivered) }
       }
     }
 
-    invariant every found in port_days { query.days.has(found.day) and is_backed(found, whole) }
-    invariant every found in port_days {
-      found.day.day_number() < month.first_day().day_number() + at
+    invariant every port_day in port_days {
+      query.days.has(port_day.day) and is_backed(port_day, whole)
+    }
+
+    invariant every port_day in port_days {
+      port_day.day.day_number() < month.first_day().day_number() + at
     }
 
     daily = archive.load_or_start(:day(day), query.with_rankings)
@@ -87,10 +93,11 @@ pub fn read_month(archive: Tree, month: YearMonth, query: Query, edit outbox: Ou
     ports.extend(daily.ports.keys() + sampled)
     if not query.days.has(day) { continue }
 
-    prove every found in port_days {
-      Period.day(found.day).span(whole.interval).end <= Period.day(day).span(whole.interval).first
+    prove every port_day in port_days {
+      Period.day(port_day.day).span(whole.interval).end
+        <= Period.day(day).span(whole.interval).first
     } by {
-      calendar.days_do_not_overlap(found.day, day, whole.interval)
+      calendar.days_do_not_overlap(port_day.day, day, whole.interval)
     }
 
     port_days.append(read_day(archive, day, daily, sampled, query, edit whole, edit outbox))
@@ -104,14 +111,14 @@ pub fn read_month(archive: Tree, month: YearMonth, query: Query, edit outbox: Ou
 }
 
 // Whether each sample that's counted on this port's day was seen at its resolution or a finer one.
-pub spec fn is_backed(found: PortDay, whole: Summary) -> Bool {
+pub spec fn is_backed(port_day: PortDay, whole: Summary) -> Bool {
   every slot: Slot {
-    if Period.day(found.day).span(whole.interval).has(slot)
-        and whole.mark_at(found.port, slot) is some(mark) {
-      match found.resolution {
-        :samples => was_in_file(found.port, slot, mark)
-        :daily =>
-          was_in_file(found.port, slot, mark) or was_in_daily(found.day, found.port, slot, mark)
+    if Period.day(port_day.day).span(whole.interval).has(slot)
+        and whole.mark_at(port_day.port, slot) is some(mark) {
+      match port_day.resolution {
+        :samples => was_in_file(port_day.port, slot, mark)
+        :daily => was_in_file(port_day.port, slot, mark)
+          or was_in_daily(port_day.day, port_day.port, slot, mark)
         :monthly => true
         :missing => false
       }
@@ -120,13 +127,13 @@ pub spec fn is_backed(found: PortDay, whole: Summary) -> Bool {
 }
 
 // Whether a day's traffic, if it's known, is that of an exact tally with all the day's samples.
-pub spec fn has_exact_traffic(found: PortDay, whole: Summary, delivered: [Delivery]) -> Bool {
-  found.traffic is none or any known: Tally {
-    known.traffic == found.traffic
-      and known.span == Period.day(found.day).span(whole.interval)
-      and summary.is_exact_tally(found.port, known, delivered)
+pub spec fn has_exact_traffic(port_day: PortDay, whole: Summary, delivered: [Delivery]) -> Bool {
+  port_day.traffic is none or any known: Tally {
+    known.traffic == port_day.traffic
+      and known.span == Period.day(port_day.day).span(whole.interval)
+      and summary.is_exact_tally(port_day.port, known, delivered)
       and every slot: Slot {
-        if known.span.has(slot) and whole.mark_at(found.port, slot) is some(mark) {
+        if known.span.has(slot) and whole.mark_at(port_day.port, slot) is some(mark) {
           known.mark_at(slot) == mark
         }
       }
@@ -165,19 +172,19 @@ fn read_day(
           and daily.is_exact(delivered)
           and tree.reads_came_from(delivered) {
         whole.is_exact(delivered)
-          and every found in result { has_exact_traffic(found, whole, delivered) }
+          and every port_day in result { has_exact_traffic(port_day, whole, delivered) }
       }
     }
   }
 
   claim if succeeds {
-    every found in result {
-      found.day == day and found.resolution is not :missing and every slot: Slot {
+    every port_day in result {
+      port_day.day == day and port_day.resolution is not :missing and every slot: Slot {
         if Period.day(day).span(whole.interval).has(slot)
-            and whole.mark_at(found.port, slot) is some(mark)
-            and found.resolution is not :monthly {
-          was_in_file(found.port, slot, mark)
-            or (found.resolution is :daily and daily.mark_at(found.port, slot) == mark)
+            and whole.mark_at(port_day.port, slot) is some(mark)
+            and port_day.resolution is not :monthly {
+          was_in_file(port_day.port, slot, mark)
+            or (port_day.resolution is :daily and daily.mark_at(port_day.port, slot) == mark)
         }
       }
     }
@@ -224,15 +231,15 @@ fn read_day(
   port_days = detail.port_days(whole)
   prove every delivered: [Delivery] {
     if detail.known.is_exact(delivered) {
-      every found in port_days { has_exact_traffic(found, whole, delivered) }
+      every port_day in port_days { has_exact_traffic(port_day, whole, delivered) }
     }
   } by {
-    prove every found in port_days { has_exact_traffic(found, whole, delivered) } by {
-      if found.traffic is not none { exact_traffic_by(detail.known, found, whole, delivered) }
+    prove every port_day in port_days { has_exact_traffic(port_day, whole, delivered) } by {
+      if port_day.traffic is not none { exact_traffic_by(detail.known, port_day, whole, delivered) }
     }
   }
 
-  port_days.filter(found => query.wants(found.port))
+  port_days.filter(port_day => query.wants(port_day.port))
 }
 
 // What's known of one day below the monthly level, and how much of that is in its files.
@@ -316,35 +323,35 @@ fn Detail.count_samples(
 }
 
 fn Detail.port_days(self, whole: Summary) -> List<PortDay> {
-  claim every found in result {
-    found.day == @day and match found.resolution {
-      :samples => has_all_of(@files, whole, found.port)
-      :daily => has_all_of(@known, whole, found.port)
+  claim every port_day in result {
+    port_day.day == @day and match port_day.resolution {
+      :samples => has_all_of(@files, whole, port_day.port)
+      :daily => has_all_of(@known, whole, port_day.port)
       :monthly => true
       :missing => false
     }
   }
 
-  claim every found in result {
-    if found.traffic is not none {
-      has_all_of(@known, whole, found.port)
-        and @known.ports.get(found.port)?.traffic == found.traffic
+  claim every port_day in result {
+    if port_day.traffic is not none {
+      has_all_of(@known, whole, port_day.port)
+        and @known.ports.get(port_day.port)?.traffic == port_day.traffic
     }
   }
 
   span = @known.span()
-  var found = List<PortDay>()
+  var port_days = List<PortDay>()
   for port, tally in whole.ports {
     count = tally.count(span)
     if count == 0 { continue }
     if @known.has_all_of(port, tally) {
       resolution: Resolution = if @files.has_all_of(port, tally) { :samples } else { :daily }
       traffic = @known.ports[port].traffic
-      found.push(PortDay { port, day: @day, resolution, count, traffic })
+      port_days.push(PortDay { port, day: @day, resolution, count, traffic })
     } else {
-      found.push(PortDay { port, day: @day, resolution: :monthly, count, traffic: none })
+      port_days.push(PortDay { port, day: @day, resolution: :monthly, count, traffic: none })
     }
   }
 
-  found
+  port_days
 }

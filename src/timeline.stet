@@ -23,28 +23,28 @@ pub fn Timeline.new(take disputes: Disputes) -> Timeline { Timeline { disputes }
 pub spec fn Run.is_from(self, port: Str, added: [PortDay]) -> Bool {
   every day: Date {
     if @days.first <= day <= @days.last {
-      any found in added {
-        found.port == port and found.day == day and found.resolution == @resolution
+      any port_day in added {
+        port_day.port == port and port_day.day == day and port_day.resolution == @resolution
       }
     }
   }
 }
 
 // A port's days have to be added in order.
-pub fn Timeline.add(edit self, found: PortDay) {
-  claim @added == old @added + [found]
+pub fn Timeline.add(edit self, port_day: PortDay) {
+  claim @added == old @added + [port_day]
 
   run = @run_of(
-    found.port,
-    Days { first: found.day, last: found.day },
-    found.resolution,
-    found.count,
+    port_day.port,
+    Days { first: port_day.day, last: port_day.day },
+    port_day.resolution,
+    port_day.count,
   )
-  @added = proof_only(@added + [found])
-  edit runs = @runs.get_or_insert(found.port, [])
+  @added = proof_only(@added + [port_day])
+  edit runs = @runs.get_or_insert(port_day.port, [])
   if edit runs.last() is some(last) and run.continues(last) {
-    last.days.last = found.day
-    last.count += found.count
+    last.days.last = port_day.day
+    last.count += port_day.count
   } else {
     runs.push(run)
   }

@@ -204,17 +204,17 @@ fn Tree.list_dated<T: Owned>(
   edit outbox: Outbox,
   parse: fn(Str) -> T?,
 ) -> List<T> {
-  var found = List<T>()
+  var dates = List<T>()
   for name in @folder.list_names(path) {
     if is_ignored(name) { continue }
     if parse(name) is some(dated) {
-      found.push(dated)
+      dates.push(dated)
     } else {
       outbox.add_problem("{@folder.name_of(path)}/{name}: nothing with such a name belongs here")
     }
   }
 
-  found
+  dates
 }
 
 // Returns the ports that have a folder of samples for this day.
@@ -288,18 +288,18 @@ pub spec fn reads_came_from(delivered: [Delivery]) -> Bool {
   (every SampleFolder.read(samples, _) returned sample {
     delivered.has(Delivery { port: samples.port, sample })
   })
-    and (every Tree.load(_, _) returned found {
-      if found is some(saved) { saved.is_exact(delivered) }
+    and (every Tree.load(_, _) returned loaded {
+      if loaded is some(saved) { saved.is_exact(delivered) }
     })
 }
 
 // Returns none if the period has no summary.
 pub fn Tree.load(self, period: Period, with_rankings: Bool = true) -> Summary? {
-  claim if succeeds and result is some(found) {
-    found.period == period and any io.Folder.read(_, path, _) returned contents {
+  claim if succeeds and result is some(loaded) {
+    loaded.period == period and any io.Folder.read(_, path, _) returned contents {
       path == summary_path(period)
         and summary_file.decode(contents, period, @policy.minutes, with_rankings) returns decoded
-        and decoded == found
+        and decoded == loaded
     }
   }
 

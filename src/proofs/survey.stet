@@ -42,10 +42,15 @@ spec fn has_all_of(level: Summary, whole: Summary, port: Str) -> Bool {
   }
 }
 
-proof fn exact_traffic_by(known: Summary, found: PortDay, whole: Summary, delivered: [Delivery]) {
-  require known.period == :day(found.day), known.interval == whole.interval
-  require known.is_exact(delivered), has_all_of(known, whole, found.port)
-  require known.ports.get(found.port)?.traffic == found.traffic
+proof fn exact_traffic_by(
+  known: Summary,
+  port_day: PortDay,
+  whole: Summary,
+  delivered: [Delivery],
+) {
+  require known.period == :day(port_day.day), known.interval == whole.interval
+  require known.is_exact(delivered), has_all_of(known, whole, port_day.port)
+  require known.ports.get(port_day.port)?.traffic == port_day.traffic
 
-  claim has_exact_traffic(found, whole, delivered)
+  claim has_exact_traffic(port_day, whole, delivered)
 }

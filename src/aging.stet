@@ -154,8 +154,7 @@ fn age_day(
   ports = sampled.filter(port => not turn.disputes.cover(port, day))
   if gather(archive, turn, day, target, ports, edit outbox) is some(batch) {
     if not is_dry_run {
-      spares_to_keep = batch.spares_to_keep(archive, turn, has_removal_failed)
-      stored = removal.store(archive, batch.summary, spares_to_keep)
+      stored = batch.store(archive, turn, has_removal_failed)
       prove every Tree.load(_, period) returned loaded {
         period == target or identical(loaded, batch.daily)
       }
@@ -301,15 +300,16 @@ fn Batch.count_samples(edit self, archive: Tree, port: Str, edit outbox: Outbox)
   if not names.is_empty() { @files.push(Covered { port, names }) }
 }
 
-// A new summary only gives a spare back if something is then removed. A daily summary that has a
-// disputed port stays. And once a removal has failed, the next may too, so the last spare is kept
-// for `dispute` and `settle`.
-fn Batch.spares_to_keep(self, archive: Tree, turn: Turn, has_removal_failed: Bool) -> Size {
-  if archive.has_summary(@summary.period) { return 0 }
-  daily_stays =
-    @daily is some(daily) and daily.ports.any((port, _) => turn.disputes.cover(port, @day))
-  if daily_stays and @files.is_empty() { return spares.count }
-  if has_removal_failed { 1 } else { 0 }
+fn Batch.store(self, archive: Tree, turn: Turn, has_removal_failed: Bool) -> Stored {
+  is_new = not archive.has_summary(@summary.period)
+  purpose = spares.purpose_of_summary(is_new, @frees_entry(turn), has_removal_failed)
+  removal.store(archive, @summary, purpose)
+}
+
+// A daily summary that has a disputed port stays, so only sample files can free an entry then.
+fn Batch.frees_entry(self, turn: Turn) -> Bool {
+  if not @files.is_empty() { return true }
+  @daily is some(daily) and not daily.ports.any((port, _) => turn.disputes.cover(port, @day))
 }
 
 fn Batch.remove_samples(self, archive: Tree, turn: Turn, stored: Stored, edit outbox: Outbox) {

@@ -14,7 +14,7 @@ pub type Stored { pub readonly summary: Summary }
 
 // Call this even if the summary hasn't changed. The run that wrote its file may have been killed
 // before the sync, and then a power cut could still take it away.
-pub fn store(archive: Tree, summary: Summary, spares_to_keep: Size = 0) -> Stored {
+pub fn store(archive: Tree, summary: Summary, purpose: spares.Purpose) -> Stored {
   claim if succeeds { result.summary == summary }
   claim if succeeds { io.Folder.save(durable: true) returned _ }
   claim before io.Folder.save(_, path, contents, _, _) {
@@ -28,7 +28,7 @@ pub fn store(archive: Tree, summary: Summary, spares_to_keep: Size = 0) -> Store
   }
 
   path = tree.summary_path(summary.period)
-  spares.save(archive.folder, path, summary_file.encode(summary), spares_to_keep)
+  spares.save(archive.folder, path, summary_file.encode(summary), purpose)
   if archive.load(summary.period) is some(saved) and saved == summary {
     return Stored { summary: saved }
   }
@@ -87,7 +87,7 @@ pub fn Stored.remove_daily(self, archive: Tree, turn: Turn, daily: Summary) {
       kept.ports.get(port) == tally or @summary.includes(port, tally)
     }
 
-    _ = store(archive, kept)
+    _ = store(archive, kept, :replacement)
   }
 }
 

@@ -13,7 +13,7 @@ test "a file that's corrected after it was counted isn't removed"
   samples = archive.sample_folder(day, "a")
   var summary = Summary(:day(day), 5)
   expect summary.add("a", samples.read("0000")) == :counted
-  stored = store(archive, summary)
+  stored = store(archive, summary, :removal)
 
   Fs.write_file(path, "1 3\n")
   expect stored.remove_sample(turn, samples, "0000") fails unusable.Unusable { .. }

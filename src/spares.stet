@@ -4,7 +4,24 @@ import io
 
 // A day can need two, and the collector may take one that's been given up.
 const names: List<Text> = [".spare-1", ".spare-2", ".spare-3", ".spare-4"]
-pub const count: Size = names.size
+
+// What a save is for decides how many spares it has to leave. One is only given up for work that
+// frees an entry again.
+pub table Purpose  | spares_to_keep: Size {
+  settings         | 0  // policy.json or disputes.json, which may always have the last one
+  replacement      | 0  // The old file's entry is free as soon as the save is done.
+  removal          | 0  // The new summary lets files be removed.
+  doubtful_removal | 1  // They may not go, and `dispute` and `settle` would then need a spare.
+  no_removal       | names.size  // Nothing would give the entry back.
+}
+
+// Once one of a run's removals has failed, the next may too.
+pub table purpose_of_summary(is_new: Bool, frees_entry: Bool, has_removal_failed: Bool) -> Purpose {
+  false | _     | _     => :replacement
+  true  | false | _     => :no_removal
+  true  | true  | false => :removal
+  true  | true  | true  => :doubtful_removal
+}
 
 pub fn is_spare(path: Str) -> Bool {
   claim if result { path.starts_with(".spare-") }
@@ -21,8 +38,8 @@ pub fn restore(folder: io.Folder) {
 
 // Saves a file durably, and gives up spares while the disk is full. It takes back at once any entry
 // that's then free, such as that of the file that was replaced, before the collector can.
-// It fails rather than leave fewer than `to_keep` spares.
-pub fn save(folder: io.Folder, path: Str, contents: [u8], to_keep: Size = 0) {
+// It fails rather than leave fewer spares than its purpose has to.
+pub fn save(folder: io.Folder, path: Str, contents: [u8], purpose: Purpose) {
   claim if succeeds { io.Folder.save(_, path, contents, _, true) returned _ }
   claim before io.Folder.save(_, saved, _, _, _) { saved == path }
   claim before io.Folder.remove(_, removed, _) { is_spare(removed) }
@@ -30,12 +47,12 @@ pub fn save(folder: io.Folder, path: Str, contents: [u8], to_keep: Size = 0) {
 
   // A spare that's missing has first call on a free entry. If this fails, `age` says so after the
   // day, when it tries again.
-  if to_keep > 0 {
+  if purpose.spares_to_keep > 0 {
     restore(folder) catch _ {}
   }
 
   folder.save(path, contents) catch io.Error { reason: :full, .. } {
-    make_room_and_save(folder, path, contents, to_keep) catch e {
+    make_room_and_save(folder, path, contents, purpose.spares_to_keep) catch e {
       restore(folder)
       fail e
     }

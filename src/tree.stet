@@ -55,7 +55,7 @@ pub fn create(path: Path, policy: Policy) {
 fn save_json<T: Json>(folder: io.Folder, name: Str, value: T) {
   claim if succeeds { io.Folder.save(_, name, _, _, true) returned _ }
 
-  spares.save(folder, name, "{json.pretty(json.encode(value))}\n")
+  spares.save(folder, name, "{json.pretty(json.encode(value))}\n", :settings)
 }
 
 fn read_json<T: Json + Owned>(folder: io.Folder, name: Str) -> T {

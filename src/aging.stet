@@ -67,14 +67,14 @@ pub fn run(archive: Tree, today: Date, is_dry_run: Bool, edit outbox: Outbox) {
   }
 
   days = archive.days(edit outbox)
-  var has_removal_failed = false
+  var unfinished_removals = 0
   for at, day in days {
     invariant every done in days[..at] {
       archive.policy.keeps_day(done, today) or age_day(_, done) called
     }
 
     if not archive.policy.samples_are_due(day, today) { continue }
-    age_day(archive, day, today, is_dry_run, edit has_removal_failed, edit outbox) catch e {
+    age_day(archive, day, today, is_dry_run, edit unfinished_removals, edit outbox) catch e {
       outbox.add_problem("{day} wasn't finished: {e}")
     }
 
@@ -106,7 +106,7 @@ fn age_day(
   day: Date,
   today: Date,
   is_dry_run: Bool,
-  edit has_removal_failed: Bool,
+  edit unfinished_removals: Int,
   edit outbox: Outbox,
 ) {
   claim never uses Stdout
@@ -154,28 +154,8 @@ fn age_day(
   ports = sampled.filter(port => not turn.disputes.cover(port, day))
   if gather(archive, turn, day, target, ports, edit outbox) is some(batch) {
     if not is_dry_run {
-      stored = batch.store(archive, turn, has_removal_failed)
-      prove every Tree.load(_, period) returned loaded {
-        period == target or identical(loaded, batch.daily)
-      }
-
-      // The samples go first, since it takes an entry to replace the daily summary.
-      earlier_problems = outbox.problem_count
-      {
-        batch.remove_samples(archive, turn, stored, edit outbox)
-        if batch.daily is some(daily) {
-          prove every Tree.load(_, period) returned loaded {
-            if period == daily.period { identical(loaded, some(daily)) }
-          }
-
-          stored.remove_daily(archive, turn, daily)
-        }
-      } catch e {
-        has_removal_failed = true
-        fail e
-      }
-
-      if outbox.problem_count > earlier_problems { has_removal_failed = true }
+      stored = batch.store(archive, turn, has_removal_failed: unfinished_removals > 0)
+      batch.remove_detail(archive, turn, stored, edit unfinished_removals, edit outbox)
     }
 
     outbox.add_progress(batch.describe())
@@ -312,17 +292,49 @@ fn Batch.frees_entry(self, turn: Turn) -> Bool {
   @daily is some(daily) and not daily.ports.any((port, _) => turn.disputes.cover(port, @day))
 }
 
-fn Batch.remove_samples(self, archive: Tree, turn: Turn, stored: Stored, edit outbox: Outbox) {
+// A removal counts as unfinished from its start, and stays so if any part of it fails.
+fn Batch.remove_detail(
+  self,
+  archive: Tree,
+  turn: Turn,
+  stored: Stored,
+  edit unfinished_removals: Int,
+  edit outbox: Outbox,
+) {
+  proved require every covered in @files { not turn.disputes.cover(covered.port, @day) }
+
+  unfinished_removals += 1
+
+  // The samples go first, since it takes an entry to replace the daily summary.
+  are_samples_gone = @remove_samples(archive, turn, stored, edit outbox)
+  if @daily is some(daily) { stored.remove_daily(archive, turn, daily) }
+  if are_samples_gone { unfinished_removals -= 1 }
+}
+
+// Returns whether all of them were removed.
+fn Batch.remove_samples(
+  self,
+  archive: Tree,
+  turn: Turn,
+  stored: Stored,
+  edit outbox: Outbox,
+) -> Bool {
   proved require every covered in @files { not turn.disputes.cover(covered.port, @day) }
 
   claim Tree.load never called
 
+  var are_all_gone = true
   for covered in @files {
     samples = archive.sample_folder(@day, covered.port)
     for name in covered.names {
-      stored.remove_sample(turn, samples, name) catch e { outbox.add_problem("{e}") }
+      stored.remove_sample(turn, samples, name) catch e {
+        outbox.add_problem("{e}")
+        are_all_gone = false
+      }
     }
   }
+
+  are_all_gone
 }
 
 fn Batch.describe(self) -> Text {

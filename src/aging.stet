@@ -3,6 +3,7 @@
 import io
 import time { Date, YearMonth }
 import ./calendar { Period }
+import ./layout
 import ./outbox { Outbox }
 import ./removal { Stored }
 import ./spares
@@ -338,5 +339,5 @@ fn Batch.remove_samples(
 }
 
 fn Batch.describe(self) -> Text {
-  "{@day} -> {tree.summary_path(@summary.period)}: {@new} new, {@repeats} repeated"
+  "{@day} -> {layout.summary_path(@summary.period)}: {@new} new, {@repeats} repeated"
 }

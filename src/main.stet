@@ -4,14 +4,15 @@ import time { Date, YearMonth }
 import ./aging
 import ./calendar { Interval, Period }
 import ./disputes { Dispute, Disputes }
+import ./outbox { Outbox, print_problem }
 import ./percentile { Percentile }
 import ./policy { Policy }
-import ./outbox { Outbox, print_problem }
+import ./port_name { PortName }
 import ./removal
 import ./reports
 import ./spares
 import ./survey
-import ./tree { PortName, Tree }
+import ./tree { Tree }
 
 // These are the only ways in which the program changes a tree.
 claim never uses files except [

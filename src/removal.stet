@@ -2,12 +2,13 @@
 // one.
 import io
 import time { Date }
+import ./layout
 import ./outbox { Outbox }
 import ./spares
 import ./summary { Summary }
 import ./summary_file
 import ./tree { SampleFolder, Tree, Turn }
-import ./unusable
+import ./unusable { Unusable }
 
 // A summary as it was read back from its file, once that had been synced.
 pub type Stored { pub readonly summary: Summary }
@@ -18,7 +19,7 @@ pub fn store(archive: Tree, summary: Summary, purpose: spares.Purpose) -> Stored
   claim if succeeds { result.summary == summary }
   claim if succeeds { io.Folder.save(durable: true) returned _ }
   claim before io.Folder.save(_, path, contents, _, _) {
-    path == tree.summary_path(summary.period) and contents == summary_file.encode(summary).bytes
+    path == layout.summary_path(summary.period) and contents == summary_file.encode(summary).bytes
   }
 
   // The file's format is only tested, so this check has to stay.
@@ -27,16 +28,13 @@ pub fn store(archive: Tree, summary: Summary, purpose: spares.Purpose) -> Stored
     last Tree.load(_, summary.period) returned some(saved) and saved == summary
   }
 
-  path = tree.summary_path(summary.period)
+  path = layout.summary_path(summary.period)
   spares.save(archive.folder, path, summary_file.encode(summary), purpose)
   if archive.load(summary.period) is some(saved) and saved == summary {
     return Stored { summary: saved }
   }
 
-  fail unusable.Unusable {
-    path: archive.folder.name_of(path),
-    reason: "it doesn't read back as written",
-  }
+  fail Unusable { path: archive.folder.name_of(path), reason: "it doesn't read back as written" }
 }
 
 // Reads the file again, since it may have been delivered anew after it was counted.
@@ -64,7 +62,7 @@ pub fn Stored.remove_daily(self, archive: Tree, turn: Turn, daily: Summary) {
 
   claim before io.Folder.remove(_, removed, _) {
     if not spares.is_spare(removed) {
-      removed == tree.summary_path(daily.period)
+      removed == layout.summary_path(daily.period)
         and every port, _ in daily.ports { @can_replace(turn, daily, port) }
     }
   }
@@ -81,7 +79,7 @@ pub fn Stored.remove_daily(self, archive: Tree, turn: Turn, daily: Summary) {
   })
 
   if kept.ports.is_empty() {
-    archive.folder.remove(tree.summary_path(daily.period))
+    archive.folder.remove(layout.summary_path(daily.period))
   } else if kept.ports.size < daily.ports.size {
     prove kept.period == daily.period and every port, tally in daily.ports {
       kept.ports.get(port) == tally or @summary.includes(port, tally)
@@ -103,11 +101,11 @@ spec fn Stored.can_replace(self, turn: Turn, daily: Summary, port: Text) -> Bool
 // day's samples durable.
 pub fn remove_empty_folders(archive: Tree, day: Date, ports: [Text], edit outbox: Outbox) {
   claim every port in ports {
-    io.Folder.remove_folder_if_empty(_, tree.port_path(day, port), _) called
+    io.Folder.remove_folder_if_empty(_, layout.port_path(day, port), _) called
   }
 
   var remaining = List<Text>()
-  for path in ports.map(port => tree.port_path(day, port)) + [tree.day_path(day)] {
+  for path in ports.map(port => layout.port_path(day, port)) + [layout.day_path(day)] {
     {
       if archive.folder.remove_folder_if_empty(path, durable: false) { continue }
       if archive.folder.stat(path)?.kind != :folder { continue }
@@ -118,5 +116,5 @@ pub fn remove_empty_folders(archive: Tree, day: Date, ports: [Text], edit outbox
     remaining.push(path)
   }
 
-  archive.folder.sync_all(remaining + [tree.samples_folder])
+  archive.folder.sync_all(remaining + [layout.samples_folder])
 }

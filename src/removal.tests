@@ -1,6 +1,5 @@
 import system { FakeDisk }
 import ./policy { Policy }
-import ./unusable
 
 test "a file that's corrected after it was counted isn't removed"
     with Fs, Disk, FileInfo, FileControl = FakeDisk.new() {
@@ -16,7 +15,7 @@ test "a file that's corrected after it was counted isn't removed"
   stored = store(archive, summary, :removal)
 
   Fs.write_file(path, "1 3\n")
-  expect stored.remove_sample(turn, samples, "0000") fails unusable.Unusable { .. }
+  expect stored.remove_sample(turn, samples, "0000") fails Unusable { .. }
   expect Fs.files.has(path)
 
   Fs.write_file(path, "1 2\n")

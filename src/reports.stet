@@ -4,8 +4,8 @@ import time { Date, YearMonth }
 import ./bill { Figure }
 import ./calendar { Days, Interval, Period }
 import ./disputes { Disputes, Name }
-import ./percentile { Percentile }
 import ./outbox { Outbox }
+import ./percentile { Percentile }
 import ./ranking { Reading }
 import ./survey { Month, PortDay, Query }
 import ./tally { Flow, Slot, Span, Tally, Traffic }

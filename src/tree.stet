@@ -1,33 +1,20 @@
-// The tree on disk:
-//
-//     policy.json
-//     disputes.json
-//     samples/2026-10-03/PORT/1405
-//     daily/2026-10-03.jsonl
-//     monthly/2026-10.jsonl
-//
-// Other programs write in it, so it's only reached through an open folder, which follows no link.
+// An open tree, with its policy and its summaries. Other programs write in it, so it's only reached
+// through an open folder, which follows no link.
 import io
 import json { Json }
-import printf
 import time { Date, YearMonth }
 import ./calendar { Interval, Period }
 import ./disputes { Disputes }
-import ./policy { Policy }
+import ./layout
 import ./outbox { Outbox }
+import ./policy { Policy }
+import ./port_name
 import ./sample_file
 import ./spares
 import ./summary { Delivery, Summary }
 import ./summary_file
 import ./tally { Sample }
-import ./unusable
-
-const policy_file = "policy.json"
-const disputes_file = "disputes.json"
-pub const samples_folder = "samples"
-const daily_folder = "daily"
-const monthly_folder = "monthly"
-const suffix = ".jsonl"
+import ./unusable { Unusable }
 
 // The longest sample is 42 bytes, so this only keeps a stray file from being read into memory.
 const max_sample_bytes = 4096
@@ -42,14 +29,17 @@ pub fn create(path: Path, policy: Policy) {
 
   folder = io.Folder.open_or_create(path)
   _lock = folder.lock()
-  if folder.exists(policy_file) {
-    fail unusable.Unusable { path: folder.name, reason: "it's set up already" }
+  if folder.exists(layout.policy_file) {
+    fail Unusable { path: folder.name, reason: "it's set up already" }
   }
 
-  for name in [samples_folder, daily_folder, monthly_folder] { folder.make_folders(name) }
-  if not folder.exists(disputes_file) { save_json(folder, disputes_file, Disputes()) }
+  for name in [layout.samples_folder, layout.daily_folder, layout.monthly_folder] {
+    folder.make_folders(name)
+  }
+
+  if not folder.exists(layout.disputes_file) { save_json(folder, layout.disputes_file, Disputes()) }
   spares.restore(folder)
-  save_json(folder, policy_file, policy)
+  save_json(folder, layout.policy_file, policy)
 }
 
 fn save_json<T: Json>(folder: io.Folder, name: Str, value: T) {
@@ -61,7 +51,7 @@ fn save_json<T: Json>(folder: io.Folder, name: Str, value: T) {
 fn read_json<T: Json + Owned>(folder: io.Folder, name: Str) -> T {
   contents = folder.read(name)
   json.decode_saved<T>(contents) catch e {
-    fail unusable.Unusable { path: folder.name_of(name), reason: "{e}" }
+    fail Unusable { path: folder.name_of(name), reason: "{e}" }
   }
 }
 
@@ -71,15 +61,15 @@ pub fn Tree.open_to_read(path: Path) -> Tree { Tree.of(io.Folder.open_to_read(pa
 
 fn Tree.of(take folder: io.Folder) -> Tree {
   claim if succeeds {
-    last io.Folder.read(_, policy_file, _) returned contents
+    last io.Folder.read(_, layout.policy_file, _) returned contents
       and json.decode_saved<Policy>(contents) returns saved
       and saved == result.policy
   }
 
-  policy = read_json<Policy>(folder, policy_file) catch io.Error { reason: :missing, .. } {
-    fail unusable.Unusable {
+  policy = read_json<Policy>(folder, layout.policy_file) catch io.Error { reason: :missing, .. } {
+    fail Unusable {
       path: folder.name,
-      reason: "it has no {policy_file}, so run `rollup init`",
+      reason: "it has no {layout.policy_file}, so run `rollup init`",
     }
   }
 
@@ -101,7 +91,7 @@ pub fn Tree.take_turn(self, shared: Bool = false) -> Turn {
   // A run waits for its turn while it holds this outer lock. So one that ends a turn can't take the
   // next before whoever is first in the queue. Those behind aren't in any order.
   _queue = wait_for_lock(@folder, shared)
-  lock = wait_for_lock(@folder.subfolder(samples_folder), shared)
+  lock = wait_for_lock(@folder.subfolder(layout.samples_folder), shared)
   Turn { lock, disputes: @disputes() }
 }
 
@@ -117,18 +107,18 @@ fn wait_for_lock(folder: io.Folder, shared: Bool) -> io.Lock {
 // A missing file is a failure, since it may have had disputes in it.
 pub fn Tree.disputes(self) -> Disputes {
   claim if succeeds {
-    last io.Folder.read(_, disputes_file, _) returned contents
+    last io.Folder.read(_, layout.disputes_file, _) returned contents
       and json.decode_saved<Disputes>(contents) returns saved
       and saved.open == result.open
   }
 
-  listed = read_json<Disputes>(@folder, disputes_file)
+  listed = read_json<Disputes>(@folder, layout.disputes_file)
 
   // Such a port keeps nothing. It was written by hand, or saved before `--port` refused it.
   for dispute in listed.open {
-    port = dispute.ports.first_where(named => not is_port_name(named)) else continue
+    port = dispute.ports.first_where(named => not port_name.is_port_name(named)) else continue
     reason = "\"{port}\", in the dispute {dispute.name}, can't be the name of a port's folder"
-    fail unusable.Unusable { path: @folder.name_of(disputes_file), reason }
+    fail Unusable { path: @folder.name_of(layout.disputes_file), reason }
   }
 
   listed
@@ -138,48 +128,29 @@ pub fn Tree.change_disputes(self, change: fn(edit Disputes) fails disputes.Refus
   claim never uses Stdout
   claim never uses Log except [io.Folder.lock]
 
-  _waiting = wait_for_lock(@folder.subfolder(daily_folder), shared: true)
+  _waiting = wait_for_lock(@folder.subfolder(layout.daily_folder), shared: true)
   turn = @take_turn()
   var changed = turn.disputes
   change(edit changed) catch refusal {
-    fail unusable.Unusable { path: @folder.name_of(disputes_file), reason: refusal.message }
+    fail Unusable { path: @folder.name_of(layout.disputes_file), reason: refusal.message }
   }
 
-  save_json(@folder, disputes_file, changed)
+  save_json(@folder, layout.disputes_file, changed)
 }
 
 // Those who are waiting to change the disputes share a lock on daily/. This waits for them all.
 pub fn Tree.let_disputes_go_first(self) {
-  _nobody_waiting = wait_for_lock(@folder.subfolder(daily_folder), shared: false)
-}
-
-// Hidden names aren't ours, and nor is the folder that the top of a disk has.
-fn is_ignored(name: Str) -> Bool { name.starts_with(".") or name == "lost+found" }
-
-pub type PortName = Text where is_port_name(it), "can't be the name of a port's folder"
-
-// In a list of disputes, * stands for all ports.
-fn is_port_name(name: Str) -> Bool {
-  name is not "" | "*"
-    and not name.contains("/")
-    and not is_ignored(name)
-    and printf.replace_control_chars(name) == name
-}
-
-pub fn day_path(day: Date) -> Text { "{samples_folder}/{day}" }
-pub fn port_path(day: Date, port: Str) -> Text { "{day_path(day)}/{port}" }
-
-pub fn summary_path(period: Period) -> Text {
-  match period {
-    :day(day) => "{daily_folder}/{day}{suffix}"
-    :month(month) => "{monthly_folder}/{month}{suffix}"
-  }
+  _nobody_waiting = wait_for_lock(@folder.subfolder(layout.daily_folder), shared: false)
 }
 
 // Returns the days that have a folder of samples or a daily summary, oldest first.
 pub fn Tree.days(self, edit outbox: Outbox) -> List<Date> {
-  var days = @list_dated(samples_folder, edit outbox, name => Date.parse(name))
-    + @list_dated(daily_folder, edit outbox, name => Date.parse(try name.strip_suffix(suffix)))
+  var days = @list_dated(layout.samples_folder, edit outbox, name => Date.parse(name))
+    + @list_dated(
+      layout.daily_folder,
+      edit outbox,
+      name => Date.parse(try name.strip_suffix(layout.suffix)),
+    )
   days.sort()
   days.dedup()
   days
@@ -189,9 +160,9 @@ pub fn Tree.days(self, edit outbox: Outbox) -> List<Date> {
 // first, so that a month isn't missed if it's aged meanwhile.
 pub fn Tree.months(self, edit outbox: Outbox) -> List<YearMonth> {
   var months = @days(edit outbox).map(day => day.year_month()) + @list_dated(
-    monthly_folder,
+    layout.monthly_folder,
     edit outbox,
-    name => YearMonth.parse(try name.strip_suffix(suffix)),
+    name => YearMonth.parse(try name.strip_suffix(layout.suffix)),
   )
   months.sort()
   months.dedup()
@@ -206,7 +177,7 @@ fn Tree.list_dated<T: Owned>(
 ) -> List<T> {
   var dates = List<T>()
   for name in @folder.list_names(path) {
-    if is_ignored(name) { continue }
+    if layout.is_ignored(name) { continue }
     if parse(name) is some(dated) {
       dates.push(dated)
     } else {
@@ -219,7 +190,7 @@ fn Tree.list_dated<T: Owned>(
 
 // Returns the ports that have a folder of samples for this day.
 pub fn Tree.sample_ports(self, day: Date, edit outbox: Outbox) -> List<Text> {
-  entries = @folder.list(day_path(day)) catch e {
+  entries = @folder.list(layout.day_path(day)) catch e {
     if e.reason is not :missing | :not_folder | :link { fail e }
     if e.reason is not :missing { outbox.add_problem("{e}") }
     return []
@@ -228,11 +199,11 @@ pub fn Tree.sample_ports(self, day: Date, edit outbox: Outbox) -> List<Text> {
   var ports = List<Text>()
   for entry in entries {
     name = entry.name
-    if is_ignored(name) { continue }
-    if entry.stat.kind is :folder and is_port_name(name) {
+    if layout.is_ignored(name) { continue }
+    if entry.stat.kind is :folder and port_name.is_port_name(name) {
       ports.push(name)
     } else {
-      outbox.add_problem("{@folder.name_of(port_path(day, name))}: it isn't a port's folder")
+      outbox.add_problem("{@folder.name_of(layout.port_path(day, name))}: it isn't a port's folder")
     }
   }
 
@@ -250,11 +221,11 @@ pub type SampleFolder {
 pub fn Tree.sample_folder(self, day: Date, port: Str) -> SampleFolder {
   claim if succeeds {
     result.day == day and result.port == port and any io.Folder.subfolder(_, path) returned opened {
-      path == port_path(day, port) and identical(opened, result.folder)
+      path == layout.port_path(day, port) and identical(opened, result.folder)
     }
   }
 
-  folder = @folder.subfolder(port_path(day, port))
+  folder = @folder.subfolder(layout.port_path(day, port))
   SampleFolder { folder, day, port, interval: @policy.minutes }
 }
 
@@ -271,15 +242,12 @@ pub fn SampleFolder.read(self, name: Str) -> Sample {
 
   contents = @folder.read(name, max_sample_bytes)
   sample_file.parse(@day, name, contents, @interval) catch flaw {
-    fail unusable.Unusable { path: @folder.name_of(name), reason: flaw.message }
+    fail Unusable { path: @folder.name_of(name), reason: flaw.message }
   }
 }
 
-pub fn SampleFolder.conflict(self, name: Str) -> unusable.Unusable {
-  unusable.Unusable {
-    path: @folder.name_of(name),
-    reason: "other numbers were counted for this interval",
-  }
+pub fn SampleFolder.conflict(self, name: Str) -> Unusable {
+  Unusable { path: @folder.name_of(name), reason: "other numbers were counted for this interval" }
 }
 
 // Whether all that's been read so far came from `delivered`: each sample was delivered for the port
@@ -297,7 +265,7 @@ pub spec fn reads_came_from(delivered: [Delivery]) -> Bool {
 pub fn Tree.load(self, period: Period, with_rankings: Bool = true) -> Summary? {
   claim if succeeds and result is some(loaded) {
     loaded.period == period and any io.Folder.read(_, path, _) returned contents {
-      path == summary_path(period)
+      path == layout.summary_path(period)
         and summary_file.decode(contents, period, @policy.minutes, with_rankings) returns decoded
         and decoded == loaded
     }
@@ -306,14 +274,14 @@ pub fn Tree.load(self, period: Period, with_rankings: Bool = true) -> Summary? {
   // A file that can't be read is never taken for one that isn't there, and so replaced.
   claim if succeeds and result is none {
     any io.Folder.read(_, path, _) failed error {
-      path == summary_path(period) and error.reason is :missing
+      path == layout.summary_path(period) and error.reason is :missing
     }
   }
 
-  path = summary_path(period)
+  path = layout.summary_path(period)
   contents = @folder.read(path) catch io.Error { reason: :missing, .. } { return none }
   summary_file.decode(contents, period, @policy.minutes, with_rankings) catch damage {
-    fail unusable.Unusable { path: @folder.name_of(path), reason: damage.message }
+    fail Unusable { path: @folder.name_of(path), reason: damage.message }
   }
 }
 
@@ -330,7 +298,7 @@ pub fn Tree.check_interval(self) {
   var is_changed = false
   for period in @summarized_periods() {
     // One that's unreadable or damaged only stops the days that need it, and is named then.
-    contents = @folder.read(summary_path(period)) catch _ { continue }
+    contents = @folder.read(layout.summary_path(period)) catch _ { continue }
     _ = summary_file.decode(contents, period, @policy.minutes) catch damage {
       if damage is :other_interval { is_changed = true }
       continue
@@ -340,33 +308,32 @@ pub fn Tree.check_interval(self) {
   }
 
   if is_changed {
-    path = @folder.name_of(policy_file)
-    fail unusable.Unusable { path, reason: "`minutes` isn't what the summaries were made with" }
+    path = @folder.name_of(layout.policy_file)
+    fail Unusable { path, reason: "`minutes` isn't what the summaries were made with" }
   }
 }
 
 fn Tree.summarized_periods(self) -> List<Period> {
-  names = @folder.list_names(daily_folder) + @folder.list_names(monthly_folder)
-  names.filter_map(name => Period.read(name.trim_suffix(suffix)))
+  names = @folder.list_names(layout.daily_folder) + @folder.list_names(layout.monthly_folder)
+  names.filter_map(name => Period.read(name.trim_suffix(layout.suffix)))
 }
 
 // Returns none if the start of the summary's file doesn't say.
 fn Tree.header_interval(self, period: Period) -> Interval? {
   var start: [u8; 256] = [0; 256]
-  size = @folder.open(summary_path(period)).read_at(0, edit start) catch _ { return none }
+  size = @folder.open(layout.summary_path(period)).read_at(0, edit start) catch _ { return none }
   summary_file.interval_of(start[..size])
 }
 
 pub fn Tree.has_summary(self, period: Period) -> Bool {
-  claim if succeeds { io.Folder.exists(_, summary_path(period)) returned result }
+  claim if succeeds {
+    io.Folder.exists(_, layout.summary_path(period)) returned result
+  }
 
-  @folder.exists(summary_path(period))
+  @folder.exists(layout.summary_path(period))
 }
 
-pub fn Tree.daily_conflict(self, day: Date, port: Str) -> unusable.Unusable {
-  path = @folder.name_of(summary_path(:day(day)))
-  unusable.Unusable {
-    path,
-    reason: "its samples of {port} clash with those in the monthly summary",
-  }
+pub fn Tree.daily_conflict(self, day: Date, port: Str) -> Unusable {
+  path = @folder.name_of(layout.summary_path(:day(day)))
+  Unusable { path, reason: "its samples of {port} clash with those in the monthly summary" }
 }

@@ -4,6 +4,7 @@ import io
 import time { Date, YearMonth }
 import ./calendar { Period }
 import ./layout
+import ./listing
 import ./outbox { Outbox }
 import ./removal { Stored }
 import ./spares
@@ -60,14 +61,14 @@ pub fn run(archive: Tree, today: Date, is_dry_run: Bool, edit outbox: Outbox) {
 
   // It starts on each day that it finds and the policy doesn't keep.
   claim if succeeds {
-    any Tree.days(_, _) returned listed {
+    any listing.days(_, _) returned listed {
       every day in listed {
         archive.policy.keeps_day(day, today) or age_day(_, day) called
       }
     }
   }
 
-  days = archive.days(edit outbox)
+  days = listing.days(archive, edit outbox)
   var unfinished_removals = 0
   for at, day in days {
     invariant every done in days[..at] {
@@ -151,7 +152,7 @@ fn age_day(
   archive.let_disputes_go_first()
   turn = archive.take_turn(shared: is_dry_run)
   target = target_of(archive, day, today)
-  sampled = archive.sample_ports(day, edit outbox)
+  sampled = listing.sample_ports(archive, day, edit outbox)
   ports = sampled.filter(port => not turn.disputes.cover(port, day))
   if gather(archive, turn, day, target, ports, edit outbox) is some(batch) {
     if not is_dry_run {

@@ -4,6 +4,7 @@ import time { Date, YearMonth }
 import ./aging
 import ./calendar { Interval, Period }
 import ./disputes { Dispute, Disputes }
+import ./interval_check
 import ./outbox { Outbox, print_problem }
 import ./percentile { Percentile }
 import ./policy { Policy }
@@ -129,11 +130,11 @@ fn run(command: Command, edit outbox: Outbox) {
   // No table but the list of disputes is printed without a check of `minutes`. The check comes
   // after all the reading, since `age` may make the first summary while the table waits for a turn.
   claim before Console.print(_) {
-    command is :disputes(_) or (Tree.check_interval returned _ and Tree.check_interval never failed)
+    command is :disputes(_) or (interval_check.run returned _ and interval_check.run never failed)
   }
 
   claim before Console.print(_) {
-    after survey.read_month(_, _, _, _) returned _ { Tree.check_interval returned _ }
+    after survey.read_month(_, _, _, _) returned _ { interval_check.run returned _ }
   }
 
   // A dispute only leaves the file when it's settled by its name.
@@ -162,7 +163,7 @@ fn run(command: Command, edit outbox: Outbox) {
     }
     :age(root, AgeOptions { dry_run }) => {
       archive = Tree.open_to_edit(root.path())
-      archive.check_interval()
+      interval_check.run(archive)
       aging.run(archive, time.date(Clock.now()), dry_run, edit outbox)
     }
     :dispute(root, name, Disputed { from, to, ports }) => {

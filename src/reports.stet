@@ -4,6 +4,8 @@ import time { Date, YearMonth }
 import ./bill { Figure }
 import ./calendar { Days, Interval, Period }
 import ./disputes { Disputes, Name }
+import ./interval_check
+import ./listing
 import ./outbox { Outbox }
 import ./percentile { Percentile }
 import ./ranking { Reading }
@@ -36,14 +38,14 @@ fn read_period(
     }
   }
 
-  archive.check_interval()
+  interval_check.run(archive)
 
   // This fails if a level's folder is gone, and names any stray, which may belong to the period.
-  _ = archive.months(edit outbox)
+  _ = listing.months(archive, edit outbox)
   query = Query { days: period.days(), ports, with_rankings }
   surveyed = survey.read_month(archive, period.year_month(), query, edit outbox)
   outbox.print_held()
-  archive.check_interval()  // The first summary may have been made meanwhile.
+  interval_check.run(archive)  // The first summary may have been made meanwhile.
   surveyed
 }
 
@@ -242,9 +244,9 @@ pub fn print_resolutions(
     ports: only_ports,
   }
 
-  archive.check_interval()
+  interval_check.run(archive)
   var timeline = Timeline(archive.disputes()), ports = Set.of(only_ports)
-  months = archive.months(edit outbox)
+  months = listing.months(archive, edit outbox)
   outbox.print_held()
   for month in months {
     invariant every added in timeline.added { was_surveyed(added) }
@@ -256,7 +258,7 @@ pub fn print_resolutions(
     for port_day in surveyed.port_days { timeline.add(port_day) }
   }
 
-  archive.check_interval()  // The first summary may have been made meanwhile.
+  interval_check.run(archive)  // The first summary may have been made meanwhile.
   Console.print("port\tfrom\tto\tresolution\tsamples\tmissing\tdisputes")
   extent = timeline.extent()
   first = from else extent?.first else to else return

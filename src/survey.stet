@@ -3,6 +3,7 @@
 import io
 import time { Date, YearMonth }
 import ./calendar { Days, Period }
+import ./listing
 import ./outbox { Outbox }
 import ./summary { Delivery, Summary }
 import ./tally { Fingerprint, Slot, Tally, Traffic }
@@ -89,7 +90,7 @@ pub fn read_month(archive: Tree, month: YearMonth, query: Query, edit outbox: Ou
     }
 
     daily = archive.load_or_start(:day(day), query.with_rankings)
-    sampled = archive.sample_ports(day, edit outbox)
+    sampled = listing.sample_ports(archive, day, edit outbox)
     ports.extend(daily.ports.keys() + sampled)
     if not query.days.has(day) { continue }
 

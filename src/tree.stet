@@ -6,7 +6,6 @@ import time { Date, YearMonth }
 import ./calendar { Interval, Period }
 import ./disputes { Disputes }
 import ./layout
-import ./outbox { Outbox }
 import ./policy { Policy }
 import ./port_name
 import ./sample_file
@@ -143,73 +142,6 @@ pub fn Tree.let_disputes_go_first(self) {
   _nobody_waiting = wait_for_lock(@folder.subfolder(layout.daily_folder), shared: false)
 }
 
-// Returns the days that have a folder of samples or a daily summary, oldest first.
-pub fn Tree.days(self, edit outbox: Outbox) -> List<Date> {
-  var days = @list_dated(layout.samples_folder, edit outbox, name => Date.parse(name))
-    + @list_dated(
-      layout.daily_folder,
-      edit outbox,
-      name => Date.parse(try name.strip_suffix(layout.suffix)),
-    )
-  days.sort()
-  days.dedup()
-  days
-}
-
-// Returns the months that have anything at any level, oldest first. The finer levels are listed
-// first, so that a month isn't missed if it's aged meanwhile.
-pub fn Tree.months(self, edit outbox: Outbox) -> List<YearMonth> {
-  var months = @days(edit outbox).map(day => day.year_month()) + @list_dated(
-    layout.monthly_folder,
-    edit outbox,
-    name => YearMonth.parse(try name.strip_suffix(layout.suffix)),
-  )
-  months.sort()
-  months.dedup()
-  months
-}
-
-fn Tree.list_dated<T: Owned>(
-  self,
-  path: Str,
-  edit outbox: Outbox,
-  parse: fn(Str) -> T?,
-) -> List<T> {
-  var dates = List<T>()
-  for name in @folder.list_names(path) {
-    if layout.is_ignored(name) { continue }
-    if parse(name) is some(dated) {
-      dates.push(dated)
-    } else {
-      outbox.add_problem("{@folder.name_of(path)}/{name}: nothing with such a name belongs here")
-    }
-  }
-
-  dates
-}
-
-// Returns the ports that have a folder of samples for this day.
-pub fn Tree.sample_ports(self, day: Date, edit outbox: Outbox) -> List<Text> {
-  entries = @folder.list(layout.day_path(day)) catch e {
-    if e.reason is not :missing | :not_folder | :link { fail e }
-    if e.reason is not :missing { outbox.add_problem("{e}") }
-    return []
-  }
-
-  var ports = List<Text>()
-  for entry in entries {
-    name = entry.name
-    if layout.is_ignored(name) { continue }
-    if entry.stat.kind is :folder and port_name.is_port_name(name) {
-      ports.push(name)
-    } else {
-      outbox.add_problem("{@folder.name_of(layout.port_path(day, name))}: it isn't a port's folder")
-    }
-  }
-
-  ports
-}
-
 // One port's sample files for one day.
 pub type SampleFolder {
   pub readonly folder: io.Folder,
@@ -287,42 +219,6 @@ pub fn Tree.load(self, period: Period, with_rankings: Bool = true) -> Summary? {
 
 pub fn Tree.load_or_start(self, period: Period, with_rankings: Bool = true) -> Summary {
   @load(period, with_rankings) else Summary(period, @policy.minutes)
-}
-
-// Fails if `minutes` has been changed since the summaries were made. A month that had summaries of
-// two intervals could never be added up.
-pub fn Tree.check_interval(self) {
-  // The headers usually settle it, and one whole summary can take as long to read as a table does.
-  if @summarized_periods().all(period => @header_interval(period) == @policy.minutes) { return }
-
-  var is_changed = false
-  for period in @summarized_periods() {
-    // One that's unreadable or damaged only stops the days that need it, and is named then.
-    contents = @folder.read(layout.summary_path(period)) catch _ { continue }
-    _ = summary_file.decode(contents, period, @policy.minutes) catch damage {
-      if damage is :other_interval { is_changed = true }
-      continue
-    }
-
-    return
-  }
-
-  if is_changed {
-    path = @folder.name_of(layout.policy_file)
-    fail Unusable { path, reason: "`minutes` isn't what the summaries were made with" }
-  }
-}
-
-fn Tree.summarized_periods(self) -> List<Period> {
-  names = @folder.list_names(layout.daily_folder) + @folder.list_names(layout.monthly_folder)
-  names.filter_map(name => Period.read(name.trim_suffix(layout.suffix)))
-}
-
-// Returns none if the start of the summary's file doesn't say.
-fn Tree.header_interval(self, period: Period) -> Interval? {
-  var start: [u8; 256] = [0; 256]
-  size = @folder.open(layout.summary_path(period)).read_at(0, edit start) catch _ { return none }
-  summary_file.interval_of(start[..size])
 }
 
 pub fn Tree.has_summary(self, period: Period) -> Bool {

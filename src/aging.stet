@@ -6,7 +6,9 @@ import ./calendar { Period }
 import ./layout
 import ./listing
 import ./outbox { Outbox }
+import ./provenance { reads_came_from }
 import ./removal { Stored }
+import ./sample_folder { SampleFolder }
 import ./spares
 import ./summary { Delivery, Summary }
 import ./tree { Tree, Turn }
@@ -33,7 +35,7 @@ pub fn run(archive: Tree, today: Date, is_dry_run: Bool, edit outbox: Outbox) {
   }
 
   // A day that the policy keeps isn't counted, and keeps its samples, folders and daily summary.
-  claim before Tree.sample_folder(_, day, _) { not archive.policy.keeps_day(day, today) }
+  claim before SampleFolder.open(_, day, _) { not archive.policy.keeps_day(day, today) }
   claim before Tree.load(_, period, _) {
     if period is :day(day) { not archive.policy.keeps_day(day, today) }
   }
@@ -117,7 +119,7 @@ fn age_day(
   // If the summaries that it read were exact, so is each one that it stores.
   claim before removal.store(_, saved) {
     every delivered: [Delivery] {
-      if tree.reads_came_from(delivered) { saved.is_exact(delivered) }
+      if reads_came_from(delivered) { saved.is_exact(delivered) }
     }
   }
 
@@ -212,7 +214,7 @@ fn gather(
 
   claim if succeeds and result is some(batch) {
     every delivered: [Delivery] {
-      if tree.reads_came_from(delivered) {
+      if reads_came_from(delivered) {
         batch.summary.is_exact(delivered)
           and if batch.daily is some(daily) { daily.is_exact(delivered) }
       }
@@ -254,12 +256,12 @@ fn Batch.count_samples(edit self, archive: Tree, port: Str, edit outbox: Outbox)
   claim every covered in @files { covered.port == port or (old @files).has(covered) }
   claim @summary.keeps(old @summary)
   claim every delivered: [Delivery] {
-    if (old @summary).is_exact(delivered) and tree.reads_came_from(delivered) {
+    if (old @summary).is_exact(delivered) and reads_came_from(delivered) {
       @summary.is_exact(delivered)
     }
   }
 
-  samples = archive.sample_folder(@day, port)
+  samples = SampleFolder.open(archive, @day, port)
   var names = List<Text>()
   for name in samples.names() {
     sample = samples.read(name) catch e {
@@ -327,7 +329,7 @@ fn Batch.remove_samples(
 
   var are_all_gone = true
   for covered in @files {
-    samples = archive.sample_folder(@day, covered.port)
+    samples = SampleFolder.open(archive, @day, covered.port)
     for name in covered.names {
       stored.remove_sample(turn, samples, name) catch e {
         outbox.add_problem("{e}")

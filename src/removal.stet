@@ -4,10 +4,11 @@ import io
 import time { Date }
 import ./layout
 import ./outbox { Outbox }
+import ./sample_folder { SampleFolder }
 import ./spares
 import ./summary { Summary }
 import ./summary_file
-import ./tree { SampleFolder, Tree, Turn }
+import ./tree { Tree, Turn }
 import ./unusable { Unusable }
 
 // A summary as it was read back from its file, once that had been synced.

@@ -9,7 +9,7 @@ test "a file that's corrected after it was counted isn't removed"
   Fs.write_file(path, "1 2\n")
   archive = Tree.open_to_edit("t")
   turn = archive.take_turn()
-  samples = archive.sample_folder(day, "a")
+  samples = SampleFolder.open(archive, day, "a")
   var summary = Summary(:day(day), 5)
   expect summary.add("a", samples.read("0000")) == :counted
   stored = store(archive, summary, :removal)

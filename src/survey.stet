@@ -5,9 +5,11 @@ import time { Date, YearMonth }
 import ./calendar { Days, Period }
 import ./listing
 import ./outbox { Outbox }
+import ./provenance { reads_came_from }
+import ./sample_folder { SampleFolder }
 import ./summary { Delivery, Summary }
 import ./tally { Fingerprint, Slot, Tally, Traffic }
-import ./tree { SampleFolder, Tree }
+import ./tree { Tree }
 
 part proofs/survey
 
@@ -54,7 +56,7 @@ pub fn read_month(archive: Tree, month: YearMonth, query: Query, edit outbox: Ou
   // If the summaries that it read were exact, so are the month's numbers and each day's.
   claim if succeeds {
     every delivered: [Delivery] {
-      if tree.reads_came_from(delivered) {
+      if reads_came_from(delivered) {
         result.whole.is_exact(delivered) and every port_day in result.port_days {
           has_exact_traffic(port_day, result.whole, delivered)
         }
@@ -75,7 +77,7 @@ pub fn read_month(archive: Tree, month: YearMonth, query: Query, edit outbox: Ou
   days = month.first_day().through(month.last_day())
   for at, day in days {
     invariant every delivered: [Delivery] {
-      if tree.reads_came_from(delivered) {
+      if reads_came_from(delivered) {
         whole.is_exact(delivered)
           and every port_day in port_days { has_exact_traffic(port_day, whole, delivered) }
       }
@@ -171,7 +173,7 @@ fn read_day(
     every delivered: [Delivery] {
       if (old whole).is_exact(delivered)
           and daily.is_exact(delivered)
-          and tree.reads_came_from(delivered) {
+          and reads_came_from(delivered) {
         whole.is_exact(delivered)
           and every port_day in result { has_exact_traffic(port_day, whole, delivered) }
       }
@@ -205,7 +207,7 @@ fn read_day(
     invariant every delivered: [Delivery] {
       if (old whole).is_exact(delivered)
           and daily.is_exact(delivered)
-          and tree.reads_came_from(delivered) {
+          and reads_came_from(delivered) {
         whole.is_exact(delivered) and detail.known.is_exact(delivered)
       }
     }
@@ -294,12 +296,12 @@ fn Detail.count_samples(
   claim every delivered: [Delivery] {
     if (old whole).is_exact(delivered)
         and (old @known).is_exact(delivered)
-        and tree.reads_came_from(delivered) {
+        and reads_came_from(delivered) {
       whole.is_exact(delivered) and @known.is_exact(delivered)
     }
   }
 
-  samples = archive.sample_folder(@day, port)
+  samples = SampleFolder.open(archive, @day, port)
 
   // A hidden file is taken to be a delivery that's under way.
   for name in samples.names().filter(name => not name.starts_with(".")) {

@@ -15,9 +15,6 @@ import ./summary_file
 import ./tally { Sample }
 import ./unusable { Unusable }
 
-// The longest sample is 42 bytes, so this only keeps a stray file from being read into memory.
-const max_sample_bytes = 4096
-
 pub type Tree { pub readonly folder: io.Folder, pub readonly policy: Policy }
 
 // Sets up a folder, which may already have samples. The policy is saved last, so that a tree that
@@ -140,57 +137,6 @@ pub fn Tree.change_disputes(self, change: fn(edit Disputes) fails disputes.Refus
 // Those who are waiting to change the disputes share a lock on daily/. This waits for them all.
 pub fn Tree.let_disputes_go_first(self) {
   _nobody_waiting = wait_for_lock(@folder.subfolder(layout.daily_folder), shared: false)
-}
-
-// One port's sample files for one day.
-pub type SampleFolder {
-  pub readonly folder: io.Folder,
-  pub readonly day: Date,
-  pub readonly port: Text,
-  interval: Interval,
-}
-
-pub fn Tree.sample_folder(self, day: Date, port: Str) -> SampleFolder {
-  claim if succeeds {
-    result.day == day and result.port == port and any io.Folder.subfolder(_, path) returned opened {
-      path == layout.port_path(day, port) and identical(opened, result.folder)
-    }
-  }
-
-  folder = @folder.subfolder(layout.port_path(day, port))
-  SampleFolder { folder, day, port, interval: @policy.minutes }
-}
-
-pub fn SampleFolder.names(self) -> List<Text> { @folder.list_names() }
-
-pub fn SampleFolder.read(self, name: Str) -> Sample {
-  claim if succeeds {
-    last io.Folder.read(_, name, _) returned contents
-      and sample_file.parse(@day, name, contents, @interval) returns parsed
-      and parsed == result
-  }
-
-  claim before io.Folder.read(folder, _, _) { identical(folder, @folder) }
-
-  contents = @folder.read(name, max_sample_bytes)
-  sample_file.parse(@day, name, contents, @interval) catch flaw {
-    fail Unusable { path: @folder.name_of(name), reason: flaw.message }
-  }
-}
-
-pub fn SampleFolder.conflict(self, name: Str) -> Unusable {
-  Unusable { path: @folder.name_of(name), reason: "other numbers were counted for this interval" }
-}
-
-// Whether all that's been read so far came from `delivered`: each sample was delivered for the port
-// whose folder it's in, and each summary was exact.
-pub spec fn reads_came_from(delivered: [Delivery]) -> Bool {
-  (every SampleFolder.read(samples, _) returned sample {
-    delivered.has(Delivery { port: samples.port, sample })
-  })
-    and (every Tree.load(_, _) returned loaded {
-      if loaded is some(saved) { saved.is_exact(delivered) }
-    })
 }
 
 // Returns none if the period has no summary.

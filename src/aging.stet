@@ -11,7 +11,8 @@ import ./removal { Stored }
 import ./sample_folder { SampleFolder }
 import ./spares
 import ./summary { Delivery, Summary }
-import ./tree { Tree, Turn }
+import ./tree { Tree }
+import ./turns { Turn }
 
 // One port's files that a summary holds.
 data Covered { port: Text, names: List<Text> }
@@ -125,7 +126,7 @@ fn age_day(
 
   // A summary only replaces one that was read during this turn, and loses nothing of it.
   claim before Tree.load(_, _, with_rankings) {
-    with_rankings and Tree.take_turn(_, is_dry_run) returned _
+    with_rankings and turns.take_turn(_, is_dry_run) returned _
   }
 
   claim before removal.store(_, saved) {
@@ -151,8 +152,8 @@ fn age_day(
     last Tree.disputes returned open and identical(given.disputes, open)
   }
 
-  archive.let_disputes_go_first()
-  turn = archive.take_turn(shared: is_dry_run)
+  turns.let_disputes_go_first(archive)
+  turn = turns.take_turn(archive, shared: is_dry_run)
   target = target_of(archive, day, today)
   sampled = listing.sample_ports(archive, day, edit outbox)
   ports = sampled.filter(port => not turn.disputes.cover(port, day))

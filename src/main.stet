@@ -14,6 +14,7 @@ import ./reports
 import ./spares
 import ./survey
 import ./tree { Tree }
+import ./turns
 
 // These are the only ways in which the program changes a tree.
 claim never uses files except [
@@ -53,7 +54,7 @@ claim never uses aging.age_day except [aging.run]
 // the only functions that hold a lock, and each claims that it prints nothing.
 claim never uses io.Folder.lock except [
   tree.create,
-  Tree.change_disputes,
+  turns.change_disputes,
   aging.age_day,
   survey.read_month,
 ]
@@ -142,7 +143,7 @@ fn run(command: Command, edit outbox: Outbox) {
     if command is :init(_, _) {
       last io.Folder.exists(_, "disputes.json") returned false
     } else {
-      Tree.take_turn(_, false) returned _
+      turns.take_turn(_, false) returned _
         and last Tree.disputes returned was
         and every earlier in was.open {
           saved.open.has(earlier) or (command is :settle(_, name) and name == earlier.name)
@@ -168,14 +169,16 @@ fn run(command: Command, edit outbox: Outbox) {
     }
     :dispute(root, name, Disputed { from, to, ports }) => {
       archive = Tree.open_to_edit(root.path())
-      archive.change_disputes(open => open.record(Dispute { name, from, to, ports }))
+      turns.change_disputes(archive, open => open.record(Dispute { name, from, to, ports }))
 
       // This shows a misspelled port, or detail that was gone before the dispute came.
       reports.print_resolutions(archive, from, to, ports, edit outbox) catch e {
         outbox.add_problem("the dispute is recorded, but its days can't be shown: {e}")
       }
     }
-    :settle(root, name) => Tree.open_to_edit(root.path()).change_disputes(open => open.settle(name))
+    :settle(root, name) => {
+      turns.change_disputes(Tree.open_to_edit(root.path()), open => open.settle(name))
+    }
     :disputes(root) => reports.print_disputes(Tree.open_to_read(root.path()).disputes())
     :report(root, Range { from, to, ports }) => {
       reports.print_resolutions(Tree.open_to_read(root.path()), from, to, ports, edit outbox)

@@ -8,7 +8,8 @@ import ./sample_folder { SampleFolder }
 import ./spares
 import ./summary { Summary }
 import ./summary_file
-import ./tree { Tree, Turn }
+import ./tree { Tree }
+import ./turns { Turn }
 import ./unusable { Unusable }
 
 // A summary as it was read back from its file, once that had been synced.

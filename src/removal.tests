@@ -8,7 +8,7 @@ test "a file that's corrected after it was counted isn't removed"
   tree.create("t", Policy { minutes: 5, keep_sample_days: 0, keep_daily_months: 0 })
   Fs.write_file(path, "1 2\n")
   archive = Tree.open_to_edit("t")
-  turn = archive.take_turn()
+  turn = turns.take_turn(archive)
   samples = SampleFolder.open(archive, day, "a")
   var summary = Summary(:day(day), 5)
   expect summary.add("a", samples.read("0000")) == :counted

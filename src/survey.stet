@@ -10,6 +10,7 @@ import ./sample_folder { SampleFolder }
 import ./summary { Delivery, Summary }
 import ./tally { Fingerprint, Slot, Tally, Traffic }
 import ./tree { Tree }
+import ./turns
 
 part proofs/survey
 
@@ -71,7 +72,7 @@ pub fn read_month(archive: Tree, month: YearMonth, query: Query, edit outbox: Ou
       }
   }
 
-  _turn = archive.take_turn(shared: true)
+  _turn = turns.take_turn(archive, shared: true)
   var whole = archive.load_or_start(:month(month), query.with_rankings)
   var ports = Set.of(whole.ports.keys()), port_days = List<PortDay>()
   days = month.first_day().through(month.last_day())

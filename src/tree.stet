@@ -38,7 +38,7 @@ pub fn create(path: Path, policy: Policy) {
   save_json(folder, layout.policy_file, policy)
 }
 
-fn save_json<T: Json>(folder: io.Folder, name: Str, value: T) {
+pub fn save_json<T: Json>(folder: io.Folder, name: Str, value: T) {
   claim if succeeds { io.Folder.save(_, name, _, _, true) returned _ }
 
   spares.save(folder, name, "{json.pretty(json.encode(value))}\n", :settings)
@@ -72,34 +72,6 @@ fn Tree.of(take folder: io.Folder) -> Tree {
   Tree { folder, policy }
 }
 
-// While a turn lasts, no other run changes the tree, so `disputes` is up to date. Runs that only
-// read can share one.
-pub type Turn { lock: io.Lock, pub readonly disputes: Disputes }
-
-pub fn Tree.take_turn(self, shared: Bool = false) -> Turn {
-  // The disputes are only read once both locks have been taken.
-  claim before Tree.disputes(_) { wait_for_lock.calls.size == 2 and wait_for_lock never failed }
-  claim before io.Folder.lock(_, _, is_shared) { is_shared == shared }
-  claim if succeeds {
-    last Tree.disputes returned open and identical(result.disputes, open)
-  }
-
-  // A run waits for its turn while it holds this outer lock. So one that ends a turn can't take the
-  // next before whoever is first in the queue. Those behind aren't in any order.
-  _queue = wait_for_lock(@folder, shared)
-  lock = wait_for_lock(@folder.subfolder(layout.samples_folder), shared)
-  Turn { lock, disputes: @disputes() }
-}
-
-// One endless wait would soon log advice to end the other run, though a busy day takes that long.
-fn wait_for_lock(folder: io.Folder, shared: Bool) -> io.Lock {
-  claim if succeeds { io.Folder.lock returned _ }
-
-  loop {
-    return folder.lock(1h, shared) catch io.Error { reason: :busy, .. } { continue }
-  }
-}
-
 // A missing file is a failure, since it may have had disputes in it.
 pub fn Tree.disputes(self) -> Disputes {
   claim if succeeds {
@@ -118,25 +90,6 @@ pub fn Tree.disputes(self) -> Disputes {
   }
 
   listed
-}
-
-pub fn Tree.change_disputes(self, change: fn(edit Disputes) fails disputes.Refusal) {
-  claim never uses Stdout
-  claim never uses Log except [io.Folder.lock]
-
-  _waiting = wait_for_lock(@folder.subfolder(layout.daily_folder), shared: true)
-  turn = @take_turn()
-  var changed = turn.disputes
-  change(edit changed) catch refusal {
-    fail Unusable { path: @folder.name_of(layout.disputes_file), reason: refusal.message }
-  }
-
-  save_json(@folder, layout.disputes_file, changed)
-}
-
-// Those who are waiting to change the disputes share a lock on daily/. This waits for them all.
-pub fn Tree.let_disputes_go_first(self) {
-  _nobody_waiting = wait_for_lock(@folder.subfolder(layout.daily_folder), shared: false)
 }
 
 // Returns none if the period has no summary.

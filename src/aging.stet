@@ -3,6 +3,7 @@
 import io
 import time { Date, YearMonth }
 import ./calendar { Period }
+import ./disputes_file
 import ./layout
 import ./listing
 import ./outbox { Outbox }
@@ -145,11 +146,11 @@ fn age_day(
 
   // Nothing is removed that's under a dispute, by the list that was read for this turn.
   claim before Stored.remove_sample(_, _, samples, _) {
-    last Tree.disputes returned open and not open.cover(samples.port, samples.day)
+    last disputes_file.read returned open and not open.cover(samples.port, samples.day)
   }
 
   claim before Stored.remove_daily(_, _, given, _) {
-    last Tree.disputes returned open and identical(given.disputes, open)
+    last disputes_file.read returned open and identical(given.disputes, open)
   }
 
   turns.let_disputes_go_first(archive)

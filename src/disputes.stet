@@ -1,7 +1,7 @@
 // Billing disputes, which keep some ports' detail for some days.
-import json { Json }
 import time { Date }
 import ./calendar { Days }
+import ./port_name { PortName }
 
 pub type Name = Text where is_name(it), "may have only letters, digits, '-', '_', '.' and '/'"
 
@@ -12,12 +12,10 @@ fn is_name(text: Str) -> Bool {
 }
 
 // It includes both `from` and `to`. With no ports, it's about all of them.
-pub data Dispute { name: Name, from: Date, to: Date, ports: List<Text> }
+pub data Dispute { name: Name, from: Date, to: Date, ports: List<PortName> }
   where from <= to, "it ends before it starts"
 
 pub type Disputes { pub readonly open: List<Dispute> }
-
-pub Disputes is Json { is_saved = true }
 
 pub table Refusal | message: Str {
   name_taken      | "another open dispute has that name"
@@ -30,7 +28,7 @@ fn Dispute.touches(self, port: Str, days: Days) -> Bool {
     and (@ports.is_empty() or @ports.any(named => named == port))
 }
 
-pub fn Disputes.new() -> Disputes { Disputes { open: [] } }
+pub fn Disputes.new(take open: List<Dispute> = []) -> Disputes { Disputes { open } }
 
 pub fn Disputes.cover(self, port: Str, day: Date) -> Bool {
   claim result == any dispute in @open {

@@ -4,7 +4,9 @@ import time { Date, YearMonth }
 import ./aging
 import ./calendar { Interval, Period }
 import ./disputes { Dispute, Disputes }
+import ./disputes_file
 import ./interval_check
+import ./json_file
 import ./outbox { Outbox, print_problem }
 import ./percentile { Percentile }
 import ./policy { Policy }
@@ -39,8 +41,8 @@ claim never uses io.Folder.remove except [
 
 // A save replaces the policy, the disputes or a summary, and the last of those is only for `age`.
 claim never uses io.Folder.save except [spares.save]
-claim never uses spares.save except [tree.save_json, removal.store]
-claim before tree.save_json(_, name, _) { name == "policy.json" or name == "disputes.json" }
+claim never uses spares.save except [json_file.save, removal.store]
+claim before json_file.save(_, name, _) { name == "policy.json" or name == "disputes.json" }
 
 // So the claims of `age_day` cover every summary that's saved and all detail that's removed.
 claim never uses removal.store except [aging.age_day]
@@ -139,21 +141,21 @@ fn run(command: Command, edit outbox: Outbox) {
   }
 
   // A dispute only leaves the file when it's settled by its name.
-  claim before tree.save_json<Disputes>(_, _, saved) {
+  claim before json_file.save<disputes_file.Contents>(_, _, saved) {
     if command is :init(_, _) {
       last io.Folder.exists(_, "disputes.json") returned false
     } else {
       turns.take_turn(_, false) returned _
-        and last Tree.disputes returned was
+        and last disputes_file.read returned was
         and every earlier in was.open {
-          saved.open.has(earlier) or (command is :settle(_, name) and name == earlier.name)
+          saved.lists(earlier) or (command is :settle(_, name) and name == earlier.name)
         }
     }
   }
 
   claim if succeeds and command is :dispute(_, name, Disputed { from, to, ports }) {
-    any tree.save_json<Disputes>(_, file, saved) returned _ {
-      file == "disputes.json" and saved.open.has(Dispute { name, from, to, ports })
+    any json_file.save<disputes_file.Contents>(_, file, saved) returned _ {
+      file == "disputes.json" and saved.lists(Dispute { name, from, to, ports })
     }
   }
 
@@ -179,7 +181,9 @@ fn run(command: Command, edit outbox: Outbox) {
     :settle(root, name) => {
       turns.change_disputes(Tree.open_to_edit(root.path()), open => open.settle(name))
     }
-    :disputes(root) => reports.print_disputes(Tree.open_to_read(root.path()).disputes())
+    :disputes(root) => {
+      reports.print_disputes(disputes_file.read(Tree.open_to_read(root.path()).folder))
+    }
     :report(root, Range { from, to, ports }) => {
       reports.print_resolutions(Tree.open_to_read(root.path()), from, to, ports, edit outbox)
     }

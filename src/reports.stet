@@ -4,6 +4,7 @@ import time { Date, YearMonth }
 import ./bill { Figure }
 import ./calendar { Days, Interval, Period }
 import ./disputes { Disputes, Name }
+import ./disputes_file
 import ./interval_check
 import ./listing
 import ./outbox { Outbox }
@@ -17,10 +18,9 @@ import ./tree { Tree }
 pub fn print_disputes(disputes: Disputes) {
   Console.print("name\tfrom\tto\tport")
   for dispute in disputes.open {
-    ports: List<Text> = if dispute.ports.is_empty() { ["*"] } else { dispute.ports }
-    for port in ports {
-      Console.print("{dispute.name}\t{dispute.from}\t{dispute.to}\t{port}")
-    }
+    cells = "{dispute.name}\t{dispute.from}\t{dispute.to}"
+    if dispute.ports.is_empty() { Console.print("{cells}\t*") }
+    for port in dispute.ports { Console.print("{cells}\t{port}") }
   }
 }
 
@@ -170,7 +170,7 @@ pub fn print_bills(
 
   period = Period.month(month)
   surveyed = read_period(archive, period, only_ports, edit outbox, with_rankings: true)
-  open = archive.disputes()
+  open = disputes_file.read(archive.folder)
   interval = archive.policy.minutes
   span = period.span(interval)
   figure_names = "in_p{percentile}\tin_p{percentile}_at\tout_p{percentile}\tout_p{percentile}_at"
@@ -245,7 +245,7 @@ pub fn print_resolutions(
   }
 
   interval_check.run(archive)
-  var timeline = Timeline(archive.disputes()), ports = Set.of(only_ports)
+  var timeline = Timeline(disputes_file.read(archive.folder)), ports = Set.of(only_ports)
   months = listing.months(archive, edit outbox)
   outbox.print_held()
   for month in months {

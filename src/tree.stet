@@ -5,6 +5,8 @@ import json { Json }
 import time { Date, YearMonth }
 import ./calendar { Interval, Period }
 import ./disputes { Disputes }
+import ./disputes_file
+import ./json_file
 import ./layout
 import ./policy { Policy }
 import ./port_name
@@ -33,22 +35,9 @@ pub fn create(path: Path, policy: Policy) {
     folder.make_folders(name)
   }
 
-  if not folder.exists(layout.disputes_file) { save_json(folder, layout.disputes_file, Disputes()) }
+  if not folder.exists(layout.disputes_file) { disputes_file.save(folder, Disputes()) }
   spares.restore(folder)
-  save_json(folder, layout.policy_file, policy)
-}
-
-pub fn save_json<T: Json>(folder: io.Folder, name: Str, value: T) {
-  claim if succeeds { io.Folder.save(_, name, _, _, true) returned _ }
-
-  spares.save(folder, name, "{json.pretty(json.encode(value))}\n", :settings)
-}
-
-fn read_json<T: Json + Owned>(folder: io.Folder, name: Str) -> T {
-  contents = folder.read(name)
-  json.decode_saved<T>(contents) catch e {
-    fail Unusable { path: folder.name_of(name), reason: "{e}" }
-  }
+  json_file.save(folder, layout.policy_file, policy)
 }
 
 pub fn Tree.open_to_edit(path: Path) -> Tree { Tree.of(io.Folder.open_to_edit(path)) }
@@ -62,7 +51,9 @@ fn Tree.of(take folder: io.Folder) -> Tree {
       and saved == result.policy
   }
 
-  policy = read_json<Policy>(folder, layout.policy_file) catch io.Error { reason: :missing, .. } {
+  policy = json_file.read<Policy>(
+    folder, layout.policy_file,
+  ) catch io.Error { reason: :missing, .. } {
     fail Unusable {
       path: folder.name,
       reason: "it has no {layout.policy_file}, so run `rollup init`",
@@ -70,26 +61,6 @@ fn Tree.of(take folder: io.Folder) -> Tree {
   }
 
   Tree { folder, policy }
-}
-
-// A missing file is a failure, since it may have had disputes in it.
-pub fn Tree.disputes(self) -> Disputes {
-  claim if succeeds {
-    last io.Folder.read(_, layout.disputes_file, _) returned contents
-      and json.decode_saved<Disputes>(contents) returns saved
-      and saved.open == result.open
-  }
-
-  listed = read_json<Disputes>(@folder, layout.disputes_file)
-
-  // Such a port keeps nothing. It was written by hand, or saved before `--port` refused it.
-  for dispute in listed.open {
-    port = dispute.ports.first_where(named => not port_name.is_port_name(named)) else continue
-    reason = "\"{port}\", in the dispute {dispute.name}, can't be the name of a port's folder"
-    fail Unusable { path: @folder.name_of(layout.disputes_file), reason }
-  }
-
-  listed
 }
 
 // Returns none if the period has no summary.

@@ -9,6 +9,7 @@
 // `init` only locks the top folder, since it has yet to make the others.
 import io
 import ./disputes { Disputes }
+import ./disputes_file
 import ./layout
 import ./tree { Tree }
 import ./unusable { Unusable }
@@ -21,15 +22,18 @@ pub type Turn { lock: io.Lock, pub readonly disputes: Disputes }
 
 pub fn take_turn(archive: Tree, shared: Bool = false) -> Turn {
   // The disputes are only read once both locks have been taken.
-  claim before Tree.disputes(_) { wait_for_lock.calls.size == 2 and wait_for_lock never failed }
+  claim before disputes_file.read(_) {
+    wait_for_lock.calls.size == 2 and wait_for_lock never failed
+  }
+
   claim before io.Folder.lock(_, _, is_shared) { is_shared == shared }
   claim if succeeds {
-    last Tree.disputes returned open and identical(result.disputes, open)
+    last disputes_file.read returned open and identical(result.disputes, open)
   }
 
   _queue = acquire(archive, :queue, shared)
   lock = acquire(archive, :turn, shared)
-  Turn { lock, disputes: archive.disputes() }
+  Turn { lock, disputes: disputes_file.read(archive.folder) }
 }
 
 // Waits until no run is waiting to change the disputes.
@@ -48,7 +52,7 @@ pub fn change_disputes(archive: Tree, change: fn(edit Disputes) fails disputes.R
     fail Unusable { path: archive.folder.name_of(layout.disputes_file), reason: refusal.message }
   }
 
-  tree.save_json(archive.folder, layout.disputes_file, changed)
+  disputes_file.save(archive.folder, changed)
 }
 
 fn acquire(archive: Tree, lock: Lock, shared: Bool) -> io.Lock {

@@ -126,8 +126,8 @@ fn age_day(
   }
 
   // A summary only replaces one that was read during this turn, and loses nothing of it.
-  claim before Tree.load(_, _, with_rankings) {
-    with_rankings and turns.take_turn(_, is_dry_run) returned _
+  claim before Tree.load(_, _, decoding) {
+    decoding is :with_rankings and turns.take_turn(_, is_dry_run) returned _
   }
 
   claim before removal.store(_, saved) {
@@ -223,12 +223,12 @@ fn gather(
     }
   }
 
-  daily = if target is :month(_) { archive.load(:day(day)) } else { none }
+  daily = if target is :month(_) { archive.load(:day(day), :with_rankings) } else { none }
   undisputed = daily.map(all => all.only((port, _) => not turn.disputes.cover(port, day)))
   if ports.is_empty() and (undisputed?.ports.is_empty() else true) { return none }
 
   // The daily summary goes first, so that its samples are repeats if they've come again.
-  var batch = Batch { day, daily, summary: archive.load_or_start(target) }
+  var batch = Batch { day, daily, summary: archive.load_or_start(target, :with_rankings) }
   if undisputed is some(part) { batch.count_daily(archive, part, edit outbox) }
   for port in ports {
     batch.count_samples(archive, port, edit outbox) catch e { outbox.add_problem("{e}") }

@@ -27,7 +27,7 @@ pub fn run(archive: Tree) {
   for period in listing.summarized_periods(archive) {
     // One that's unreadable or damaged only stops the days that need it, and is named then.
     contents = archive.folder.read(layout.summary_path(period)) catch _ { continue }
-    _ = summary_file.decode(contents, period, minutes) catch damage {
+    _ = summary_file.decode(contents, period, minutes, :with_rankings) catch damage {
       if damage is :other_interval { is_changed = true }
       continue
     }

@@ -32,7 +32,7 @@ pub fn store(archive: Tree, summary: Summary, purpose: spares.Purpose) -> Stored
 
   path = layout.summary_path(summary.period)
   spares.save(archive.folder, path, summary_file.encode(summary), purpose)
-  if archive.load(summary.period) is some(saved) and saved == summary {
+  if archive.load(summary.period, :with_rankings) is some(saved) and saved == summary {
     return Stored { summary: saved }
   }
 

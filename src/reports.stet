@@ -10,6 +10,7 @@ import ./listing
 import ./outbox { Outbox }
 import ./percentile { Percentile }
 import ./ranking { Reading }
+import ./summary_file { Decoding }
 import ./survey { Month, PortDay, Query }
 import ./tally { Flow, Slot, Span, Tally, Traffic }
 import ./timeline { Run, Timeline }
@@ -28,13 +29,13 @@ fn read_period(
   archive: Tree,
   period: Period,
   ports: [Text],
+  decoding: Decoding,
   edit outbox: Outbox,
-  with_rankings: Bool = false,
 ) -> Month {
   claim if succeeds and period is :month(_) { result.whole.period == period }
   claim if succeeds {
     any survey.read_month(_, _, query, _) returned surveyed {
-      identical(surveyed, result) and query.with_rankings == with_rankings
+      identical(surveyed, result) and query.decoding == decoding
     }
   }
 
@@ -42,7 +43,7 @@ fn read_period(
 
   // This fails if a level's folder is gone, and names any stray, which may belong to the period.
   _ = listing.months(archive, edit outbox)
-  query = Query { days: period.days(), ports, with_rankings }
+  query = Query { days: period.days(), ports, decoding }
   surveyed = survey.read_month(archive, period.year_month(), query, edit outbox)
   outbox.print_held()
   interval_check.run(archive)  // The first summary may have been made meanwhile.
@@ -66,7 +67,7 @@ pub fn print_totals(archive: Tree, period: Period, only_ports: [Text], edit outb
     }
   }
 
-  surveyed = read_period(archive, period, only_ports, edit outbox)
+  surveyed = read_period(archive, period, only_ports, :without_rankings, edit outbox)
   prove if period is :month(_) { surveyed.whole.period == period }
   prove if period is :day(day) {
     every known in surveyed.port_days { known.day == day }
@@ -131,7 +132,7 @@ pub fn print_gaps(archive: Tree, period: Period, only_ports: [Text], edit outbox
     }
   }
 
-  surveyed = read_period(archive, period, only_ports, edit outbox)
+  surveyed = read_period(archive, period, only_ports, :without_rankings, edit outbox)
   interval = archive.policy.minutes
   Console.print("port\tfrom\tuntil\tmissing")
   for port in surveyed.ports.keys().sorted() {
@@ -157,7 +158,7 @@ pub fn print_bills(
   claim before print_bill(port, count, missing, figure, _, interval) {
     span = Period.month(month).span(interval)
     interval == archive.policy.minutes and any survey.read_month(_, _, query, _) returned surveyed {
-      query.with_rankings
+      query.decoding is :with_rankings
         and surveyed.whole.period == :month(month)
         and count == samples_in(surveyed, port, span)
         and missing == span.size() - count
@@ -169,7 +170,7 @@ pub fn print_bills(
   }
 
   period = Period.month(month)
-  surveyed = read_period(archive, period, only_ports, edit outbox, with_rankings: true)
+  surveyed = read_period(archive, period, only_ports, :with_rankings, edit outbox)
   open = disputes_file.read(archive.folder)
   interval = archive.policy.minutes
   span = period.span(interval)
@@ -242,6 +243,7 @@ pub fn print_resolutions(
   query = Query {
     days: Days { first: from else earliest, last: to else latest },
     ports: only_ports,
+    decoding: :without_rankings,
   }
 
   interval_check.run(archive)

@@ -95,13 +95,11 @@ pub fn interval_of(start: [u8]) -> Interval? {
   header.minutes
 }
 
-// Rankings are most of a daily summary, so it's much quicker to read one without them.
-pub fn decode(
-  contents: [u8],
-  period: Period,
-  interval: Interval,
-  with_rankings: Bool = true,
-) -> Summary {
+// Rankings are most of a daily summary, so it's much quicker to read one without them. They're then
+// not checked either. A summary needs them if it's to be billed or saved again.
+pub type Decoding = with_rankings | without_rankings
+
+pub fn decode(contents: [u8], period: Period, interval: Interval, decoding: Decoding) -> Summary {
   claim if succeeds { result.period == period }
 
   (first_line, some(rows)) = contents.cut('\n') else fail Damage.bad_header
@@ -114,7 +112,7 @@ pub fn decode(
   for line in rows.split('\n') {
     if line.is_empty() { continue }
     var row = json.decode_saved<Row>(line) catch _ { fail Damage.bad_row }
-    if not with_rankings { row.highest = none }
+    if decoding is :without_rankings { row.highest = none }
     tally = tally_of(row, period, interval) else fail Damage.bad_row
     if summary.ports.has(row.port) { fail Damage.bad_row }
     _ = summary.absorb(row.port, tally)

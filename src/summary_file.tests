@@ -4,6 +4,10 @@ import ./tally { Sample }
 const day = Period.day(Date { year: 2026, month: 10, day: 3 })
 const six_hours = 360
 
+fn decode_all(contents: [u8], period: Period, interval: Interval) -> Summary {
+  decode(contents, period, interval, :with_rankings)
+}
+
 fn small_summary() -> Summary {
   var summary = Summary(day, six_hours)
   first = summary.span().first
@@ -34,18 +38,18 @@ fn file_with(rows: Str) -> Text {
 expect encode(small_summary()) == file_with(small_row)
 
 test "a summary that has no rankings opens, and is written back as it was" {
-  earlier = decode(file_with(unranked_row), day, six_hours)
+  earlier = decode_all(file_with(unranked_row), day, six_hours)
   expect earlier.ports["xe-1"].rankings is none
   expect earlier.ports["xe-1"].traffic == small_summary().ports["xe-1"].traffic
   expect encode(earlier) == file_with(unranked_row)
-  expect decode(file_with(small_row), day, six_hours, with_rankings: false) == earlier
+  expect decode(file_with(small_row), day, six_hours, :without_rankings) == earlier
 }
 
 test "the last minute of the longest month reads back" {
   month = Period.month(YearMonth { year: 2026, month: 10 })
   var summary = Summary(month, 1)
   _ = summary.add("a", Sample { slot: summary.span().end - 1, inbound: 1, outbound: 2 })
-  expect decode(encode(summary), month, 1) == summary
+  expect decode_all(encode(summary), month, 1) == summary
 }
 
 test "rankings make a full month's line less than half as long again" {
@@ -74,23 +78,23 @@ test "a summary reads back as it was written" (
     }
   }
 
-  expect decode(encode(summary), :month(month), six_hours) == summary
+  expect decode_all(encode(summary), :month(month), six_hours) == summary
 }
 
 test "a file that's cut short or has a wrong bit is refused" {
   whole = encode(small_summary()).into_bytes()
   for at in 0..whole.size {
-    expect decode(whole[..at], day, six_hours) fails _
+    expect decode_all(whole[..at], day, six_hours) fails _
     var damaged = copy whole
     damaged[at] ^= 1
-    expect decode(damaged, day, six_hours) fails _
+    expect decode_all(damaged, day, six_hours) fails _
   }
 }
 
 test "a summary isn't taken for that of another period or interval" {
   contents = encode(small_summary())
-  expect decode(contents, :day(Date { year: 2026, month: 10, day: 4 }), 360) fails :other_period
-  expect decode(contents, day, 5) fails :other_interval
+  expect decode_all(contents, :day(Date { year: 2026, month: 10, day: 4 }), 360) fails :other_period
+  expect decode_all(contents, day, 5) fails :other_interval
 }
 
 test "a line that no samples could give is refused, even with the right checksum" {
@@ -105,7 +109,7 @@ test "a line that no samples could give is refused, even with the right checksum
     "{small_row}\n{small_row}",
   )
 
-  expect decode(file_with(rows), day, six_hours) fails :bad_row
+  expect decode_all(file_with(rows), day, six_hours) fails :bad_row
 }
 
 test "a ranking that its line's samples couldn't give is refused" {
@@ -120,5 +124,5 @@ test "a ranking that its line's samples couldn't give is refused" {
   )
 
   rows = small_row.replace(small_inbound, inbound)
-  expect decode(file_with(rows), day, six_hours) fails :bad_row
+  expect decode_all(file_with(rows), day, six_hours) fails :bad_row
 }

@@ -8,6 +8,7 @@ import ./outbox { Outbox }
 import ./provenance { reads_came_from }
 import ./sample_folder { SampleFolder }
 import ./summary { Delivery, Summary }
+import ./summary_file { Decoding }
 import ./tally { Fingerprint, Slot, Tally, Traffic }
 import ./tree { Tree }
 import ./turns
@@ -20,8 +21,8 @@ pub type Resolution = samples | daily | monthly | missing
 // `traffic` is none if the day's is only known as part of the month's.
 pub data PortDay { port: Text, day: Date, resolution: Resolution, count: Int, traffic: Traffic? }
 
-// With no ports, it's about all of them. Only a bill needs the summaries' rankings.
-pub data Query { days: Days, ports: List<Text>, with_rankings: Bool = false }
+// With no ports, it's about all of them.
+pub data Query { days: Days, ports: List<Text>, decoding: Decoding }
 
 fn Query.wants(self, port: Str) -> Bool { @ports.is_empty() or @ports.any(named => named == port) }
 
@@ -73,7 +74,7 @@ pub fn read_month(archive: Tree, month: YearMonth, query: Query, edit outbox: Ou
   }
 
   _turn = turns.take_turn(archive, shared: true)
-  var whole = archive.load_or_start(:month(month), query.with_rankings)
+  var whole = archive.load_or_start(:month(month), query.decoding)
   var ports = Set.of(whole.ports.keys()), port_days = List<PortDay>()
   days = month.first_day().through(month.last_day())
   for at, day in days {
@@ -92,7 +93,7 @@ pub fn read_month(archive: Tree, month: YearMonth, query: Query, edit outbox: Ou
       port_day.day.day_number() < month.first_day().day_number() + at
     }
 
-    daily = archive.load_or_start(:day(day), query.with_rankings)
+    daily = archive.load_or_start(:day(day), query.decoding)
     sampled = listing.sample_ports(archive, day, edit outbox)
     ports.extend(daily.ports.keys() + sampled)
     if not query.days.has(day) { continue }

@@ -86,7 +86,7 @@ fn Rankings.absorb(edit self, part: Rankings) {
 
 // `marks` has an item for each slot of `span`, which is none if that sample is missing. `traffic`
 // is none until there's a sample. `rankings` is none for good once a sample has been counted from a
-// summary that was saved without them.
+// summary that has none: one from before there were bills, or one that was read `without_rankings`.
 pub type Tally {
   pub readonly span: Span,
   pub readonly marks: List<Fingerprint?>,

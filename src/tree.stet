@@ -13,7 +13,7 @@ import ./port_name
 import ./sample_file
 import ./spares
 import ./summary { Delivery, Summary }
-import ./summary_file
+import ./summary_file { Decoding }
 import ./tally { Sample }
 import ./unusable { Unusable }
 
@@ -64,11 +64,11 @@ fn Tree.of(take folder: io.Folder) -> Tree {
 }
 
 // Returns none if the period has no summary.
-pub fn Tree.load(self, period: Period, with_rankings: Bool = true) -> Summary? {
+pub fn Tree.load(self, period: Period, decoding: Decoding) -> Summary? {
   claim if succeeds and result is some(loaded) {
     loaded.period == period and any io.Folder.read(_, path, _) returned contents {
       path == layout.summary_path(period)
-        and summary_file.decode(contents, period, @policy.minutes, with_rankings) returns decoded
+        and summary_file.decode(contents, period, @policy.minutes, decoding) returns decoded
         and decoded == loaded
     }
   }
@@ -82,13 +82,13 @@ pub fn Tree.load(self, period: Period, with_rankings: Bool = true) -> Summary? {
 
   path = layout.summary_path(period)
   contents = @folder.read(path) catch io.Error { reason: :missing, .. } { return none }
-  summary_file.decode(contents, period, @policy.minutes, with_rankings) catch damage {
+  summary_file.decode(contents, period, @policy.minutes, decoding) catch damage {
     fail Unusable { path: @folder.name_of(path), reason: damage.message }
   }
 }
 
-pub fn Tree.load_or_start(self, period: Period, with_rankings: Bool = true) -> Summary {
-  @load(period, with_rankings) else Summary(period, @policy.minutes)
+pub fn Tree.load_or_start(self, period: Period, decoding: Decoding) -> Summary {
+  @load(period, decoding) else Summary(period, @policy.minutes)
 }
 
 pub fn Tree.has_summary(self, period: Period) -> Bool {

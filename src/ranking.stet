@@ -22,8 +22,11 @@ pub type Ranking {
 }
   claim min(@count, fewest_kept(@capacity)) <= @highest.size <= min(@count, most_kept(@capacity))
 
-fn most_kept(capacity: Size) -> Int { capacity / 10 + 1 }
-fn fewest_kept(capacity: Size) -> Int { capacity / 20 + 1 }
+// Bills had only this one at first. Saved summaries depend on it, even if the default changes.
+const original_percentile = Percentile { percent: 95 }
+
+fn most_kept(capacity: Size) -> Int { percentile.lowest.passed_over(capacity) + 1 }
+fn fewest_kept(capacity: Size) -> Int { original_percentile.passed_over(capacity) + 1 }
 
 fn Ranking.has_all(self) -> Bool { @highest.size == @count }
 
@@ -137,7 +140,7 @@ pub fn Ranking.reading_at(self, percentile: Percentile) -> Reading? {
   claim (result is not none) == @reaches(percentile)
   claim if percentile.percent >= 95 or @has_full_depth() { result is not none }
 
-  passed_over = @count * (100 - percentile.percent) / 100
+  passed_over = percentile.passed_over(@count)
   billed = try @highest.get(passed_over)
   prove if is_in_order(@highest) { count_before(billed, @highest) == passed_over }
 

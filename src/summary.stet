@@ -21,7 +21,7 @@ pub fn Summary.new(period: Period, interval: Interval) -> Summary {
 
 pub fn Summary.span(self) -> Span { @period.span(@interval) }
 
-// Rankings for 31 days would take a shorter month's summary over its limit on size (see NOTES.md).
+// Even a day's rankings have room for its whole month's bill, since they're folded into that.
 pub fn empty_tally(period: Period, interval: Interval) -> Tally {
   Tally(period.span(interval), period.slots_in_month(interval))
 }

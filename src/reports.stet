@@ -25,6 +25,22 @@ pub fn print_disputes(disputes: Disputes) {
   }
 }
 
+// Every table does its reading inside this. `minutes` is checked again afterwards, since the first
+// summary may have been made meanwhile.
+fn with_interval_checked<T: Owned, E>(archive: Tree, read: fn() -> T fails E) -> T {
+  interval_check.run(archive)
+  answer = read()
+  interval_check.run(archive)
+  answer
+}
+
+// Takes a turn to read a month, and then prints what was held back.
+fn read_month(archive: Tree, month: YearMonth, query: Query, edit outbox: Outbox) -> Month {
+  surveyed = survey.read_month(archive, month, query, edit outbox)
+  outbox.print_held()
+  surveyed
+}
+
 fn read_period(
   archive: Tree,
   period: Period,
@@ -39,15 +55,12 @@ fn read_period(
     }
   }
 
-  interval_check.run(archive)
-
-  // This fails if a level's folder is gone, and names any stray, which may belong to the period.
-  _ = listing.months(archive, edit outbox)
   query = Query { days: period.days(), ports, decoding }
-  surveyed = survey.read_month(archive, period.year_month(), query, edit outbox)
-  outbox.print_held()
-  interval_check.run(archive)  // The first summary may have been made meanwhile.
-  surveyed
+  with_interval_checked(archive, () => {
+    // This fails if a level's folder is gone, and names any stray, which may belong to the period.
+    _ = listing.months(archive, edit outbox)
+    read_month(archive, period.year_month(), query, edit outbox)
+  })
 }
 
 pub fn print_totals(archive: Tree, period: Period, only_ports: [Text], edit outbox: Outbox) {
@@ -246,21 +259,8 @@ pub fn print_resolutions(
     decoding: :without_rankings,
   }
 
-  interval_check.run(archive)
-  var timeline = Timeline(disputes_file.read(archive.folder)), ports = Set.of(only_ports)
-  months = listing.months(archive, edit outbox)
-  outbox.print_held()
-  for month in months {
-    invariant every added in timeline.added { was_surveyed(added) }
-
-    if month.last_day() < query.days.first or query.days.last < month.first_day() { continue }
-    surveyed = survey.read_month(archive, month, query, edit outbox)
-    outbox.print_held()
-    ports.add_all(surveyed.ports)
-    for port_day in surveyed.port_days { timeline.add(port_day) }
-  }
-
-  interval_check.run(archive)  // The first summary may have been made meanwhile.
+  (timeline, ports) =
+    with_interval_checked(archive, () => read_timeline(archive, query, edit outbox))
   Console.print("port\tfrom\tto\tresolution\tsamples\tmissing\tdisputes")
   extent = timeline.extent()
   first = from else extent?.first else to else return
@@ -268,6 +268,23 @@ pub fn print_resolutions(
   for port in ports.keys().sorted() {
     for run in timeline.runs_of(port, days) { print_run(port, run, archive.policy.minutes) }
   }
+}
+
+// Returns the query's days, and the ports to show.
+fn read_timeline(archive: Tree, query: Query, edit outbox: Outbox) -> (Timeline, Set<Text>) {
+  var timeline = Timeline(disputes_file.read(archive.folder)), ports = Set.of(query.ports)
+  months = listing.months(archive, edit outbox)
+  outbox.print_held()  // Strays are named above the table, even if no month is read.
+  for month in months {
+    invariant every added in timeline.added { was_surveyed(added) }
+
+    if month.last_day() < query.days.first or query.days.last < month.first_day() { continue }
+    surveyed = read_month(archive, month, query, edit outbox)
+    ports.add_all(surveyed.ports)
+    for port_day in surveyed.port_days { timeline.add(port_day) }
+  }
+
+  (timeline, ports)
 }
 
 fn print_run(port: Str, run: Run, interval: Interval) {

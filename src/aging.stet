@@ -229,15 +229,17 @@ fn gather(
 
   // The daily summary goes first, so that its samples are repeats if they've come again.
   var batch = Batch { day, daily, summary: archive.load_or_start(target, :with_rankings) }
-  if undisputed is some(part) { batch.count_daily(archive, part, edit outbox) }
+  if undisputed is some(part) { batch.fold_daily(archive, part, edit outbox) }
   for port in ports {
-    batch.count_samples(archive, port, edit outbox) catch e { outbox.add_problem("{e}") }
+    // A folder that can't be opened just stays, so it needn't hold up the other ports.
+    batch.fold_files(archive, port, edit outbox) catch e { outbox.add_problem("{e}") }
   }
 
   if batch.new + batch.repeats > 0 { batch } else { none }
 }
 
-fn Batch.count_daily(edit self, archive: Tree, daily: Summary, edit outbox: Outbox) {
+// A port that clashes with the month is named, and will stay in the daily summary.
+fn Batch.fold_daily(edit self, archive: Tree, daily: Summary, edit outbox: Outbox) {
   claim @summary.keeps(old @summary)
   claim every delivered: [Delivery] {
     if (old @summary).is_exact(delivered) and daily.is_exact(delivered) {
@@ -254,7 +256,9 @@ fn Batch.count_daily(edit self, archive: Tree, daily: Summary, edit outbox: Outb
   }
 }
 
-fn Batch.count_samples(edit self, archive: Tree, port: Str, edit outbox: Outbox) {
+// Adds a port's files to the summary, and notes those that may then go. Unlike a table, it names
+// hidden files too, since they'll keep the folder from being removed.
+fn Batch.fold_files(edit self, archive: Tree, port: Str, edit outbox: Outbox) {
   claim every covered in @files { covered.port == port or (old @files).has(covered) }
   claim @summary.keeps(old @summary)
   claim every delivered: [Delivery] {
@@ -265,12 +269,8 @@ fn Batch.count_samples(edit self, archive: Tree, port: Str, edit outbox: Outbox)
 
   samples = SampleFolder.open(archive, @day, port)
   var names = List<Text>()
-  for name in samples.names() {
-    sample = samples.read(name) catch e {
-      outbox.add_problem("{e}")
-      continue
-    }
-
+  for name in samples.all_names() {
+    sample = samples.read_or_report(name, edit outbox) else continue
     match @summary.add(port, sample) {
       :counted => @new += 1
       :repeat => @repeats += 1

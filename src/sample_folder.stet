@@ -3,6 +3,7 @@ import io
 import time { Date }
 import ./calendar { Interval }
 import ./layout
+import ./outbox { Outbox }
 import ./sample_file
 import ./tally { Sample }
 import ./tree { Tree }
@@ -29,7 +30,11 @@ pub fn SampleFolder.open(archive: Tree, day: Date, port: Str) -> SampleFolder {
   SampleFolder { folder, day, port, interval: archive.policy.minutes }
 }
 
-pub fn SampleFolder.names(self) -> List<Text> { @folder.list_names() }
+pub fn SampleFolder.all_names(self) -> List<Text> { @folder.list_names() }
+
+pub fn SampleFolder.visible_names(self) -> List<Text> {
+  @all_names().filter(name => not name.starts_with("."))
+}
 
 pub fn SampleFolder.read(self, name: Str) -> Sample {
   claim if succeeds {
@@ -43,6 +48,14 @@ pub fn SampleFolder.read(self, name: Str) -> Sample {
   contents = @folder.read(name, max_sample_bytes)
   sample_file.parse(@day, name, contents, @interval) catch flaw {
     fail Unusable { path: @folder.name_of(name), reason: flaw.message }
+  }
+}
+
+// A file that can't be read as a sample is named, and counts as missing.
+pub fn SampleFolder.read_or_report(self, name: Str, edit outbox: Outbox) -> Sample? {
+  @read(name) catch e {
+    outbox.add_problem("{e}")
+    return none
   }
 }
 

@@ -35,8 +35,8 @@ pub fn Summary.includes(self, port: Str, part: Tally) -> Bool {
 }
 
 // Whether this has every sample of a port that `whole` has in this summary's period.
-pub fn Summary.has_all_of(self, port: Str, whole: Tally) -> Bool {
-  @ports.get(port) is some(tally) and tally.has_all_of(whole, @span())
+pub fn Summary.accounts_for(self, port: Str, whole: Tally) -> Bool {
+  @ports.get(port) is some(tally) and tally.has_marks_of(whole, @span())
 }
 
 pub fn Summary.add(edit self, port: Str, sample: Sample) -> Outcome {

@@ -197,7 +197,7 @@ fn read_day(
 
   empty = Summary(:day(day), whole.interval)
   var detail = Detail { day, known: empty, files: empty }
-  detail.count_daily(archive, daily.only((port, _) => query.wants(port)), edit whole, edit outbox)
+  detail.survey_daily(archive, daily.only((port, _) => query.wants(port)), edit whole, edit outbox)
   spec start = detail
   prove every port: Text {
     every slot: Slot {
@@ -214,7 +214,7 @@ fn read_day(
       }
     }
 
-    detail.count_samples(archive, port, edit whole, edit outbox)
+    detail.survey_files(archive, port, edit whole, edit outbox)
   }
 
   prove detail.known.span() == Period.day(day).span(whole.interval)
@@ -252,7 +252,9 @@ type Detail { day: Date, known: Summary, files: Summary }
   claim @known.period == :day(@day) and @files.period == :day(@day)
   claim @known.interval == @files.interval
 
-fn Detail.count_daily(
+// A port that clashes with the month is named and left out. One that repeats it still shows the
+// day.
+fn Detail.survey_daily(
   edit self,
   archive: Tree,
   daily: Summary,
@@ -283,7 +285,9 @@ fn Detail.count_daily(
   }
 }
 
-fn Detail.count_samples(
+// Unlike `age`, this fails if the folder can't be opened, or a table would show all of the port's
+// day as missing. It also passes over hidden files, which may be deliveries that are under way.
+fn Detail.survey_files(
   edit self,
   archive: Tree,
   port: Str,
@@ -304,19 +308,13 @@ fn Detail.count_samples(
   }
 
   samples = SampleFolder.open(archive, @day, port)
-
-  // A hidden file is taken to be a delivery that's under way.
-  for name in samples.names().filter(name => not name.starts_with(".")) {
+  for name in samples.visible_names() {
     invariant whole.keeps(old whole)
     invariant @day == old @day and @known.interval == whole.interval
     invariant differs_only_on(@day, whole, old whole)
 
     spec earlier = whole
-    sample = samples.read(name) catch e {
-      outbox.add_problem("{e}")
-      continue
-    }
-
+    sample = samples.read_or_report(name, edit outbox) else continue
     if whole.add(port, sample) is :conflict or @known.add(port, sample) is :conflict {
       outbox.add_problem("{samples.conflict(name)}")
     } else {
@@ -330,8 +328,8 @@ fn Detail.count_samples(
 fn Detail.port_days(self, whole: Summary) -> List<PortDay> {
   claim every port_day in result {
     port_day.day == @day and match port_day.resolution {
-      :samples => has_all_of(@files, whole, port_day.port)
-      :daily => has_all_of(@known, whole, port_day.port)
+      :samples => lacks_no_sample(@files, whole, port_day.port)
+      :daily => lacks_no_sample(@known, whole, port_day.port)
       :monthly => true
       :missing => false
     }
@@ -339,7 +337,7 @@ fn Detail.port_days(self, whole: Summary) -> List<PortDay> {
 
   claim every port_day in result {
     if port_day.traffic is not none {
-      has_all_of(@known, whole, port_day.port)
+      lacks_no_sample(@known, whole, port_day.port)
         and @known.ports.get(port_day.port)?.traffic == port_day.traffic
     }
   }
@@ -349,8 +347,8 @@ fn Detail.port_days(self, whole: Summary) -> List<PortDay> {
   for port, tally in whole.ports {
     count = tally.count(span)
     if count == 0 { continue }
-    if @known.has_all_of(port, tally) {
-      resolution: Resolution = if @files.has_all_of(port, tally) { :samples } else { :daily }
+    if @known.accounts_for(port, tally) {
+      resolution: Resolution = if @files.accounts_for(port, tally) { :samples } else { :daily }
       traffic = @known.ports[port].traffic
       port_days.push(PortDay { port, day: @day, resolution, count, traffic })
     } else {

@@ -198,17 +198,17 @@ pub fn Tally.includes(self, part: Tally) -> Bool {
       if part.mark_at(slot) is not none { @mark_at(slot) == part.mark_at(slot) }
     })
 
-  @has_all_of(part, part.span) and is_at_least(@traffic, part.traffic)
+  @has_marks_of(part, part.span) and is_at_least(@traffic, part.traffic)
 }
 
-// Whether this has every sample that `whole` has in `within`.
-pub fn Tally.has_all_of(self, whole: Tally, within: Span) -> Bool {
+// Whether this has every sample that `other` has in `within`.
+pub fn Tally.has_marks_of(self, other: Tally, within: Span) -> Bool {
   claim result == every slot in within.first..within.end {
-    if whole.mark_at(slot) is not none { @mark_at(slot) == whole.mark_at(slot) }
+    if other.mark_at(slot) is not none { @mark_at(slot) == other.mark_at(slot) }
   }
 
   for slot in within.first..within.end {
-    if whole.mark_at(slot) is some(mark) and @mark_at(slot) != mark { return false }
+    if other.mark_at(slot) is some(mark) and @mark_at(slot) != mark { return false }
   }
 
   true

@@ -34,7 +34,7 @@ spec fn only_gained_from(daily: Summary, now: Summary, earlier: Summary) -> Bool
 }
 
 // Whether `level` has all of the port's samples that `whole` has in that period.
-spec fn has_all_of(level: Summary, whole: Summary, port: Str) -> Bool {
+spec fn lacks_no_sample(level: Summary, whole: Summary, port: Str) -> Bool {
   every slot: Slot {
     if level.span().has(slot) and whole.mark_at(port, slot) is some(mark) {
       level.mark_at(port, slot) == mark
@@ -49,7 +49,7 @@ proof fn exact_traffic_by(
   delivered: [Delivery],
 ) {
   require known.period == :day(port_day.day), known.interval == whole.interval
-  require known.is_exact(delivered), has_all_of(known, whole, port_day.port)
+  require known.is_exact(delivered), lacks_no_sample(known, whole, port_day.port)
   require known.ports.get(port_day.port)?.traffic == port_day.traffic
 
   claim has_exact_traffic(port_day, whole, delivered)

@@ -231,6 +231,10 @@ fn gather(
   var batch = Batch { day, daily, summary: archive.load_or_start(target, :with_rankings) }
   if undisputed is some(part) { batch.fold_daily(archive, part, edit outbox) }
   for port in ports {
+    invariant every delivered: [Delivery] {
+      if reads_came_from(delivered) { batch.summary.is_exact(delivered) }
+    }
+
     // A folder that can't be opened just stays, so it needn't hold up the other ports.
     batch.fold_files(archive, port, edit outbox) catch e { outbox.add_problem("{e}") }
   }

@@ -3,7 +3,7 @@ import io
 import time { Date, YearMonth }
 import ./aging
 import ./calendar { Interval, Period }
-import ./disputes { Dispute, Disputes }
+import ./disputes { Dispute }
 import ./disputes_file
 import ./interval_check
 import ./json_file

@@ -12,7 +12,7 @@ import ./percentile { Percentile }
 import ./ranking { Reading }
 import ./summary_file { Decoding }
 import ./survey { Month, PortDay, Query }
-import ./tally { Flow, Slot, Span, Tally, Traffic }
+import ./tally { Flow, Slot, Span, Traffic }
 import ./timeline { Run, Timeline }
 import ./tree { Tree }
 

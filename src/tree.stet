@@ -1,20 +1,17 @@
 // An open tree, with its policy and its summaries. Other programs write in it, so it's only reached
 // through an open folder, which follows no link.
 import io
-import json { Json }
-import time { Date, YearMonth }
-import ./calendar { Interval, Period }
+import json
+import time { Date }
+import ./calendar { Period }
 import ./disputes { Disputes }
 import ./disputes_file
 import ./json_file
-import ./layout
+import ./layout { policy_file, summary_path }
 import ./policy { Policy }
-import ./port_name
-import ./sample_file
 import ./spares
-import ./summary { Delivery, Summary }
+import ./summary { Summary }
 import ./summary_file { Decoding }
-import ./tally { Sample }
 import ./unusable { Unusable }
 
 pub type Tree { pub readonly folder: io.Folder, pub readonly policy: Policy }
@@ -27,7 +24,7 @@ pub fn create(path: Path, policy: Policy) {
 
   folder = io.Folder.open_or_create(path)
   _lock = folder.lock()
-  if folder.exists(layout.policy_file) {
+  if folder.exists(policy_file) {
     fail Unusable { path: folder.name, reason: "it's set up already" }
   }
 
@@ -37,7 +34,7 @@ pub fn create(path: Path, policy: Policy) {
 
   if not folder.exists(layout.disputes_file) { disputes_file.save(folder, Disputes()) }
   spares.restore(folder)
-  json_file.save(folder, layout.policy_file, policy)
+  json_file.save(folder, policy_file, policy)
 }
 
 pub fn Tree.open_to_edit(path: Path) -> Tree { Tree.of(io.Folder.open_to_edit(path)) }
@@ -46,18 +43,13 @@ pub fn Tree.open_to_read(path: Path) -> Tree { Tree.of(io.Folder.open_to_read(pa
 
 fn Tree.of(take folder: io.Folder) -> Tree {
   claim if succeeds {
-    last io.Folder.read(_, layout.policy_file, _) returned contents
+    last io.Folder.read(_, policy_file, _) returned contents
       and json.decode_saved<Policy>(contents) returns saved
       and saved == result.policy
   }
 
-  policy = json_file.read<Policy>(
-    folder, layout.policy_file,
-  ) catch io.Error { reason: :missing, .. } {
-    fail Unusable {
-      path: folder.name,
-      reason: "it has no {layout.policy_file}, so run `rollup init`",
-    }
+  policy = json_file.read<Policy>(folder, policy_file) catch io.Error { reason: :missing, .. } {
+    fail Unusable { path: folder.name, reason: "it has no {policy_file}, so run `rollup init`" }
   }
 
   Tree { folder, policy }
@@ -67,7 +59,7 @@ fn Tree.of(take folder: io.Folder) -> Tree {
 pub fn Tree.load(self, period: Period, decoding: Decoding) -> Summary? {
   claim if succeeds and result is some(loaded) {
     loaded.period == period and any io.Folder.read(_, path, _) returned contents {
-      path == layout.summary_path(period)
+      path == summary_path(period)
         and summary_file.decode(contents, period, @policy.minutes, decoding) returns decoded
         and decoded == loaded
     }
@@ -76,11 +68,11 @@ pub fn Tree.load(self, period: Period, decoding: Decoding) -> Summary? {
   // A file that can't be read is never taken for one that isn't there, and so replaced.
   claim if succeeds and result is none {
     any io.Folder.read(_, path, _) failed error {
-      path == layout.summary_path(period) and error.reason is :missing
+      path == summary_path(period) and error.reason is :missing
     }
   }
 
-  path = layout.summary_path(period)
+  path = summary_path(period)
   contents = @folder.read(path) catch io.Error { reason: :missing, .. } { return none }
   summary_file.decode(contents, period, @policy.minutes, decoding) catch damage {
     fail Unusable { path: @folder.name_of(path), reason: damage.message }
@@ -92,14 +84,12 @@ pub fn Tree.load_or_start(self, period: Period, decoding: Decoding) -> Summary {
 }
 
 pub fn Tree.has_summary(self, period: Period) -> Bool {
-  claim if succeeds {
-    io.Folder.exists(_, layout.summary_path(period)) returned result
-  }
+  claim if succeeds { io.Folder.exists(_, summary_path(period)) returned result }
 
-  @folder.exists(layout.summary_path(period))
+  @folder.exists(summary_path(period))
 }
 
 pub fn Tree.daily_conflict(self, day: Date, port: Str) -> Unusable {
-  path = @folder.name_of(layout.summary_path(:day(day)))
+  path = @folder.name_of(summary_path(:day(day)))
   Unusable { path, reason: "its samples of {port} clash with those in the monthly summary" }
 }

@@ -1,32 +1,90 @@
 # rollup
 
-Ages a tree of traffic samples into daily and monthly summaries that keep each port's byte totals,
-peaks, missing samples and monthly percentiles. A file is only removed once a summary on the
-disk holds it. Late files are folded in, disputed periods keep their detail, and a run can be killed
-at any point.
+An internet exchange writes a tiny traffic file, or *sample*, for every port every few minutes. Each
+file takes one of the disk's entries (its inodes), so the disk runs out of entries long before it
+runs out of bytes.
 
-Build it with `stet release`, and install out/main as `rollup`. Then run `rollup age TREE` nightly.
+`rollup` frees those entries. It replaces an old day's samples with one daily summary, and later an
+old month's days with one monthly summary. This is called *aging*. A summary keeps each port's byte
+totals, its peaks, the times of its missing samples and what its monthly bill needs. A file is only
+removed once a summary on the disk holds it. Late files are folded in, periods under a billing
+dispute keep their detail, and a run can be killed at any point.
 
 ## Try it
 
-    rollup init tree
-    mkdir -p tree/samples/2020-03-01/xe-1 tree/samples/2020-03-02/xe-1
-    echo '1200 3400' > tree/samples/2020-03-01/xe-1/0000
-    echo '5600 7800' > tree/samples/2020-03-02/xe-1/1405
-    rollup dispute tree invoice-17 --from 2020-03-02 --to 2020-03-02 --port xe-1
-    rollup age tree
-    rollup report tree
-    rollup totals tree 2020-03
-    rollup gaps tree 2020-03-02
-    rollup bill tree 2020-03
-    rollup bill tree 2020-03 --percentile 98 --port xe-1
-    rollup settle tree invoice-17
+Build the program in this folder, and then go to an empty one:
 
-The report is:
+```sh
+stet build -o tmp/rollup
+PATH="$PWD/tmp:$PATH"
+cd "$(mktemp -d)"
+```
 
-    port  from        to          resolution  samples  missing  disputes
-    xe-1  2020-03-01  2020-03-01  monthly     1        287      -
-    xe-1  2020-03-02  2020-03-02  samples     1        287      invoice-17
+Set up a tree with three old samples for the port xe-1, and print the month's totals. A sample holds
+the bytes that came in and went out during its five minutes.
+
+```sh
+rollup init tree
+mkdir -p tree/samples/2020-03-01/xe-1 tree/samples/2020-03-02/xe-1
+echo '1200 3400' > tree/samples/2020-03-01/xe-1/0000
+echo '800 9000' > tree/samples/2020-03-01/xe-1/0005
+echo '5600 7800' > tree/samples/2020-03-02/xe-1/1405
+rollup totals tree 2020-03
+```
+
+It prints this table. The cells are separated by tabs, and are lined up here for reading.
+
+```text
+port  samples  missing  in_bytes  in_peak  in_peak_at         out_bytes  out_peak  out_peak_at
+xe-1  3        8925     7600      5600     2020-03-02T14:05Z  20200      9000      2020-03-01T00:05Z
+```
+
+Now age the tree:
+
+```sh
+rollup age tree
+```
+
+For each day, it says which summary took the samples, how many were new to it, and how many it had
+counted before. These days are over a year old, so they go straight into their month.
+
+```text
+2020-03-01 -> monthly/2020-03.jsonl: 2 new, 0 repeated
+2020-03-02 -> monthly/2020-03.jsonl: 1 new, 0 repeated
+```
+
+The samples and their folders are gone, and the totals are just as they were:
+
+```sh
+find tree/samples tree/daily tree/monthly -mindepth 1
+rollup totals tree 2020-03
+```
+
+```text
+tree/monthly/2020-03.jsonl
+port  samples  missing  in_bytes  in_peak  in_peak_at         out_bytes  out_peak  out_peak_at
+xe-1  3        8925     7600      5600     2020-03-02T14:05Z  20200      9000      2020-03-01T00:05Z
+```
+
+If a customer disputes a bill, record that before its days age. `age` then leaves them alone until
+you run `rollup settle tree invoice-17`.
+
+```sh
+mkdir -p tree/samples/2020-04-01/xe-1
+echo '700 900' > tree/samples/2020-04-01/xe-1/0000
+rollup dispute tree invoice-17 --from 2020-04-01 --to 2020-04-01 --port xe-1
+```
+
+It shows what detail those days still have:
+
+```text
+port  from        to          resolution  samples  missing  disputes
+xe-1  2020-04-01  2020-04-01  samples     1        287      invoice-17
+```
+
+For real use, build it with `stet release`, and install out/main as `rollup`. Run `rollup init TREE`
+once, with `--minutes` set to the interval of the *collector*, the program that writes the samples.
+Then run `rollup age TREE` every night.
 
 ## Commands
 
@@ -39,7 +97,7 @@ The report is:
 | `report TREE` | Prints each port's resolution on every day: `samples`, `daily`, `monthly` or `missing`. It takes `--from` and `--to`. |
 | `totals TREE PERIOD` | Prints a day's or a month's bytes and peaks. `-` means that there's no sample, and `?` that the day is only known as part of its month. |
 | `gaps TREE PERIOD` | Lists a day's or a month's missing samples. |
-| `bill TREE MONTH` | Prints a month's percentiles, however far it has aged, and each port's open disputes. `--percentile P` (95) is a whole number from 90 to 99. `-` means that there's no sample, and `?` that an earlier version's summary didn't keep the figure (see Limits). |
+| `bill TREE MONTH` | Prints a month's percentiles, however far it has aged, and each port's open disputes. `--percentile P` (95) is a whole number from 90 to 99. `-` means that there's no sample, and `?` that an earlier version's summary didn't keep the figure (see Earlier versions). |
 
 `dispute`, `report`, `totals`, `gaps` and `bill` take `--port`, any number of times. Any other option
 that takes a value is refused if it's given twice, so two ranges of days need two disputes. Cells
@@ -68,13 +126,13 @@ forever. A run only prints between its turns, so one whose output isn't being re
 
 On a disk that's out of entries, `age` only gives up a spare for work that frees an entry again.
 Starting a month's summary frees none if the day's summary has to stay for a disputed port, so that
-day is named and waits for a later run. If a tree has no spare left, as an earlier version could
-leave it, free one entry by hand and run `age`.
+day is named and waits for a later run. If a tree has no spare left, free one entry by hand and run
+`age`.
 
-disputes.json is damaged if it has a port that `--port` would refuse, such as `*`, even one that an
-earlier version saved. Nothing is then aged, and the commands that read the file, including `settle`,
-refuse it and name the dispute. Put it right with an editor: give each port the name of its folder,
-or write `"ports": []` for all ports. Then check it with `rollup disputes TREE`.
+disputes.json is damaged if it has a port that `--port` would refuse, such as `*`. Nothing is then
+aged, and the commands that read the file, including `settle`, refuse it and name the dispute. Put
+it right with an editor: give each port the name of its folder, or write `"ports": []` for all
+ports. Then check it with `rollup disputes TREE`.
 
 A summary is lines of JSON. The first has its `period`, its `minutes` and the `crc32` of the rest.
 Each other has a `port`, the `total`, `peak` and `peak_at` of its `inbound` and `outbound` bytes, its
@@ -87,24 +145,30 @@ keeps them all. They're in base64 too, each as its bytes in 64 bits and then, in
 intervals into the period it starts.
 
 These were measured with 1,000 ports and every 5-minute sample of 31 days (slow/full_size.py).
-Bills add no entry to the tree.
 
 | | Daily summaries | The monthly summary |
 |-|-|-|
 | Size | 9.5 MB each | 71.7 MB |
-| Size before there were bills | 1.8 MB each | 47.9 MB |
 | `age`, to make it | 5 s and 58 MB, from a day's 288,000 files | 10 s and 240 MB, from 31 daily ones |
 | `bill` | 1 s and 120 MB | 0.2 s and 140 MB |
 
 `bill`, like `totals`, takes about 1.5 s more for each day that's still in files.
 
-## How sure it is
+## What is proved, and what is only tested
+
+A rule that's *proved* has been shown by the compiler to hold for every input. One that's *tested*
+has only been tried on examples. In short, it's proved that adding to a summary keeps its totals and
+peaks right, and that a sample is only removed once a saved summary has its fingerprint. It's only
+tested that `age` finishes its work, that a table finds every sample, and that the tree survives
+kills and power cuts. `stet prove --thorough` checks the proofs, and
+`stet test --thorough --scripts` runs the tests.
 
 A summary is *exact* if each port's totals, peaks and any `highest` are right for the samples that
 it lists by fingerprint. Each of those must have been delivered for that port, and counted once. A
 summary is *stored* once it has been saved to the disk and read back.
 
-**Proved**
+### Proved
+
 - **Totals.** Adding a sample to a port, or a day's summary to a month's, gives exactly the totals
   and peaks of the samples in it, in whatever order they came, and changes no other port. If the
   summaries that `age` reads are exact, so is every one that it stores.
@@ -140,7 +204,8 @@ summary is *stored* once it has been saved to the disk and read back.
 - **Unread output.** The code that holds a lock prints nothing, and no line is left in a buffer when
   a lock is taken.
 
-**Where the proofs stop**
+### Where the proofs stop
+
 - They're about one run and the calls that it makes. They take it that a durable save survives, and
   that the locks keep other runs out.
 - They say what may be removed, and not that it will be. That `age` finishes a day is only tested.
@@ -155,13 +220,17 @@ summary is *stored* once it has been saved to the disk and read back.
   in the rows of `totals` that have `-` or `?`. So are the report's counts, the column names, the
   disputes that a row names, and reading `--percentile` and its default.
 
-**Checked on every call:** a summary reads back as it was written before anything is removed, and a
-summary that's read has the right checksum, period and interval. One that another program wrote with
-wrong totals and the right checksum is believed, unless they don't fit its own peaks and counts.
+### Checked on every call
 
-**Only tested:** the formats of the summaries, the policy and the disputes, the time that a file's
-name stands for, listing the tree, ports' names, the refusal of a repeated option, the locks, when
-a spare is given up, and the messages and exit codes.
+A summary has to read back as it was written before anything is removed. One that's read has to have
+the right checksum, period and interval. If another program wrote it with wrong totals and the right
+checksum, it's believed, unless they don't fit its own peaks and counts.
+
+### Only tested
+
+Only tests cover the formats of the summaries, the policy and the disputes, and the time that a
+file's name stands for. The same goes for listing the tree, ports' names, the refusal of a repeated
+option, the locks, when a spare is given up, and the messages and exit codes.
 
 The whole program is compared with a plain model, over late, repeated, corrected and unreadable
 files, overlapping disputes and changes of policy. That covers all that `age`, `dispute`, `settle`,
@@ -170,28 +239,45 @@ that are left. The model's months have under 20 samples, so bills of fuller ones
 The program is also run through simulated kills, power cuts, failing disks and overlapping commands,
 and real kills. A disk that's out of entries is only simulated.
 
-**Limits:** a sample that comes again with other numbers is taken for a repeat if its fingerprint is
-the same, a chance of 1 in 4 billion, and neither number is above the summary's peak, which is the
-month's once that's been folded. It's also lost if it lands in the instant between the last read of
-the first delivery and its removal. The locks only keep out runs on the same machine.
+## Limits
 
-Without summaries, nothing checks `minutes`, so it must match the collector before the first `age`.
-If it's changed after that, `age`, `report`, `totals`, `gaps` and `bill` exit with 2 until it's put
-back. `dispute` still records the dispute, but prints no table and exits with 1.
+- A sample that comes again with other numbers is taken for a repeat if its fingerprint is the same,
+  a chance of 1 in 4 billion, and neither number is above the summary's peak, which is the month's
+  once that's been folded. It's also lost if it lands in the instant between the last read of the
+  first delivery and its removal.
+- The locks only keep out runs on the same machine.
+- Without summaries, nothing checks `minutes`, so it must match the collector before the first
+  `age`. If it's changed after that, `age`, `report`, `totals`, `gaps` and `bill` exit with 2 until
+  it's put back. `dispute` still records the dispute, but prints no table and exits with 1.
+- If both policy.json and disputes.json are lost, `init` starts with no disputes, and doesn't warn
+  you. Record them again before `age` runs, or it will remove the detail that they were keeping.
+- A running `age` doesn't notice an edit of policy.json. To keep more days at once, stop that run.
+- A folded month is rewritten for each day that has late files. With 1,000 ports, one port's late
+  year took about two minutes and wrote 26 GB.
+- A run that's killed while saving can leave a hidden file whose name ends in `.saving~`, in daily/,
+  monthly/ or the top of the tree. The next save of the same file clears it, but if none comes, it
+  stays for good and takes an entry. It never holds the only copy of a sample, so it's safe to
+  remove whenever no `rollup` command is running on the tree.
+- A turn's messages are kept in memory until it ends. That takes about 30 MB for each day on which
+  all 288,000 files of 1,000 ports are named.
+- A port that has only empty folders in a month has a row of `-` in `bill` and `totals` until `age`
+  removes them, and then only if it's named.
 
-A turn's messages are kept in memory until it ends. That takes about 30 MB for each day on which all
-288,000 files of 1,000 ports are named.
+## Earlier versions
 
-If any of a port's samples of a month was summarized before `bill` existed, that port's five figures
-are `?` for that month. Late files, folding and sending the samples again don't change that. The
-program from before `bill` takes a summary that has `highest` for a damaged one, and leaves it.
+This version opens the summaries of every earlier one. The rest of this section only matters if an
+earlier version has run on your tree.
 
-A month that was folded before `--percentile` existed kept only what the 95th needs, which is 447
-samples in each direction at 5 minutes. It gives every P from 95 to 99. For 90 to 94, a port's five
-figures are `?` if either direction's lies below the last sample kept, as it does in any month that
-was folded full. Sending the samples again doesn't change that. Daily summaries of that time kept
-every sample, so they give every P, even once this version has folded them. The program from before
-`--percentile` takes a monthly summary that keeps more for a damaged one, and leaves it.
-
-A port that has only empty folders in a month has a row of `-` in `bill` and `totals` until `age`
-removes them, and then only if it's named.
+- **Before `bill` existed,** summaries had no `highest`. If any of a port's samples of a month was
+  summarized then, that port's five figures are `?` for that month. Late files, folding and sending
+  the samples again don't change that. That version takes a summary that has `highest` for a damaged
+  one, and leaves it. Its summaries took as many entries as today's, but fewer bytes: with 1,000
+  ports, a day took 1.8 MB and a month 47.9 MB.
+- **Before `--percentile` existed,** a folded month kept only what the 95th needs, which is 447
+  samples in each direction at 5 minutes. It gives every P from 95 to 99. For 90 to 94, a port's
+  five figures are `?` if either direction's lies below the last sample kept, as it does in any
+  month that was folded full. Sending the samples again doesn't change that. Daily summaries of that
+  time kept every sample, so they give every P, even once this version has folded them. That version
+  takes a monthly summary that keeps more for a damaged one, and leaves it.
+- An earlier version could save a port such as `*` in disputes.json, which now makes that file
+  damaged. It could also use up all the spares. The section "The tree" says how to put both right.

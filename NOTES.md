@@ -30,6 +30,8 @@ None.
 - Every table names what's misnamed in samples/, daily/ or monthly/, whatever its period. If one of
   those folders is missing, no table is printed and nothing is aged.
 - Hidden names and lost+found are passed over, but `age` names a hidden file in a due port's folder.
+- If a port's folder can't be opened, `age` names it and goes on with the other ports. A table that
+  needs it isn't printed.
 - A port's name can't be empty, hidden or `*`, or have a slash or a control character. `--port`
   refuses such a name. It takes any other, even one that has no samples yet.
 - A damaged summary is never replaced. `age` leaves the days that need it and goes on, and the
@@ -37,7 +39,7 @@ None.
 - A port's line in a daily summary that's only partly in the monthly one, or has higher totals or
   peaks, as after a restore, is named and kept. Neither it nor a line that repeats its month is
   counted, so they change no total and no bill.
-- While disputes.json is missing or damaged, `age` names it for each due day.
+- Nothing is aged while disputes.json is missing or damaged. `age` names it for each due day.
 - A day that had no room waits for the next run, even if this one goes on to free entries.
 - Once a run has failed to remove something that it counted, it doesn't give up the last spare for a
   new summary. That one is kept for `dispute` and `settle`.
